@@ -1,0 +1,38 @@
+// The kinds of linen in the pool, such as a king sheet or a bath towel.
+import error
+import json { Json }
+import sql { Row }
+import server/db { Tx }
+import server/http { Created }
+import server/row_ids { Id }
+import server/verbs { Verbs }
+import ./access { Controller, Items }
+import ./units { Name, PieceGrams, Pieces, Washes }
+
+pub fn add_routes(edit router: http.Router<Text>) { router.change("POST /items", add_item) }
+
+data Description is Json {
+  name: Name,
+  dry_grams: PieceGrams,
+  rated_washes: Washes,  // how many washes its maker says that a piece lasts
+  laundry_par: Pieces,   // how many pieces the laundry needs, in the wash and on its shelves
+}
+
+data Item is Json, Row {
+  id: Id<Items>,
+  name: Text,
+  dry_grams: Int,
+  rated_washes: Int,
+  laundry_par: Int,
+}
+
+fn add_item(_: Controller, edit tx: Tx, new: Description) -> Created<Item> {
+  Created(
+    tx.execute_one<Item>("""
+      insert into {access.items()} (name, dry_grams, rated_washes, laundry_par)
+      values ({new.name}, {new.dry_grams}, {new.rated_washes}, {new.laundry_par})
+      on conflict (name) do nothing returning *
+      """)
+      else fail error.conflict("Another item has that name.", code: "name_taken")
+  )
+}

@@ -1,0 +1,7 @@
+// The names and amounts that callers send. Each range is checked as a request is read.
+
+pub type Name = Text where 1 <= it.char_count() <= 100 and not it.is_blank()
+
+pub type Pieces = Int where 0 <= it <= 1_000_000
+pub type PieceGrams = Int where 1 <= it <= 20_000
+pub type Washes = Int where 1 <= it <= 10_000
