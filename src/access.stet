@@ -41,3 +41,13 @@ pub Items is row_ids.Table {
 }
 
 pub fn items() -> Writable<Items, Everyone> { Items.rows() }
+
+pub type Hotels {}
+Hotels is tables.Shared { name = "hotel" }
+
+pub Hotels is row_ids.Table {
+  Key = Int
+  fn column() -> row_ids.Column { Hotels.whole().ids_in("id") }
+}
+
+pub fn hotels(_: Controller) -> Writable<Hotels, Everyone> { Hotels.rows() }

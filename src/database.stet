@@ -1,5 +1,6 @@
 // The tables, and the rules that the database checks before each commit.
 import server/db
+import server/db_rules
 import server/idempotency_sql
 
 pub type Migrations {}
@@ -20,6 +21,28 @@ pub Migrations is db.Schema {
           rated_washes bigint not null,
           laundry_par bigint not null)
         """,
+    ),
+    db.step(
+      "create_hotel",
+      """
+        create table hotel (
+          id bigserial primary key,
+          name text not null unique,
+          tolerance_percent bigint not null)
+        """,
+    ),
+    // A count and a settlement each take one request, so these keep them to a size that suits one.
+    db_rules.on_insert(
+      "item_quota",
+      "item",
+      "(select count(*) from item) <= 100",
+      message: "A pool can have at most 100 items.",
+    ),
+    db_rules.on_insert(
+      "hotel_quota",
+      "hotel",
+      "(select count(*) from hotel) <= 100",
+      message: "A pool can have at most 100 hotels.",
     ),
   ]
 }

@@ -2,14 +2,19 @@
 import error
 import json { Json }
 import sql { Row }
-import server/db { Tx }
-import server/http { Created }
+import server/db { Page, Tx }
+import server/http { Created, SignedIn }
+import server/owned
 import server/row_ids { Id }
 import server/verbs { Verbs }
 import ./access { Controller, Items }
 import ./units { Name, PieceGrams, Pieces, Washes }
 
-pub fn add_routes(edit router: http.Router<Text>) { router.change("POST /items", add_item) }
+pub fn add_routes(edit router: http.Router<Text>) {
+  router.change("POST /items", add_item)
+  router.change("PUT /items/:id", change_item)
+  router.read("GET /items", list_items)
+}
 
 data Description is Json {
   name: Name,
@@ -35,4 +40,18 @@ fn add_item(_: Controller, edit tx: Tx, new: Description) -> Created<Item> {
       """)
       else fail error.conflict("Another item has that name.", code: "name_taken")
   )
+}
+
+// If the unique key refuses the name, the reply is a 409.
+fn change_item(_: Controller, edit tx: Tx, id: Int, new: Description) -> Item {
+  error.found(tx.execute_one<Item>("""
+    update {access.items()}
+    set name = {new.name}, dry_grams = {new.dry_grams}, rated_washes = {new.rated_washes},
+      laundry_par = {new.laundry_par}
+    where id = {id} returning *
+    """))
+}
+
+fn list_items(_: SignedIn<Text>, paging: owned.Wanted<100>) -> Page<Item> {
+  db.page<Item>(access.items(), "id", paging.page())
 }

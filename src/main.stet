@@ -10,10 +10,12 @@ import server/db { Db }
 import server/http
 import ./access { Role }
 import ./database
+import ./hotels
 import ./items
 
 fn add_routes(edit router: http.Router<Text>) {
   items.add_routes(edit router)
+  hotels.add_routes(edit router)
   router.health("/healthz", () => true)
 }
 
