@@ -1,13 +1,16 @@
 // Who is calling, and which rows they may reach. A statement takes each table from one of these
 // functions.
 
+import error
 import json { Json }
 import keys
 import sql { Everyone, Row, Writable }
 import server/auth
-import server/http { Staff }
+import server/db { Tx }
+import server/http { SignedIn, Staff }
 import server/row_ids
 import server/tables
+import server/verbs
 
 // ## Callers
 
@@ -18,16 +21,50 @@ pub Role is Row
 
 pub type Controller = Staff<Text>
 
-// The admin is the first controller.
+// The first controller, whom a migration adds.
 const admin_id: Str = "1"
 
-// The admin's token is a setting.
+data TokenOwner is Row { id: Int, role: Role }
+
+// The admin's token is a setting. Every other is stored, as its hash.
 pub fn sign_in(request: http.SignInRequest, admin_token: keys.Key) -> auth.SignIn<Text> {
   proof = auth.verify_key("ADMIN_TOKEN", request.bearer(), admin_token) catch e {
     return auth.key_unavailable(e)
   }
 
-  auth.by_proof_lookup(proof, _ => :found(copy admin_id, Int(Role.controller)))
+  if proof is not none {
+    return auth.by_proof_lookup(proof, _ => :found(copy admin_id, Int(Role.controller)))
+  }
+
+  auth.by_hash(request.bearer(), hash => {
+    owner = Accounts.whole().find_by_token<TokenOwner>("token_hash", hash) else return :unknown
+    :found("{owner.id}", Int(owner.role))
+  })
+}
+
+// Someone who may act for the hotel in the path: one of its housekeepers, or a controller.
+pub check AtHotel { pub readonly hotel_id: Int, pub readonly account_id: Int }
+
+data HotelInPath { hotel: Int }
+
+pub AtHotel is verbs.Caller<Text> {
+  checks = ["housekeeper of the hotel, or controller"]
+
+  // Another hotel gets 404, as if it didn't exist.
+  fn admit(take by: SignedIn<Text>, given: HotelInPath, edit tx: Tx) -> AtHotel {
+    account_id = account_of(by)
+    hotel_id = error.found(tx.one<Int>("""
+      select hotel.id from {Hotels.rows()}, {Accounts.rows()}
+      where hotel.id = {given.hotel} and account.id = {account_id}
+        and (account.hotel_id = hotel.id or account.role = {Role.controller})
+      """))
+
+    AtHotel { hotel_id, account_id }
+  }
+}
+
+pub fn account_of(caller: SignedIn<Text>) -> Int {
+  caller.id.to_int() else panic("sign_in gives an account's number as its id")
 }
 
 // ## The pool's tables
@@ -51,3 +88,12 @@ pub Hotels is row_ids.Table {
 }
 
 pub fn hotels(_: Controller) -> Writable<Hotels, Everyone> { Hotels.rows() }
+
+pub fn hotel(at: AtHotel) -> sql.Rows<Hotels> {
+  Hotels.rows().where("id = {at.hotel_id}").read_only()
+}
+
+pub type Accounts {}
+Accounts is tables.Shared { name = "account" }
+
+pub fn accounts(_: Controller) -> Writable<Accounts, Everyone> { Accounts.rows() }

@@ -44,5 +44,18 @@ pub Migrations is db.Schema {
       "(select count(*) from hotel) <= 100",
       message: "A pool can have at most 100 hotels.",
     ),
+    db.step(
+      "create_account",
+      """
+        create table account (
+          id bigserial primary key,
+          name text not null,
+          role text not null,
+          hotel_id bigint references hotel,
+          token_hash bytea unique,
+          constraint housekeeper_has_hotel check ((role = 'housekeeper') = (hotel_id is not null)));
+        insert into account (name, role) values ('admin', 'controller')
+        """,
+    ),
   ]
 }

@@ -7,13 +7,14 @@ import server/http { Created }
 import server/owned
 import server/row_ids { Id }
 import server/verbs { Verbs }
-import ./access { Controller, Hotels }
+import ./access { AtHotel, Controller, Hotels }
 import ./units { Name, Tolerance }
 
 pub fn add_routes(edit router: http.Router<Text>) {
   router.change("POST /hotels", add_hotel)
-  router.change("PUT /hotels/:id", change_hotel)
+  router.change("PUT /hotels/:hotel", change_hotel)
   router.read("GET /hotels", list_hotels)
+  router.query("GET /hotels/:hotel", show_hotel)
 }
 
 data Description is Json { name: Name, tolerance_percent: Tolerance }
@@ -31,14 +32,18 @@ fn add_hotel(controller: Controller, edit tx: Tx, new: Description) -> Created<H
 }
 
 // If the unique key refuses the name, the reply is a 409.
-fn change_hotel(controller: Controller, edit tx: Tx, id: Int, new: Description) -> Hotel {
+fn change_hotel(controller: Controller, edit tx: Tx, hotel: Int, new: Description) -> Hotel {
   error.found(tx.execute_one<Hotel>("""
     update {access.hotels(controller)}
     set name = {new.name}, tolerance_percent = {new.tolerance_percent}
-    where id = {id} returning *
+    where id = {hotel} returning *
     """))
 }
 
 fn list_hotels(controller: Controller, paging: owned.Wanted<100>) -> Page<Hotel> {
   db.page<Hotel>(access.hotels(controller), "id", paging.page())
+}
+
+fn show_hotel(at: AtHotel, edit tx: Tx) -> Hotel {
+  error.found(tx.one<Hotel>("select * from {access.hotel(at)}"))
 }

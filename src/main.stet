@@ -9,6 +9,7 @@ import server/config
 import server/db { Db }
 import server/http
 import ./access { Role }
+import ./accounts
 import ./database
 import ./hotels
 import ./items
@@ -16,6 +17,7 @@ import ./items
 fn add_routes(edit router: http.Router<Text>) {
   items.add_routes(edit router)
   hotels.add_routes(edit router)
+  accounts.add_routes(edit router)
   router.health("/healthz", () => true)
 }
 

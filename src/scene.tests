@@ -1,5 +1,6 @@
 // Helpers for tests that run the real server beside an empty database, on a simulated network and
 // clock.
+import json
 import keys { FakeKeys }
 import server/db { Schema }
 import server/scenarios { TestClient, as_user }
@@ -21,3 +22,18 @@ pub fn with_token(name: Str, token: Str) -> TestClient {
 }
 
 pub fn admin() -> TestClient { with_token("admin", admin_token) }
+
+pub fn new_account(name: Str, role: Str, hotel_id: Int? = none) -> TestClient {
+  body = json.object().put("name", name).put("role", role).put("hotel_id", hotel_id).finish()
+  id = admin().post("/accounts", body).int_at("id")
+  with_token(name, admin().post("/accounts/{id}/token", "").text_at("token"))
+}
+
+// A hotel, as its housekeeper works with it.
+pub data Hotel { id: Int, housekeeper: TestClient }
+
+pub fn new_hotel(name: Str) -> Hotel {
+  body = json.object().put("name", name).put("tolerance_percent", 5).finish()
+  id = admin().post("/hotels", body).int_at("id")
+  Hotel { id, housekeeper: new_account(name, "housekeeper", id) }
+}

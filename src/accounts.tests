@@ -1,0 +1,36 @@
+import keys
+import server/scenarios
+import ./scene { new_account, new_hotel, admin, with_server, with_token }
+
+with scenarios, Keys, keys.KeyChecks = scene.fake_keys()
+
+test "only a controller hands out tokens, and can replace or withdraw one" {
+  with_server(() => {
+    laundry = new_account("lee", "laundry")
+    expect laundry.get("/items").status() == 200
+    expect laundry.post("/accounts/2/token", "").status() == 403
+
+    replaced = with_token("lee", admin().post("/accounts/2/token", "").text_at("token"))
+    expect laundry.get("/items").status() == 401 and replaced.get("/items").status() == 200
+
+    expect admin().delete("/accounts/2/token").status() == 204
+    expect replaced.get("/items").status() == 401
+    expect admin().get("/accounts").text_at("items.1.role") == "laundry"
+  })
+}
+
+test "a housekeeper belongs to one hotel, and a controller reaches them all" {
+  with_server(() => {
+    (harbor, _) = (new_hotel("Harbor"), new_hotel("Summit"))
+    expect harbor.housekeeper.get("/hotels/1").text_at("name") == "Harbor"
+    expect harbor.housekeeper.get("/hotels/2").status() == 404
+    expect new_account("lee", "laundry").get("/hotels/2").status() == 404
+    expect new_account("cam", "controller").get("/hotels/2").text_at("name") == "Summit"
+    expect admin().get("/hotels/3").status() == 404
+
+    expect admin().post("/accounts", `{"name":"a","role":"housekeeper"}`).status() == 400
+    expect admin().post("/accounts", `{"name":"a","role":"laundry","hotel_id":1}`).status() == 400
+    expect admin().post("/accounts", `{"name":"a","role":"housekeeper","hotel_id":3}`).status()
+      == 404
+  })
+}
