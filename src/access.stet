@@ -50,21 +50,29 @@ data HotelInPath { hotel: Int }
 pub AtHotel is verbs.Caller<Text> {
   checks = ["housekeeper of the hotel, or controller"]
 
-  // Another hotel gets 404, as if it didn't exist.
   fn admit(take by: SignedIn<Text>, given: HotelInPath, edit tx: Tx) -> AtHotel {
-    account_id = account_of(by)
-    hotel_id = error.found(tx.one<Int>("""
-      select hotel.id from {Hotels.rows()}, {Accounts.rows()}
-      where hotel.id = {given.hotel} and account.id = {account_id}
-        and (account.hotel_id = hotel.id or account.role = {Role.controller})
-      """))
-
-    AtHotel { hotel_id, account_id }
+    enter_hotel(edit tx, account_number(by.id), given.hotel)
   }
 }
 
-pub fn account_of(caller: SignedIn<Text>) -> Int {
-  caller.id.to_int() else panic("sign_in gives an account's number as its id")
+// For a hotel's routes that only a controller may call.
+pub fn controller_at(controller: Controller, edit tx: Tx, hotel: Int) -> AtHotel {
+  enter_hotel(edit tx, account_number(controller.id), hotel)
+}
+
+// Another hotel gets 404, as if it didn't exist.
+fn enter_hotel(edit tx: Tx, account_id: Int, hotel: Int) -> AtHotel {
+  hotel_id = error.found(tx.one<Int>("""
+    select hotel.id from {Hotels.rows()}, {Accounts.rows()}
+    where hotel.id = {hotel} and account.id = {account_id}
+      and (account.hotel_id = hotel.id or account.role = {Role.controller})
+    """))
+
+  AtHotel { hotel_id, account_id }
+}
+
+pub fn account_number(caller_id: Str) -> Int {
+  caller_id.to_int() else panic("sign_in gives an account's number as its id")
 }
 
 // ## The pool's tables
@@ -97,3 +105,16 @@ pub type Accounts {}
 Accounts is tables.Shared { name = "account" }
 
 pub fn accounts(_: Controller) -> Writable<Accounts, Everyone> { Accounts.rows() }
+
+// ## A hotel's tables
+
+pub type Holdings {}
+
+Holdings is tables.Shared {
+  name = "holding"
+  fixed = ["hotel_id", "item_id"]
+}
+
+pub fn holdings(at: AtHotel) -> Writable<Holdings, Everyone> {
+  Holdings.rows().restrict_to("hotel_id = {at.hotel_id}")
+}

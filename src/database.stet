@@ -57,5 +57,18 @@ pub Migrations is db.Schema {
         insert into account (name, role) values ('admin', 'controller')
         """,
     ),
+    db.step(
+      "create_holding",
+      """
+        create table holding (
+          hotel_id bigint not null references hotel,
+          item_id bigint not null references item,
+          per_room numeric(4, 2) not null,
+          damp_percent bigint not null,
+          par bigint not null,
+          primary key (hotel_id, item_id));
+        create index holding_by_item on holding (item_id)
+        """,
+    ),
   ]
 }

@@ -11,6 +11,7 @@ import server/http
 import ./access { Role }
 import ./accounts
 import ./database
+import ./holdings
 import ./hotels
 import ./items
 
@@ -18,6 +19,7 @@ fn add_routes(edit router: http.Router<Text>) {
   items.add_routes(edit router)
   hotels.add_routes(edit router)
   accounts.add_routes(edit router)
+  holdings.add_routes(edit router)
   router.health("/healthz", () => true)
 }
 

@@ -37,3 +37,29 @@ pub fn new_hotel(name: Str) -> Hotel {
   id = admin().post("/hotels", body).int_at("id")
   Hotel { id, housekeeper: new_account(name, "housekeeper", id) }
 }
+
+pub const sheets = 1
+pub const towels = 2
+
+// Adds sheets of 800 g and towels of 400 g.
+pub fn add_items() {
+  for body in [
+    `{"name":"Sheet","dry_grams":800,"rated_washes":150,"laundry_par":200}`,
+    `{"name":"Towel","dry_grams":400,"rated_washes":100,"laundry_par":200}`,
+  ] {
+    expect admin().post("/items", body).status() == 201
+  }
+}
+
+// A room of this hotel uses a sheet and two towels, which weigh 1 kg and 0.5 kg each when damp.
+pub fn stocked_hotel(name: Str) -> Hotel {
+  hotel = new_hotel(name)
+  for (item, body) in [
+    (sheets, `{"per_room":1,"damp_percent":25,"par":200}`),
+    (towels, `{"per_room":2,"damp_percent":25,"par":400}`),
+  ] {
+    expect admin().put("/hotels/{hotel.id}/items/{item}", body).status() == 200
+  }
+
+  hotel
+}

@@ -8,3 +8,10 @@ pub type Washes = Int where 1 <= it <= 10_000
 
 // How far a hotel's carts may be from the weight that their linen would usually have, in percent.
 pub type Tolerance = Int where 0 <= it <= 50
+
+// How many pieces of an item an occupied room sends to the wash in a day.
+pub type Rate = Decimal(2)
+pub type PerRoom = Rate where 0 <= it <= 50
+
+// How much water a dirty piece usually carries, in percent of its dry weight.
+pub type Dampness = Int where 0 <= it <= 300
