@@ -15,3 +15,7 @@ pub type PerRoom = Rate where 0 <= it <= 50
 
 // How much water a dirty piece usually carries, in percent of its dry weight.
 pub type Dampness = Int where 0 <= it <= 300
+
+// The linen in one cart, without the cart itself.
+pub type CartGrams = Int where 1 <= it <= 1_000_000
+pub type Rooms = Int where 0 <= it <= 10_000

@@ -1,0 +1,39 @@
+// Estimates the pieces in a dirty cart, from its damp weight and the rooms that it came from.
+import /src/units { CartGrams, Dampness, PerRoom, PieceGrams, Rooms, Tolerance }
+
+// How one hotel uses one item.
+pub data Usage { per_room: PerRoom, dry_grams: PieceGrams, damp_percent: Dampness }
+
+// What a piece usually weighs in a dirty cart, in hundredths of a gram.
+pub fn Usage.damp_centigrams(self) -> Int { @dry_grams * (100 + @damp_percent) }
+
+pub data DirtyCart { damp_grams: CartGrams, occupied_rooms: Rooms }
+
+// A rate is in hundredths, and so is a piece's weight, so weights here are in their product.
+const units_per_gram = 10_000
+
+// Returns the pieces of each item, or none if the hotel's rooms use no linen at all. The cart is
+// taken to have the hotel's usual mix, since a scale can't tell a sheet from two towels.
+pub fn pieces_in(cart: DirtyCart, usages: [Usage], tolerance: Tolerance) -> List<Int>? {
+  room_weight = usages.sum(usage => usage.per_room.units * usage.damp_centigrams())
+  if room_weight == 0 { return none }
+
+  weight =
+    likely_weight(cart.damp_grams * units_per_gram, cart.occupied_rooms * room_weight, tolerance)
+
+  usages.map(usage => {
+    weight.mul_div(usage.per_room.units, 100 * room_weight, :half_even)
+      else panic("a cart has fewer pieces than an Int can count")
+  })
+}
+
+// The scale is the better witness, since occupancy knows nothing of guests who keep a towel, or
+// take it home. So occupancy only pulls the weight a quarter of the way to its own figure, and
+// never beyond the hotel's tolerance.
+fn likely_weight(weighed: Size, by_occupancy: Int, tolerance: Tolerance) -> Int {
+  claim min(weighed, by_occupancy) <= result <= max(weighed, by_occupancy)
+  claim (result - weighed).abs() * 100 <= weighed * tolerance
+
+  leeway = weighed * tolerance / 100
+  weighed + ((by_occupancy - weighed) / 4).clamp(-leeway, leeway)
+}

@@ -1,0 +1,48 @@
+// A room sends one sheet of 1 kg and two towels of 0.5 kg, so 2 kg in all.
+const sheet = Usage { per_room: 1, dry_grams: 800, damp_percent: 25 }
+const towel = Usage { per_room: 2, dry_grams: 400, damp_percent: 25 }
+
+fn estimated(damp_grams: CartGrams, occupied_rooms: Rooms, tolerance: Tolerance = 5) -> List<Int> {
+  pieces_in(DirtyCart { damp_grams, occupied_rooms }, [sheet, towel], tolerance)
+    else panic("these rooms use linen")
+}
+
+test "when the scale and occupancy agree, each room sent its usual linen" {
+  expect estimated(200_000, 100) == [100, 200]
+}
+
+test "occupancy pulls the estimate a quarter of the way, within the tolerance" {
+  expect estimated(200_000, 108) == [102, 204]
+  expect estimated(200_000, 92) == [98, 196]
+  expect estimated(200_000, 10_000) == [105, 210]
+  expect estimated(200_000, 0) == [95, 190]
+  expect estimated(200_000, 0, tolerance: 0) == [100, 200]
+}
+
+test "there's no estimate for a hotel whose rooms use nothing" {
+  cart = DirtyCart { damp_grams: 1_000, occupied_rooms: 1 }
+  expect pieces_in(cart, [], 5) is none
+  expect pieces_in(cart, [Usage { ..sheet, per_room: 0 }], 5) is none
+}
+
+test "the largest cart and the heaviest rooms don't overflow" {
+  cart = DirtyCart { damp_grams: 1_000_000, occupied_rooms: 10_000 }
+  heaviest = Usage { per_room: 50, dry_grams: 20_000, damp_percent: 300 }
+  expect pieces_in(cart, List.filled(100, heaviest), 50) == some(List.filled(100, 0))
+}
+
+test "the pieces weigh what the cart did, give or take the tolerance and rounding" (
+  cart: DirtyCart,
+  usages: List<Usage>,
+  tolerance: Tolerance,
+) {
+  pieces = pieces_in(cart, usages, tolerance) else return
+  var centigrams = 0, rounding = 0
+  for i, usage in usages {
+    expect pieces[i] >= 0 and (pieces[i] == 0 or usage.per_room > 0)
+    centigrams += pieces[i] * usage.dry_grams * (100 + usage.damp_percent)
+    rounding += usage.dry_grams * (100 + usage.damp_percent)
+  }
+
+  expect (centigrams - cart.damp_grams * 100).abs() <= cart.damp_grams * tolerance + rounding / 2
+}
