@@ -21,6 +21,12 @@ pub Role is Row
 
 pub type Controller = Staff<Text>
 
+const laundry_rank = 1
+expect laundry_rank == Int(Role.laundry)
+
+// The laundry's staff, or a controller.
+pub type Launderer = verbs.HasRole<Text, laundry_rank>
+
 // The first controller, whom a migration adds.
 const admin_id: Str = "1"
 
@@ -105,6 +111,11 @@ pub type Accounts {}
 Accounts is tables.Shared { name = "account" }
 
 pub fn accounts(_: Controller) -> Writable<Accounts, Everyone> { Accounts.rows() }
+
+pub type LaundryRecords {}
+LaundryRecords is tables.Shared { name = "laundry_record" }
+
+pub fn laundry_records(_: Launderer) -> Writable<LaundryRecords, Everyone> { LaundryRecords.rows() }
 
 // ## A hotel's tables
 

@@ -19,7 +19,9 @@ pub Migrations is db.Schema {
           name text not null unique,
           dry_grams bigint not null,
           rated_washes bigint not null,
-          laundry_par bigint not null)
+          laundry_par bigint not null,
+          in_pool bigint not null default 0,
+          at_laundry bigint not null default 0)
         """,
     ),
     db.step(
@@ -66,8 +68,27 @@ pub Migrations is db.Schema {
           per_room numeric(4, 2) not null,
           damp_percent bigint not null,
           par bigint not null,
+          held bigint not null default 0,
           primary key (hotel_id, item_id));
         create index holding_by_item on holding (item_id)
+        """,
+    ),
+    db_rules.always(
+      "every_piece_has_a_place",
+      "item",
+      "in_pool = at_laundry + (select coalesce(sum(held), 0) from holding where item_id = item.id)",
+    ),
+    db.step(
+      "create_laundry_record",
+      """
+        create table laundry_record (
+          id bigserial primary key,
+          kind text not null,
+          item_id bigint not null references item,
+          pieces bigint not null check (pieces >= 0),
+          recorded_by bigint not null references account,
+          recorded_at timestamptz not null default now());
+        create index laundry_record_by_item on laundry_record (item_id, kind, recorded_at)
         """,
     ),
   ]

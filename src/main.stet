@@ -14,12 +14,14 @@ import ./database
 import ./holdings
 import ./hotels
 import ./items
+import ./laundry
 
 fn add_routes(edit router: http.Router<Text>) {
   items.add_routes(edit router)
   hotels.add_routes(edit router)
   accounts.add_routes(edit router)
   holdings.add_routes(edit router)
+  laundry.add_routes(edit router)
   router.health("/healthz", () => true)
 }
 

@@ -2,6 +2,7 @@
 // clock.
 import json
 import keys { FakeKeys }
+import sql
 import server/db { Schema }
 import server/scenarios { TestClient, as_user }
 import server/test_db
@@ -62,4 +63,13 @@ pub fn stocked_hotel(name: Str) -> Hotel {
   }
 
   hotel
+}
+
+pub fn pieces_of(item: Int, pieces: Int) -> Text {
+  json.object().put("item_id", item).put("pieces", pieces).finish()
+}
+
+// Returns the one number that a query finds.
+pub fn number(query: Sql) -> Int {
+  test_db.rows(query)[0][0]?.to_int() else panic("the query should find a number")
 }

@@ -3,6 +3,7 @@
 pub type Name = Text where 1 <= it.char_count() <= 100 and not it.is_blank()
 
 pub type Pieces = Int where 0 <= it <= 1_000_000
+pub type SomePieces = Pieces where it >= 1
 pub type PieceGrams = Int where 1 <= it <= 20_000
 pub type Washes = Int where 1 <= it <= 10_000
 
