@@ -129,3 +129,25 @@ Holdings is tables.Shared {
 pub fn holdings(at: AtHotel) -> Writable<Holdings, Everyone> {
   Holdings.rows().restrict_to("hotel_id = {at.hotel_id}")
 }
+
+pub type Carts {}
+
+Carts is tables.Shared {
+  name = "cart"
+  fixed = ["hotel_id"]
+}
+
+pub fn carts(at: AtHotel) -> Writable<Carts, Everyone> {
+  Carts.rows().restrict_to("hotel_id = {at.hotel_id}")
+}
+
+pub type CartLines {}
+
+CartLines is tables.Shared {
+  name = "cart_line"
+  fixed = ["hotel_id", "first_pieces"]
+}
+
+pub fn cart_lines(at: AtHotel) -> Writable<CartLines, Everyone> {
+  CartLines.rows().restrict_to("hotel_id = {at.hotel_id}")
+}

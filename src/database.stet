@@ -69,6 +69,7 @@ pub Migrations is db.Schema {
           damp_percent bigint not null,
           par bigint not null,
           held bigint not null default 0,
+          used bigint not null default 0,
           primary key (hotel_id, item_id));
         create index holding_by_item on holding (item_id)
         """,
@@ -89,6 +90,30 @@ pub Migrations is db.Schema {
           recorded_by bigint not null references account,
           recorded_at timestamptz not null default now());
         create index laundry_record_by_item on laundry_record (item_id, kind, recorded_at)
+        """,
+    ),
+    db.step(
+      "create_cart",
+      """
+        create table cart (
+          id bigserial primary key,
+          hotel_id bigint not null references hotel,
+          kind text not null,
+          damp_grams bigint,
+          occupied_rooms bigint,
+          recorded_by bigint not null references account,
+          recorded_at timestamptz not null default now(),
+          unique (hotel_id, id),
+          constraint dirty_cart_is_weighed check ((kind = 'dirty') = (damp_grams is not null)));
+        create table cart_line (
+          hotel_id bigint not null,
+          cart_id bigint not null,
+          item_id bigint not null,
+          first_pieces bigint not null,
+          pieces bigint not null check (pieces >= 0),
+          primary key (hotel_id, cart_id, item_id),
+          foreign key (hotel_id, cart_id) references cart (hotel_id, id) on delete cascade,
+          foreign key (hotel_id, item_id) references holding)
         """,
     ),
   ]

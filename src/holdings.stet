@@ -7,7 +7,8 @@ import server/http
 import server/row
 import server/verbs { Verbs }
 import ./access { AtHotel, Controller }
-import ./units { Dampness, PerRoom, Pieces }
+import ./rules/estimate { Usage }
+import ./units { Dampness, PerRoom, Pieces, Tolerance }
 
 pub fn add_routes(edit router: http.Router<Text>) {
   router.change("PUT /hotels/:hotel/items/:item", set_standard)
@@ -17,7 +18,13 @@ pub fn add_routes(edit router: http.Router<Text>) {
 // `par` is how many pieces the hotel should hold in all, in its closets and its rooms.
 data Standard is Json { per_room: PerRoom, damp_percent: Dampness, par: Pieces }
 
-data Holding is Json, Row { item_id: Int, per_room: PerRoom, damp_percent: Int, par: Int }
+data Holding is Json, Row {
+  item_id: Int,
+  per_room: PerRoom,
+  damp_percent: Int,
+  par: Int,
+  held: Int,
+}
 
 fn set_standard(
   controller: Controller,
@@ -41,4 +48,19 @@ data HoldingList is Json { items: List<Holding> }
 
 fn list_holdings(at: AtHotel, edit tx: Tx) -> HoldingList {
   HoldingList { items: tx.all<Holding>("select * from {access.holdings(at)} order by item_id") }
+}
+
+// An item that a hotel stocks.
+pub data Stocked { item_id: Int, usage: Usage }
+pub Stocked is Row
+
+pub fn stocked(edit tx: Tx, at: AtHotel) -> List<Stocked> {
+  tx.all<Stocked>("""
+    select item_id, per_room, dry_grams, damp_percent
+    from {access.holdings(at)} join {access.items()} on item.id = item_id order by item_id
+    """)
+}
+
+pub fn tolerance(edit tx: Tx, at: AtHotel) -> Tolerance {
+  row.required(tx.one<Tolerance>("select tolerance_percent from {access.hotel(at)}"))
 }

@@ -10,6 +10,7 @@ import server/db { Db }
 import server/http
 import ./access { Role }
 import ./accounts
+import ./carts
 import ./database
 import ./holdings
 import ./hotels
@@ -22,6 +23,7 @@ fn add_routes(edit router: http.Router<Text>) {
   accounts.add_routes(edit router)
   holdings.add_routes(edit router)
   laundry.add_routes(edit router)
+  carts.add_routes(edit router)
   router.health("/healthz", () => true)
 }
 

@@ -4,7 +4,7 @@ import json
 import keys { FakeKeys }
 import sql
 import server/db { Schema }
-import server/scenarios { TestClient, as_user }
+import server/scenarios { Reply, TestClient, as_user }
 import server/test_db
 import ./database
 import ./main
@@ -72,4 +72,34 @@ pub fn pieces_of(item: Int, pieces: Int) -> Text {
 // Returns the one number that a query finds.
 pub fn number(query: Sql) -> Int {
   test_db.rows(query)[0][0]?.to_int() else panic("the query should find a number")
+}
+
+// Starts the pool with 1,000 sheets and 2,000 towels at the laundry, and returns its clerk.
+pub fn open_pool() -> TestClient {
+  add_items()
+  laundry = new_account("lee", "laundry")
+  expect laundry.post("/laundry/counts", pieces_of(sheets, 1_000)).status() == 201
+  expect laundry.post("/laundry/counts", pieces_of(towels, 2_000)).status() == 201
+  laundry
+}
+
+pub fn Hotel.receive(self, sheet_count: Int, towel_count: Int) -> Reply {
+  lines = "[{pieces_of(sheets, sheet_count)},{pieces_of(towels, towel_count)}]"
+  @housekeeper.post("/hotels/{@id}/clean-carts", "\{\"lines\":{lines}}")
+}
+
+// Sends a cart that weighs just what the linen of that many rooms usually does.
+pub fn Hotel.send_rooms(self, rooms: Int) -> Reply {
+  body = json.object().put("damp_grams", rooms * 2_000).put("occupied_rooms", rooms).finish()
+  @housekeeper.post("/hotels/{@id}/dirty-carts", body)
+}
+
+// The sheets and towels that the books say it has.
+pub fn Hotel.held(self) -> (Int, Int) {
+  reply = @housekeeper.get("/hotels/{@id}/items")
+  (reply.int_at("items.0.held"), reply.int_at("items.1.held"))
+}
+
+pub fn in_pool() -> (Int, Int) {
+  (number("select in_pool from item where id = 1"), number("select in_pool from item where id = 2"))
 }

@@ -1,13 +1,17 @@
 // Estimates the pieces in a dirty cart, from its damp weight and the rooms that it came from.
+import json { Json }
+import sql { Row }
 import /src/units { CartGrams, Dampness, PerRoom, PieceGrams, Rooms, Tolerance }
 
 // How one hotel uses one item.
 pub data Usage { per_room: PerRoom, dry_grams: PieceGrams, damp_percent: Dampness }
+pub Usage is Row
 
 // What a piece usually weighs in a dirty cart, in hundredths of a gram.
 pub fn Usage.damp_centigrams(self) -> Int { @dry_grams * (100 + @damp_percent) }
 
 pub data DirtyCart { damp_grams: CartGrams, occupied_rooms: Rooms }
+pub DirtyCart is Json
 
 // A rate is in hundredths, and so is a piece's weight, so weights here are in their product.
 const units_per_gram = 10_000

@@ -1,0 +1,95 @@
+// Carts of linen, which leave a hotel dirty by weight and come back clean by count.
+import error
+import json { Json }
+import sql { Row }
+import server/db { Tx }
+import server/http { Created }
+import server/row
+import server/verbs { Verbs }
+import ./access { AtHotel }
+import ./holdings
+import ./rules/estimate { DirtyCart }
+import ./stock
+import ./units { SomePieces }
+
+pub fn add_routes(edit router: http.Router<Text>) {
+  router.change("POST /hotels/:hotel/dirty-carts", record_dirty)
+  router.change("POST /hotels/:hotel/clean-carts", record_clean)
+}
+
+pub type Kind = dirty | clean
+pub Kind is Json
+pub Kind is Row
+
+data Header is Json, Row {
+  id: Int,
+  kind: Kind,
+  damp_grams: Int?,
+  occupied_rooms: Int?,
+  recorded_by: Int,
+  recorded_at: Moment,
+}
+
+// `first_pieces` is what the cart was recorded with, and `pieces` is what it's now thought to hold.
+data Line is Json, Row { item_id: Int, first_pieces: Int, pieces: Int }
+data Cart is Json { cart: Header, lines: List<Line> }
+
+fn record_dirty(at: AtHotel, edit tx: Tx, new: DirtyCart) -> Created<Cart> {
+  stocked = holdings.stocked(edit tx, at)
+  usages = stocked.map(item => item.usage)
+  estimates = estimate.pieces_in(new, usages, holdings.tolerance(edit tx, at))
+    else fail error.conflict(
+      "A controller has to set what this hotel's rooms use.",
+      code: "no_usage",
+    )
+
+  lines = List.filled_by(stocked.size, i => new_line(stocked[i].item_id, estimates[i]))
+  Created(save(edit tx, at, new, lines))
+}
+
+data CleanLine is Json { item_id: Int, pieces: SomePieces }
+data CleanCart is Json { lines: List<CleanLine> }
+
+fn record_clean(at: AtHotel, edit tx: Tx, new: CleanCart) -> Created<Cart> {
+  item_ids = Set.of(new.lines.map(line => line.item_id))
+  if new.lines.is_empty() or item_ids.size < new.lines.size {
+    fail error.bad_request("A clean cart needs one line for each item that's in it.")
+  }
+
+  if not Set.of(holdings.stocked(edit tx, at).map(item => item.item_id)).has_all(item_ids) {
+    fail error.conflict("This hotel doesn't stock one of those items.", code: "not_stocked")
+  }
+
+  lines = new.lines.map(line => new_line(line.item_id, line.pieces)).sorted_by(line => line.item_id)
+  for line in lines { stock.check_pool_has(edit tx, line.item_id, line.pieces) }
+  Created(save(edit tx, at, none, lines))
+}
+
+fn new_line(item_id: Int, pieces: Int) -> Line { Line { item_id, first_pieces: pieces, pieces } }
+
+data StoredLine is Row { hotel_id: Int, cart_id: Int, line: Line }
+
+// A cart that wasn't weighed is a clean one.
+fn save(edit tx: Tx, at: AtHotel, weighed: DirtyCart?, take lines: List<Line>) -> Cart {
+  kind: Kind = if weighed is none { :clean } else { :dirty }
+  cart = row.required(tx.execute_one<Header>("""
+    insert into {access.carts(at)} (hotel_id, kind, damp_grams, occupied_rooms, recorded_by)
+    values ({at.hotel_id}, {kind}, {weighed?.damp_grams}, {weighed?.occupied_rooms}, {at.account_id})
+    returning *
+    """))
+
+  _ = tx.insert_all(
+    access.cart_lines(at),
+    lines.map(line => StoredLine { hotel_id: at.hotel_id, cart_id: cart.id, line }),
+  )
+
+  for line in lines { move_pieces(edit tx, at, kind, line.item_id, line.pieces) }
+  Cart { cart, lines }
+}
+
+fn move_pieces(edit tx: Tx, at: AtHotel, kind: Kind, item_id: Int, pieces: Int) {
+  match kind {
+    :dirty => stock.send_dirty(edit tx, at, item_id, pieces)
+    :clean => stock.receive_clean(edit tx, at, item_id, pieces)
+  }
+}
