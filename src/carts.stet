@@ -1,9 +1,11 @@
 // Carts of linen, which leave a hotel dirty by weight and come back clean by count.
 import error
+import format { Flat }
 import json { Json }
 import sql { Row }
-import server/db { Tx }
+import server/db { Page, Tx }
 import server/http { Created }
+import server/owned
 import server/row
 import server/verbs { Verbs }
 import ./access { AtHotel }
@@ -15,6 +17,8 @@ import ./units { SomePieces }
 pub fn add_routes(edit router: http.Router<Text>) {
   router.change("POST /hotels/:hotel/dirty-carts", record_dirty)
   router.change("POST /hotels/:hotel/clean-carts", record_clean)
+  router.query("GET /hotels/:hotel/carts", list_carts)
+  router.change("DELETE /hotels/:hotel/carts/:id", remove_cart)
 }
 
 pub type Kind = dirty | clean
@@ -32,7 +36,7 @@ data Header is Json, Row {
 
 // `first_pieces` is what the cart was recorded with, and `pieces` is what it's now thought to hold.
 data Line is Json, Row { item_id: Int, first_pieces: Int, pieces: Int }
-data Cart is Json { cart: Header, lines: List<Line> }
+data Cart is Json { header: Flat<Header>, lines: List<Line> }
 
 fn record_dirty(at: AtHotel, edit tx: Tx, new: DirtyCart) -> Created<Cart> {
   stocked = holdings.stocked(edit tx, at)
@@ -84,7 +88,7 @@ fn save(edit tx: Tx, at: AtHotel, weighed: DirtyCart?, take lines: List<Line>) -
   )
 
   for line in lines { move_pieces(edit tx, at, kind, line.item_id, line.pieces) }
-  Cart { cart, lines }
+  Cart { header: Flat(cart), lines }
 }
 
 fn move_pieces(edit tx: Tx, at: AtHotel, kind: Kind, item_id: Int, pieces: Int) {
@@ -92,4 +96,24 @@ fn move_pieces(edit tx: Tx, at: AtHotel, kind: Kind, item_id: Int, pieces: Int) 
     :dirty => stock.send_dirty(edit tx, at, item_id, pieces)
     :clean => stock.receive_clean(edit tx, at, item_id, pieces)
   }
+}
+
+fn list_carts(at: AtHotel, edit tx: Tx, paging: owned.Wanted<100>) -> Page<Cart> {
+  page = tx.page<Header>(access.carts(at), "id desc", paging.page())
+  carts = page.items.map(cart => Cart { header: Flat(cart), lines: lines_of(edit tx, at, cart.id) })
+  Page { items: carts, next: page.next }
+}
+
+fn lines_of(edit tx: Tx, at: AtHotel, cart_id: Int) -> List<Line> {
+  tx.all<Line>("select * from {access.cart_lines(at)} where cart_id = {cart_id} order by item_id")
+}
+
+// Takes back a cart that was entered by mistake.
+fn remove_cart(at: AtHotel, edit tx: Tx, id: Int) {
+  cart = error.found(tx.find<Header>(access.carts(at), id))
+  for line in lines_of(edit tx, at, id) {
+    move_pieces(edit tx, at, cart.kind, line.item_id, -line.pieces)
+  }
+
+  tx.delete(access.carts(at), cart)
 }

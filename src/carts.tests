@@ -56,3 +56,24 @@ test "a retry doesn't record a cart twice, even if a reply is lost" {
     expect harbor.held() == (5, 10)
   })
 }
+
+test "a hotel lists its own carts, and can take one back" {
+  with_server(() => {
+    _ = open_pool()
+    (harbor, summit) = (stocked_hotel("Harbor"), stocked_hotel("Summit"))
+    (clean, dirty) = (harbor.receive(200, 400).int_at("id"), harbor.send_rooms(30).int_at("id"))
+
+    newest = harbor.housekeeper.get("/hotels/1/carts?limit=1")
+    expect newest.text_at("items.0.kind") == "dirty" and newest.int_at("items.0.lines.size") == 2
+    next = harbor.housekeeper.get("/hotels/1/carts?after={newest.text_at("next")}")
+    expect next.int_at("items.0.lines.1.pieces") == 400
+
+    expect summit.housekeeper.get("/hotels/2/carts").int_at("items.size") == 0
+    expect summit.housekeeper.delete("/hotels/2/carts/{dirty}").status() == 404
+
+    expect harbor.housekeeper.delete("/hotels/1/carts/{dirty}").status() == 204
+    expect harbor.held() == (200, 400)
+    expect harbor.housekeeper.delete("/hotels/1/carts/{clean}").status() == 204
+    expect harbor.held() == (0, 0) and in_pool() == (1_000, 2_000)
+  })
+}
