@@ -1,0 +1,122 @@
+// Explains the difference between a hotel's books and its physical count.
+//
+// Pieces that the count doesn't find either left in dirty carts that were underestimated, or are
+// lost. The carts were weighed, so they can only have held so much. They're corrected as far as
+// their weight allows, and only what they can't have held is confirmed as missing. Pieces that the
+// count finds too many of are explained in the same way, in the other direction.
+import decimal
+import /src/units { Tolerance }
+
+// What's known of one item when it's counted.
+pub data Tally {
+  on_books: Int,
+  counted: Size,
+  in_carts: Size,         // as estimated, in the dirty carts since the last count
+  damp_centigrams: Size,  // of one piece
+  unpaid_loss: Size,      // confirmed by earlier counts, and not yet charged
+  is_first_count: Bool,
+}
+
+pub data Finding {
+  correction: Int,  // pieces to add to the carts' estimates, or if it's negative, to take off them
+  missing: Int,     // pieces that are confirmed lost, or if it's negative, that have turned up
+  brought_in: Int,  // pieces that the hotel had before its first count
+}
+
+fn Tally.shortfall(self) -> Int { @on_books - @counted }
+fn Tally.surplus(self) -> Int { max(-@shortfall(), 0) }
+
+fn Tally.brought_in(self) -> Int {
+  if @is_first_count { @surplus() } else { 0 }
+}
+
+// The correction that would explain the count if the carts had never been weighed. A surplus goes
+// against unpaid loss before it goes against the carts, so that a shelf which one count overlooked
+// and the next one found costs the hotel nothing.
+fn Tally.full_correction(self) -> Int {
+  turned_up = min(@surplus() - @brought_in(), @unpaid_loss)
+  max(@shortfall() + @brought_in() + turned_up, -@in_carts)
+}
+
+// `cart_grams` is what the dirty carts since the last count weighed together.
+pub fn findings(tallies: [Tally], cart_grams: Size, tolerance: Tolerance) -> List<Finding> {
+  claim result.size == tallies.size
+  claim every i in 0..tallies.size { is_sound(tallies[i], result[i]) }
+
+  // Nothing is confirmed lost if all that's short could have left in the carts.
+  claim if weight_with_shortfalls(tallies) <= cart_grams * (100 + tolerance) {
+    every finding in result { finding.missing <= 0 }
+  }
+
+  weight = tallies.sum(tally => (tally.in_carts + tally.full_correction()) * tally.damp_centigrams)
+  too_heavy = Refused.of(
+    weight - cart_grams * (100 + tolerance),
+    tallies.sum(tally => max(tally.full_correction(), 0) * tally.damp_centigrams),
+  )
+  too_light = Refused.of(
+    cart_grams * (100 - tolerance) - weight,
+    tallies.sum(tally => max(-tally.full_correction(), 0) * tally.damp_centigrams),
+  )
+
+  tallies.map(tally => tally.finding(too_heavy, too_light))
+}
+
+spec fn is_sound(tally: Tally, finding: Finding) -> Bool {
+  // The books end up at what was counted.
+  tally.on_books - finding.correction - finding.missing + finding.brought_in == tally.counted
+    // No more is confirmed lost than the count was short by.
+    and finding.missing <= max(tally.on_books - tally.counted, 0)
+    and tally.in_carts + finding.correction >= 0
+}
+
+spec fn weight_with_shortfalls(tallies: [Tally]) -> Int {
+  tallies.sum(
+    tally => (tally.in_carts + max(tally.on_books - tally.counted, 0)) * tally.damp_centigrams
+  )
+}
+
+// The fraction of the corrections in one direction that the carts' weight rules out.
+type Refused { part: Int, whole: Int } where 0 <= part <= whole and whole >= 1
+
+fn Refused.of(beyond_tolerance: Int, corrections_weight: Int) -> Refused {
+  whole = max(corrections_weight, 1)
+  Refused { part: beyond_tolerance.clamp(0, whole), whole }
+}
+
+fn Refused.pieces(self, corrected: Int, rounding: Round) -> Int {
+  require corrected >= 0
+
+  corrected.mul_div(@part, @whole, rounding) else never
+}
+
+// Each rounding is in the hotel's favor.
+fn Tally.finding(self, too_heavy: Refused, too_light: Refused) -> Finding {
+  claim is_sound(self, result)
+  claim if too_heavy.part == 0 { result.missing <= 0 }
+
+  full = @full_correction()
+  correction = if full >= 0 {
+    full - too_heavy.pieces(full, :floor)
+  } else {
+    full + too_light.pieces(-full, :ceiling)
+  }
+
+  brought_in = @brought_in()
+  Finding { correction, missing: @shortfall() + brought_in - correction, brought_in }
+}
+
+// One item in one dirty cart.
+pub data Load { cart_grams: Size, pieces: Size }
+
+// Returns each cart's new estimate. A correction is spread in proportion to the old estimates, or
+// by the carts' weights if the item wasn't thought to be in any of them.
+pub fn revised(loads: [Load], correction: Int) -> List<Int> {
+  // The carts gain or lose exactly the correction.
+  claim result.size == loads.size
+  claim result.sum() == loads.sum(load => load.pieces) + correction
+
+  estimated = loads.sum(load => load.pieces)
+  weights = loads.map(load => if estimated > 0 { load.pieces } else { load.cart_grams })
+  decimal.split_by_weights(estimated + correction, weights)
+    else panic("only carts that weighed something are corrected")
+}
