@@ -8,3 +8,7 @@ limits src/main.stet
   // One file says which rows a statement can reach. Plain SQL can reach any (stet doc POSTGRES).
   only src/access may use server/tables
   nobody may use db.unchecked
+
+  // Only these change how many pieces the pool has. So nothing that's done to a cart can.
+  only src/counts may use src/stock.add_at_hotel
+  only src/laundry may use src/stock.add_at_laundry

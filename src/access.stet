@@ -151,3 +151,25 @@ CartLines is tables.Shared {
 pub fn cart_lines(at: AtHotel) -> Writable<CartLines, Everyone> {
   CartLines.rows().restrict_to("hotel_id = {at.hotel_id}")
 }
+
+pub type Counts {}
+
+Counts is tables.Shared {
+  name = "hotel_count"
+  fixed = ["hotel_id"]
+}
+
+pub fn counts(at: AtHotel) -> Writable<Counts, Everyone> {
+  Counts.rows().restrict_to("hotel_id = {at.hotel_id}")
+}
+
+pub type CountLines {}
+
+CountLines is tables.Shared {
+  name = "count_line"
+  fixed = ["hotel_id"]
+}
+
+pub fn count_lines(at: AtHotel) -> Writable<CountLines, Everyone> {
+  CountLines.rows().restrict_to("hotel_id = {at.hotel_id}")
+}

@@ -30,6 +30,7 @@ data Header is Json, Row {
   kind: Kind,
   damp_grams: Int?,
   occupied_rooms: Int?,
+  count_id: Int?,  // the count that came after it. Until there is one, the cart is open.
   recorded_by: Int,
   recorded_at: Moment,
 }
@@ -111,6 +112,10 @@ fn lines_of(edit tx: Tx, at: AtHotel, cart_id: Int) -> List<Line> {
 // Takes back a cart that was entered by mistake.
 fn remove_cart(at: AtHotel, edit tx: Tx, id: Int) {
   cart = error.found(tx.find<Header>(access.carts(at), id))
+  if cart.count_id is not none {
+    fail error.conflict("A count has since taken this cart into account.", code: "counted")
+  }
+
   for line in lines_of(edit tx, at, id) {
     move_pieces(edit tx, at, cart.kind, line.item_id, -line.pieces)
   }

@@ -70,6 +70,7 @@ pub Migrations is db.Schema {
           par bigint not null,
           held bigint not null default 0,
           used bigint not null default 0,
+          missing bigint not null default 0,
           primary key (hotel_id, item_id));
         create index holding_by_item on holding (item_id)
         """,
@@ -114,6 +115,46 @@ pub Migrations is db.Schema {
           primary key (hotel_id, cart_id, item_id),
           foreign key (hotel_id, cart_id) references cart (hotel_id, id) on delete cascade,
           foreign key (hotel_id, item_id) references holding)
+        """,
+    ),
+    db.step(
+      "create_hotel_count",
+      """
+        create table hotel_count (
+          id bigserial primary key,
+          hotel_id bigint not null references hotel,
+          recorded_by bigint not null references account,
+          recorded_at timestamptz not null default now(),
+          unique (hotel_id, id));
+        create table count_line (
+          hotel_id bigint not null,
+          count_id bigint not null,
+          item_id bigint not null,
+          on_books bigint not null,
+          in_closets bigint not null,
+          in_use bigint not null,
+          correction bigint not null,
+          missing bigint not null,
+          brought_in bigint not null,
+          primary key (hotel_id, count_id, item_id),
+          foreign key (hotel_id, count_id) references hotel_count (hotel_id, id) on delete cascade,
+          foreign key (hotel_id, item_id) references holding,
+          constraint count_is_explained
+            check (on_books - correction - missing + brought_in = in_closets + in_use));
+        create index count_line_by_holding on count_line (hotel_id, item_id);
+        alter table cart
+          add count_id bigint,
+          add foreign key (hotel_id, count_id) references hotel_count (hotel_id, id);
+        create index cart_by_count on cart (hotel_id, count_id)
+        """,
+    ),
+    db_rules.always(
+      "only_counts_confirm_loss",
+      "holding",
+      """
+        missing = (
+          select coalesce(sum(count_line.missing), 0) from count_line
+          where count_line.hotel_id = holding.hotel_id and count_line.item_id = holding.item_id)
         """,
     ),
   ]

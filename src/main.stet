@@ -11,6 +11,7 @@ import server/http
 import ./access { Role }
 import ./accounts
 import ./carts
+import ./counts
 import ./database
 import ./holdings
 import ./hotels
@@ -24,6 +25,7 @@ fn add_routes(edit router: http.Router<Text>) {
   holdings.add_routes(edit router)
   laundry.add_routes(edit router)
   carts.add_routes(edit router)
+  counts.add_routes(edit router)
   router.health("/healthz", () => true)
 }
 

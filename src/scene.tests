@@ -103,3 +103,16 @@ pub fn Hotel.held(self) -> (Int, Int) {
 pub fn in_pool() -> (Int, Int) {
   (number("select in_pool from item where id = 1"), number("select in_pool from item where id = 2"))
 }
+
+// Counts that many of the first item, the second and so on, all of them in the closets.
+pub fn Hotel.count_items(self, pieces: [Int]) -> Reply {
+  lines = List.filled_by(pieces.size, i => {
+    json.object().put("item_id", i + 1).put("in_closets", pieces[i]).put("in_use", 0).finish()
+  })
+
+  @housekeeper.post("/hotels/{@id}/counts", "\{\"lines\":[{lines.join(",")}]}")
+}
+
+pub fn Hotel.count(self, sheet_count: Int, towel_count: Int) -> Reply {
+  @count_items([sheet_count, towel_count])
+}

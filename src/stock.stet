@@ -35,6 +35,16 @@ pub fn add_at_laundry(edit tx: Tx, item_id: Int, pieces: Int) {
     """)
 }
 
+// A hotel's count found that pieces are missing, or that it had brought some of its own.
+pub fn add_at_hotel(edit tx: Tx, at: AtHotel, item_id: Int, brought_in: Int, missing: Int) {
+  pieces = brought_in - missing
+  tx.must_change("update {access.items()} set in_pool = in_pool + {pieces} where id = {item_id}")
+  tx.must_change("""
+    update {access.holdings(at)} set held = held + {pieces}, missing = missing + {missing}
+    where item_id = {item_id}
+    """)
+}
+
 // One place's books rest on estimates, and may be behind what's really there. So the number that
 // someone has counted out is only refused if the whole pool doesn't have that many.
 pub fn check_pool_has(edit tx: Tx, item_id: Int, pieces: Int) {

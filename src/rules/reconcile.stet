@@ -5,6 +5,7 @@
 // their weight allows, and only what they can't have held is confirmed as missing. Pieces that the
 // count finds too many of are explained in the same way, in the other direction.
 import decimal
+import sql { Row }
 import /src/units { Tolerance }
 
 // What's known of one item when it's counted.
@@ -107,6 +108,7 @@ fn Tally.finding(self, too_heavy: Refused, too_light: Refused) -> Finding {
 
 // One item in one dirty cart.
 pub data Load { cart_grams: Size, pieces: Size }
+pub Load is Row
 
 // Returns each cart's new estimate. A correction is spread in proportion to the old estimates, or
 // by the carts' weights if the item wasn't thought to be in any of them.

@@ -1,0 +1,104 @@
+// A hotel's physical counts, which correct its carts and confirm its losses.
+import error
+import format { Flat }
+import json { Json }
+import sql { Row }
+import server/db { Tx }
+import server/http { Created }
+import server/row
+import server/verbs { Verbs }
+import ./access { AtHotel }
+import ./holdings
+import ./revisions
+import ./rules/estimate { Usage }
+import ./rules/reconcile { Tally }
+import ./stock
+import ./units { Pieces }
+
+pub fn add_routes(edit router: http.Router<Text>) {
+  router.change("POST /hotels/:hotel/counts", record_count)
+}
+
+// `in_use` is the rest of the hotel's linen: on beds, in bathrooms, or dirty and not yet in a cart.
+// It has no default, since a hotel that left it out would be charged for all of that.
+data Counted is Json { item_id: Int, in_closets: Pieces, in_use: Pieces }
+data NewCount is Json { lines: List<Counted> }
+
+data Header is Json, Row { id: Int, recorded_by: Int, recorded_at: Moment }
+
+data Line is Json, Row {
+  item_id: Int,
+  on_books: Int,
+  in_closets: Int,
+  in_use: Int,
+  correction: Int,
+  missing: Int,
+  brought_in: Int,
+}
+
+data Count is Json { header: Flat<Header>, lines: List<Line> }
+data StoredLine is Row { hotel_id: Int, count_id: Int, line: Line }
+
+fn record_count(at: AtHotel, edit tx: Tx, new: NewCount) -> Created<Count> {
+  lines = explain(edit tx, at, new.lines.sorted_by(line => line.item_id))
+  count = row.required(tx.execute_one<Header>("""
+    insert into {access.counts(at)} (hotel_id, recorded_by) values ({at.hotel_id}, {at.account_id})
+    returning *
+    """))
+
+  _ = tx.insert_all(
+    access.count_lines(at),
+    lines.map(line => StoredLine { hotel_id: at.hotel_id, count_id: count.id, line }),
+  )
+
+  for line in lines {
+    revisions.revise_open_carts(edit tx, at, line.item_id, line.correction)
+    stock.add_at_hotel(edit tx, at, line.item_id, line.brought_in, line.missing)
+  }
+
+  revisions.close_carts(edit tx, at, count.id)
+  Created(Count { header: Flat(count), lines })
+}
+
+data Books is Row { item_id: Int, usage: Usage, held: Int, unpaid_loss: Size, is_first_count: Bool }
+
+// Sets what was counted, in order of item, against the hotel's books.
+fn explain(edit tx: Tx, at: AtHotel, counted: [Counted]) -> List<Line> {
+  books = tx.all<Books>("""
+    select item_id, per_room, dry_grams, damp_percent, held, greatest(missing, 0) as unpaid_loss,
+      not exists (select 1 from {access.count_lines(at)} where count_line.item_id = holding.item_id)
+        as is_first_count
+    from {access.holdings(at)} join {access.items()} on item.id = item_id order by item_id
+    """)
+
+  // The items share the carts' weight, so one can't be explained without the others.
+  if counted.is_empty() or counted.map(line => line.item_id) != books.map(item => item.item_id) {
+    fail error.conflict(
+      "A count needs one line for each item that the hotel stocks, and no others.",
+      code: "incomplete_count",
+    )
+  }
+
+  in_carts = revisions.open_pieces(edit tx, at)
+  tallies = List.filled_by(books.size, i => Tally {
+    on_books: books[i].held,
+    counted: counted[i].in_closets + counted[i].in_use,
+    in_carts: in_carts.get(books[i].item_id) else 0,
+    damp_centigrams: books[i].usage.damp_centigrams(),
+    unpaid_loss: books[i].unpaid_loss,
+    is_first_count: books[i].is_first_count,
+  })
+
+  findings =
+    reconcile.findings(tallies, revisions.open_grams(edit tx, at), holdings.tolerance(edit tx, at))
+
+  List.filled_by(books.size, i => Line {
+    item_id: books[i].item_id,
+    on_books: books[i].held,
+    in_closets: counted[i].in_closets,
+    in_use: counted[i].in_use,
+    correction: findings[i].correction,
+    missing: findings[i].missing,
+    brought_in: findings[i].brought_in,
+  })
+}

@@ -1,0 +1,77 @@
+import keys
+import server/scenarios
+import ./scene { Hotel, admin, in_pool, open_pool, stocked_hotel, with_server }
+
+with scenarios, Keys, keys.KeyChecks = scene.fake_keys()
+
+// It got 200 sheets and 400 towels, and has sent half of them back in two carts, of 200 kg in all.
+fn busy_hotel() -> Hotel {
+  _ = open_pool()
+  hotel = stocked_hotel("Harbor")
+  _ = hotel.count(0, 0)
+  for reply in [hotel.receive(200, 400), hotel.send_rooms(25), hotel.send_rooms(75)] {
+    expect reply.status() == 201
+  }
+
+  hotel
+}
+
+// What its two newest carts are thought to hold, of the item at that position.
+fn Hotel.in_last_carts(self, position: Int) -> (Int, Int) {
+  reply = @housekeeper.get("/hotels/{@id}/carts")
+  (reply.int_at("items.1.lines.{position}.pieces"), reply.int_at("items.0.lines.{position}.pieces"))
+}
+
+test "a count revises the carts' estimates, and that leaves the pool's total alone" {
+  with_server(() => {
+    harbor = busy_hotel()
+    count = harbor.count(104, 180)
+    expect count.int_at("lines.0.correction") == -4 and count.int_at("lines.1.correction") == 20
+    expect harbor.in_last_carts(0) == (24, 72) and harbor.in_last_carts(1) == (55, 165)
+    expect harbor.held() == (104, 180)
+    expect in_pool() == (1_000, 2_000)
+  })
+}
+
+test "a count confirms the loss of what the carts can't have held" {
+  with_server(() => {
+    harbor = busy_hotel()
+    expect harbor.count(100, 150).int_at("lines.1.missing") == 30
+    expect harbor.held() == (100, 150) and in_pool() == (1_000, 1_970)
+
+    // Those carts are closed, so they can't explain a second shortfall, or be taken back.
+    expect harbor.count(100, 145).int_at("lines.1.missing") == 5
+    expect harbor.housekeeper.delete("/hotels/1/carts/2").text_at("code") == "counted"
+
+    expect harbor.count(100, 180).int_at("lines.1.missing") == -35
+    expect in_pool() == (1_000, 2_000)
+  })
+}
+
+test "a hotel's first count brings its own linen into the pool" {
+  with_server(() => {
+    _ = open_pool()
+    harbor = stocked_hotel("Harbor")
+    body = `{"lines":[{"item_id":2,"in_closets":0,"in_use":0},{"item_id":1,"in_closets":70,"in_use":30}]}`
+    expect harbor.housekeeper.post("/hotels/1/counts", body).int_at("lines.0.brought_in") == 100
+    expect in_pool() == (1_100, 2_000)
+
+    // That earns it no credit.
+    expect harbor.count(90, 0).int_at("lines.0.missing") == 10
+  })
+}
+
+test "a count has to cover every item, even one that's newer than the carts" {
+  with_server(() => {
+    harbor = busy_hotel()
+    _ = admin().post("/items", `{"name":"Mat","dry_grams":500,"rated_washes":90,"laundry_par":0}`)
+    _ = admin().put("/hotels/1/items/3", `{"per_room":0,"damp_percent":0,"par":10}`)
+    _ = admin().post("/laundry/counts", scene.pieces_of(3, 10))
+    _ = admin().post("/hotels/1/clean-carts", `{"lines":[{"item_id":3,"pieces":10}]}`)
+    expect harbor.count(100, 200).text_at("code") == "incomplete_count"
+
+    count = harbor.count_items([100, 200, 6])
+    expect count.int_at("lines.2.correction") == 4
+    expect harbor.housekeeper.get("/hotels/1/carts").int_at("items.1.lines.2.pieces") == 3
+  })
+}
