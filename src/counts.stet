@@ -3,11 +3,12 @@ import error
 import format { Flat }
 import json { Json }
 import sql { Row }
-import server/db { Tx }
+import server/db { Page, Tx }
 import server/http { Created }
+import server/owned
 import server/row
 import server/verbs { Verbs }
-import ./access { AtHotel }
+import ./access { AtHotel, Controller }
 import ./holdings
 import ./revisions
 import ./rules/estimate { Usage }
@@ -17,6 +18,8 @@ import ./units { Pieces }
 
 pub fn add_routes(edit router: http.Router<Text>) {
   router.change("POST /hotels/:hotel/counts", record_count)
+  router.query("GET /hotels/:hotel/counts", list_counts)
+  router.change("DELETE /hotels/:hotel/counts/:id", remove_count)
 }
 
 // `in_use` is the rest of the hotel's linen: on beds, in bathrooms, or dirty and not yet in a cart.
@@ -101,4 +104,35 @@ fn explain(edit tx: Tx, at: AtHotel, counted: [Counted]) -> List<Line> {
     missing: findings[i].missing,
     brought_in: findings[i].brought_in,
   })
+}
+
+fn list_counts(at: AtHotel, edit tx: Tx, paging: owned.Wanted<100>) -> Page<Count> {
+  page = tx.page<Header>(access.counts(at), "id desc", paging.page())
+  counts =
+    page.items.map(count => Count { header: Flat(count), lines: lines_of(edit tx, at, count.id) })
+  Page { items: counts, next: page.next }
+}
+
+fn lines_of(edit tx: Tx, at: AtHotel, count_id: Int) -> List<Line> {
+  tx.all<Line>(
+    "select * from {access.count_lines(at)} where count_id = {count_id} order by item_id"
+  )
+}
+
+// Takes back a count that was a mistake, with all that it did. A hotel can't do that itself, since
+// a count is the evidence of its losses.
+fn remove_count(controller: Controller, edit tx: Tx, hotel: Int, id: Int) {
+  at = access.controller_at(controller, edit tx, hotel)
+  count = error.found(tx.find<Header>(access.counts(at), id))
+  if tx.one<Int>("select id from {access.counts(at)} where id > {id} limit 1") is not none {
+    fail error.conflict("Only a hotel's latest count can be taken back.", code: "not_latest")
+  }
+
+  for line in lines_of(edit tx, at, id) {
+    stock.send_dirty(edit tx, at, line.item_id, -line.correction)
+    stock.add_at_hotel(edit tx, at, line.item_id, -line.brought_in, -line.missing)
+  }
+
+  revisions.reopen_carts(edit tx, at, id)
+  tx.delete(access.counts(at), count)
 }

@@ -1,4 +1,5 @@
 import keys
+import tasks
 import server/scenarios
 import ./scene { Hotel, admin, in_pool, open_pool, stocked_hotel, with_server }
 
@@ -73,5 +74,31 @@ test "a count has to cover every item, even one that's newer than the carts" {
     count = harbor.count_items([100, 200, 6])
     expect count.int_at("lines.2.correction") == 4
     expect harbor.housekeeper.get("/hotels/1/carts").int_at("items.1.lines.2.pieces") == 3
+  })
+}
+
+test "a controller takes back the latest count, with all that it did" {
+  with_server(() => {
+    harbor = busy_hotel()
+    carts = harbor.housekeeper.get("/hotels/1/carts").body
+    typo = harbor.count(100, 20).int_at("id")
+    expect harbor.housekeeper.get("/hotels/1/counts").int_at("items.0.lines.1.missing") == 160
+
+    expect harbor.housekeeper.delete("/hotels/1/counts/{typo}").status() == 403
+    expect admin().delete("/hotels/1/counts/1").text_at("code") == "not_latest"
+    expect admin().delete("/hotels/1/counts/{typo}").status() == 204
+
+    expect harbor.housekeeper.get("/hotels/1/carts").body == carts
+    expect harbor.held() == (100, 200) and in_pool() == (1_000, 2_000)
+    expect scene.number("select at_laundry from item where id = 2") == 1_800
+    expect harbor.count(100, 150).int_at("lines.1.missing") == 30
+  })
+}
+
+test "two housekeepers who send the same count at once confirm its loss only once" {
+  with_server(() => {
+    harbor = busy_hotel()
+    missing = tasks.map_index(2, _ => harbor.count(100, 150).int_at("lines.1.missing"))
+    expect missing.sorted() == [0, 30] and in_pool() == (1_000, 1_970)
   })
 }

@@ -58,3 +58,13 @@ pub fn revise_open_carts(edit tx: Tx, at: AtHotel, item_id: Int, correction: Int
 pub fn close_carts(edit tx: Tx, at: AtHotel, count_id: Int) {
   tx.execute("update {access.carts(at)} set count_id = {count_id} where count_id is null")
 }
+
+// Gives the carts that a count closed their first estimates again.
+pub fn reopen_carts(edit tx: Tx, at: AtHotel, count_id: Int) {
+  tx.execute("""
+    update {access.cart_lines(at)} set pieces = first_pieces
+    where cart_id in (select cart.id from {access.carts(at)} where cart.count_id = {count_id})
+    """)
+
+  tx.execute("update {access.carts(at)} set count_id = null where count_id = {count_id}")
+}
