@@ -11,4 +11,4 @@ limits src/main.stet
 
   // Only these change how many pieces the pool has. So nothing that's done to a cart can.
   only src/counts may use src/stock.add_at_hotel
-  only src/laundry may use src/stock.add_at_laundry
+  only src/laundry, src/purchases may use src/stock.add_at_laundry

@@ -117,6 +117,11 @@ LaundryRecords is tables.Shared { name = "laundry_record" }
 
 pub fn laundry_records(_: Launderer) -> Writable<LaundryRecords, Everyone> { LaundryRecords.rows() }
 
+pub type Purchases {}
+Purchases is tables.Shared { name = "purchase" }
+
+pub fn purchases(_: Controller) -> Writable<Purchases, Everyone> { Purchases.rows() }
+
 // ## A hotel's tables
 
 pub type Holdings {}

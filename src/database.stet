@@ -157,5 +157,18 @@ pub Migrations is db.Schema {
           where count_line.hotel_id = holding.hotel_id and count_line.item_id = holding.item_id)
         """,
     ),
+    db.step(
+      "create_purchase",
+      """
+        create table purchase (
+          id bigserial primary key,
+          item_id bigint not null references item,
+          pieces bigint not null check (pieces > 0),
+          cost numeric(18, 2) not null check (cost > 0),
+          recorded_by bigint not null references account,
+          recorded_at timestamptz not null default now());
+        create index purchase_by_item on purchase (item_id, id)
+        """,
+    ),
   ]
 }

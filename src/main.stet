@@ -17,6 +17,7 @@ import ./holdings
 import ./hotels
 import ./items
 import ./laundry
+import ./purchases
 
 fn add_routes(edit router: http.Router<Text>) {
   items.add_routes(edit router)
@@ -26,6 +27,7 @@ fn add_routes(edit router: http.Router<Text>) {
   laundry.add_routes(edit router)
   carts.add_routes(edit router)
   counts.add_routes(edit router)
+  purchases.add_routes(edit router)
   router.health("/healthz", () => true)
 }
 

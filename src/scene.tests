@@ -116,3 +116,7 @@ pub fn Hotel.count_items(self, pieces: [Int]) -> Reply {
 pub fn Hotel.count(self, sheet_count: Int, towel_count: Int) -> Reply {
   @count_items([sheet_count, towel_count])
 }
+
+pub fn buy(item: Int, pieces: Int, cost: Str) -> Reply {
+  admin().post("/purchases", "\{\"item_id\":{item},\"pieces\":{pieces},\"cost\":{cost}}")
+}

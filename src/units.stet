@@ -20,3 +20,7 @@ pub type Dampness = Int where 0 <= it <= 300
 // The linen in one cart, without the cart itself.
 pub type CartGrams = Int where 1 <= it <= 1_000_000
 pub type Rooms = Int where 0 <= it <= 10_000
+
+// In the one currency that the pool uses.
+pub type Money = Decimal(2)
+pub type Cost = Money where 0.01 <= it <= 1_000_000_000

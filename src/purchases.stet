@@ -1,0 +1,50 @@
+// Replacements that the pool has bought. They arrive at the laundry.
+import error
+import json { Json }
+import sql { Row }
+import server/db { Page, Tx }
+import server/http { Created }
+import server/owned
+import server/row
+import server/verbs { Verbs }
+import ./access { Controller }
+import ./stock
+import ./units { Cost, Money, SomePieces }
+
+pub fn add_routes(edit router: http.Router<Text>) {
+  router.change("POST /purchases", record_purchase)
+  router.read("GET /purchases", list_purchases)
+  router.change("DELETE /purchases/:id", remove_purchase)
+}
+
+// `cost` is for all of the pieces.
+data NewPurchase is Json { item_id: Int, pieces: SomePieces, cost: Cost }
+
+data Purchase is Json, Row {
+  id: Int,
+  item_id: Int,
+  pieces: Int,
+  cost: Money,
+  recorded_by: Int,
+  recorded_at: Moment,
+}
+
+fn record_purchase(controller: Controller, edit tx: Tx, new: NewPurchase) -> Created<Purchase> {
+  stock.add_at_laundry(edit tx, new.item_id, new.pieces)
+  Created(row.required(tx.execute_one<Purchase>("""
+    insert into {access.purchases(controller)} (item_id, pieces, cost, recorded_by)
+    values ({new.item_id}, {new.pieces}, {new.cost}, {access.account_number(controller.id)})
+    returning *
+    """)))
+}
+
+fn list_purchases(controller: Controller, paging: owned.Wanted<100>) -> Page<Purchase> {
+  db.page<Purchase>(access.purchases(controller), "id desc", paging.page())
+}
+
+// Takes back a purchase that was entered by mistake.
+fn remove_purchase(controller: Controller, edit tx: Tx, id: Int) {
+  purchase = error.found(tx.find<Purchase>(access.purchases(controller), id))
+  stock.add_at_laundry(edit tx, purchase.item_id, -purchase.pieces)
+  tx.delete(access.purchases(controller), purchase)
+}
