@@ -6,7 +6,9 @@
   far as their weight allows, within a tolerance that a controller sets for each hotel. Only the
   rest is a loss. So a hotel that loses less than its tolerance is never charged for it.
 - **What is the cost being shared?** We take it to be what the pool paid for replacements.
-- **What is use?** We take it to be the pieces that a hotel sent away dirty, as corrected by counts.
+- **What is use?** We take it to be the pieces that a hotel sent away dirty, as corrected by counts,
+  in the last 365 days. That's about a piece's life, and it keeps a bill from depending on who
+  happened to send a cart since the last one.
 - **Who pays for linen that vanishes at the laundry?** We treat it as ordinary wear.
 - **Whom do controllers work for?** We take them to work for the pool, so each sees every hotel.
 

@@ -135,6 +135,8 @@ pub fn holdings(at: AtHotel) -> Writable<Holdings, Everyone> {
   Holdings.rows().restrict_to("hotel_id = {at.hotel_id}")
 }
 
+pub fn all_holdings(_: Controller) -> Writable<Holdings, Everyone> { Holdings.rows() }
+
 pub type Carts {}
 
 Carts is tables.Shared {
@@ -146,6 +148,8 @@ pub fn carts(at: AtHotel) -> Writable<Carts, Everyone> {
   Carts.rows().restrict_to("hotel_id = {at.hotel_id}")
 }
 
+pub fn all_carts(_: Controller) -> sql.Rows<Carts> { Carts.rows().read_only() }
+
 pub type CartLines {}
 
 CartLines is tables.Shared {
@@ -156,6 +160,8 @@ CartLines is tables.Shared {
 pub fn cart_lines(at: AtHotel) -> Writable<CartLines, Everyone> {
   CartLines.rows().restrict_to("hotel_id = {at.hotel_id}")
 }
+
+pub fn all_cart_lines(_: Controller) -> sql.Rows<CartLines> { CartLines.rows().read_only() }
 
 pub type Counts {}
 

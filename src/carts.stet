@@ -8,7 +8,7 @@ import server/http { Created }
 import server/owned
 import server/row
 import server/verbs { Verbs }
-import ./access { AtHotel }
+import ./access { AtHotel, Controller }
 import ./holdings
 import ./rules/estimate { DirtyCart }
 import ./stock
@@ -94,8 +94,8 @@ fn save(edit tx: Tx, at: AtHotel, weighed: DirtyCart?, take lines: List<Line>) -
 
 fn move_pieces(edit tx: Tx, at: AtHotel, kind: Kind, item_id: Int, pieces: Int) {
   match kind {
-    :dirty => stock.send_dirty(edit tx, at, item_id, pieces)
-    :clean => stock.receive_clean(edit tx, at, item_id, pieces)
+    :dirty => stock.move_to_laundry(edit tx, at, item_id, pieces)
+    :clean => stock.move_to_laundry(edit tx, at, item_id, -pieces)
   }
 }
 
@@ -121,4 +121,18 @@ fn remove_cart(at: AtHotel, edit tx: Tx, id: Int) {
   }
 
   tx.delete(access.carts(at), cart)
+}
+
+pub data Use { hotel_id: Int, item_id: Int, used: Int }
+pub Use is Row
+
+// How many pieces of each item each hotel has sent away dirty, in the period that ends now.
+pub fn use_over(controller: Controller, period: Duration) -> sql.Rows<Use> {
+  """
+    select cart.hotel_id, item_id, sum(pieces)::bigint as used
+    from {access.all_carts(controller)} join {access.all_cart_lines(controller)}
+      on cart_line.hotel_id = cart.hotel_id and cart_id = cart.id
+    where kind = {Kind.dirty} and recorded_at > now() - {period}
+    group by cart.hotel_id, item_id
+    """
 }

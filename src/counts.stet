@@ -68,7 +68,8 @@ data Books is Row { item_id: Int, usage: Usage, held: Int, unpaid_loss: Size, is
 // Sets what was counted, in order of item, against the hotel's books.
 fn explain(edit tx: Tx, at: AtHotel, counted: [Counted]) -> List<Line> {
   books = tx.all<Books>("""
-    select item_id, per_room, dry_grams, damp_percent, held, greatest(missing, 0) as unpaid_loss,
+    select item_id, per_room, dry_grams, damp_percent, held,
+      greatest(missing - charged_for, 0) as unpaid_loss,
       not exists (select 1 from {access.count_lines(at)} where count_line.item_id = holding.item_id)
         as is_first_count
     from {access.holdings(at)} join {access.items()} on item.id = item_id order by item_id
@@ -129,7 +130,7 @@ fn remove_count(controller: Controller, edit tx: Tx, hotel: Int, id: Int) {
   }
 
   for line in lines_of(edit tx, at, id) {
-    stock.send_dirty(edit tx, at, line.item_id, -line.correction)
+    stock.move_to_laundry(edit tx, at, line.item_id, -line.correction)
     stock.add_at_hotel(edit tx, at, line.item_id, -line.brought_in, -line.missing)
   }
 

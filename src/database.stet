@@ -69,8 +69,8 @@ pub Migrations is db.Schema {
           damp_percent bigint not null,
           par bigint not null,
           held bigint not null default 0,
-          used bigint not null default 0,
           missing bigint not null default 0,
+          charged_for bigint not null default 0,
           primary key (hotel_id, item_id));
         create index holding_by_item on holding (item_id)
         """,
@@ -106,6 +106,7 @@ pub Migrations is db.Schema {
           recorded_at timestamptz not null default now(),
           unique (hotel_id, id),
           constraint dirty_cart_is_weighed check ((kind = 'dirty') = (damp_grams is not null)));
+        create index cart_by_time on cart (recorded_at);
         create table cart_line (
           hotel_id bigint not null,
           cart_id bigint not null,

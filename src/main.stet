@@ -18,6 +18,7 @@ import ./hotels
 import ./items
 import ./laundry
 import ./purchases
+import ./settlements
 
 fn add_routes(edit router: http.Router<Text>) {
   items.add_routes(edit router)
@@ -28,6 +29,7 @@ fn add_routes(edit router: http.Router<Text>) {
   carts.add_routes(edit router)
   counts.add_routes(edit router)
   purchases.add_routes(edit router)
+  settlements.add_routes(edit router)
   router.health("/healthz", () => true)
 }
 

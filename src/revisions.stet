@@ -51,7 +51,7 @@ pub fn revise_open_carts(edit tx: Tx, at: AtHotel, item_id: Int, correction: Int
     on conflict (hotel_id, cart_id, item_id) do update set pieces = excluded.pieces
     """)
 
-  stock.send_dirty(edit tx, at, item_id, correction)
+  stock.move_to_laundry(edit tx, at, item_id, correction)
 }
 
 // Later counts leave these carts alone.

@@ -4,21 +4,9 @@ import error
 import server/db { Tx }
 import ./access { AtHotel }
 
-// Dirty pieces leave a hotel for the laundry, which is what counts as use. A negative number takes
-// some of that back.
-pub fn send_dirty(edit tx: Tx, at: AtHotel, item_id: Int, pieces: Int) {
-  move_to_laundry(edit tx, at, item_id, pieces)
-  tx.must_change(
-    "update {access.holdings(at)} set used = used + {pieces} where item_id = {item_id}"
-  )
-}
-
-pub fn receive_clean(edit tx: Tx, at: AtHotel, item_id: Int, pieces: Int) {
-  move_to_laundry(edit tx, at, item_id, -pieces)
-}
-
-// This leaves `in_pool` alone, and the database refuses books whose places don't add up to it.
-fn move_to_laundry(edit tx: Tx, at: AtHotel, item_id: Int, pieces: Int) {
+// Pieces go from a hotel to the laundry, or the other way if `pieces` is negative. This leaves
+// `in_pool` alone, and the database refuses books whose places don't add up to that.
+pub fn move_to_laundry(edit tx: Tx, at: AtHotel, item_id: Int, pieces: Int) {
   tx.must_change(
     "update {access.items()} set at_laundry = at_laundry + {pieces} where id = {item_id}"
   )

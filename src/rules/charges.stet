@@ -3,11 +3,14 @@
 // The pieces that were bought first replace confirmed losses, and the hotel that lost a piece pays
 // what a new one cost. The rest replace ordinary wear, and are paid for in proportion to use.
 import decimal
+import sql { Row }
 
 pub data Party {
   used: Size,         // pieces that it sent away dirty
   unpaid_loss: Size,  // pieces that counts confirmed as lost, and that it hasn't been charged for
 }
+
+pub Party is Row
 
 pub data Charge { wear_cents: Int, loss_cents: Int, lost_pieces: Int }
 
