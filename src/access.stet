@@ -122,6 +122,21 @@ Purchases is tables.Shared { name = "purchase" }
 
 pub fn purchases(_: Controller) -> Writable<Purchases, Everyone> { Purchases.rows() }
 
+pub type Settlements {}
+Settlements is tables.Shared { name = "settlement" }
+
+pub fn settlements(_: Controller) -> Writable<Settlements, Everyone> { Settlements.rows() }
+
+pub type SettledItems {}
+SettledItems is tables.Shared { name = "settled_item" }
+
+pub fn settled_items(_: Controller) -> Writable<SettledItems, Everyone> { SettledItems.rows() }
+
+pub type Charges {}
+Charges is tables.Shared { name = "charge" }
+
+pub fn charges(_: Controller) -> Writable<Charges, Everyone> { Charges.rows() }
+
 // ## A hotel's tables
 
 pub type Holdings {}

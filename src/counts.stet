@@ -129,6 +129,13 @@ fn remove_count(controller: Controller, edit tx: Tx, hotel: Int, id: Int) {
     fail error.conflict("Only a hotel's latest count can be taken back.", code: "not_latest")
   }
 
+  if backs_a_charge(edit tx, at, id) {
+    fail error.conflict(
+      "The hotel has been charged for a loss that this count confirmed.",
+      code: "settled",
+    )
+  }
+
   for line in lines_of(edit tx, at, id) {
     stock.move_to_laundry(edit tx, at, line.item_id, -line.correction)
     stock.add_at_hotel(edit tx, at, line.item_id, -line.brought_in, -line.missing)
@@ -136,4 +143,15 @@ fn remove_count(controller: Controller, edit tx: Tx, hotel: Int, id: Int) {
 
   revisions.reopen_carts(edit tx, at, id)
   tx.delete(access.counts(at), count)
+}
+
+// Whether the hotel has paid for pieces that, without this count, no count would have confirmed.
+fn backs_a_charge(edit tx: Tx, at: AtHotel, count_id: Int) -> Bool {
+  tx.one<Int>("""
+    select item_id from {access.count_lines(at)} join {access.holdings(at)} using (item_id)
+    where count_id = {count_id} and count_line.missing > 0 and charged_for > 0
+      and holding.missing - count_line.missing < charged_for
+    limit 1
+    """)
+    is not none
 }

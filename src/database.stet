@@ -171,5 +171,69 @@ pub Migrations is db.Schema {
         create index purchase_by_item on purchase (item_id, id)
         """,
     ),
+    db.step(
+      "create_settlement",
+      """
+        create table settlement (
+          id bigserial primary key,
+          recorded_by bigint not null references account,
+          recorded_at timestamptz not null default now());
+        create table settled_item (
+          settlement_id bigint not null references settlement,
+          item_id bigint not null references item,
+          pieces bigint not null,
+          cost numeric(18, 2) not null check (cost > 0),
+          primary key (settlement_id, item_id));
+        create table charge (
+          settlement_id bigint not null,
+          item_id bigint not null,
+          hotel_id bigint not null,
+          used bigint not null,
+          lost_pieces bigint not null check (lost_pieces >= 0),
+          wear numeric(18, 2) not null check (wear >= 0),
+          loss numeric(18, 2) not null check (loss >= 0),
+          primary key (settlement_id, item_id, hotel_id),
+          foreign key (settlement_id, item_id) references settled_item,
+          foreign key (hotel_id, item_id) references holding,
+          constraint wear_needs_use check (wear = 0 or used > 0),
+          constraint loss_needs_pieces check (loss = 0 or lost_pieces > 0));
+        create index charge_by_holding on charge (hotel_id, item_id);
+        alter table purchase
+          add settlement_id bigint,
+          add foreign key (settlement_id, item_id) references settled_item;
+        create index purchase_by_settlement on purchase (settlement_id, item_id)
+        """,
+    ),
+    db_rules.always(
+      "charges_add_up",
+      "settled_item",
+      """
+        cost = (
+          select sum(charge.wear + charge.loss) from charge
+          where charge.settlement_id = settled_item.settlement_id
+            and charge.item_id = settled_item.item_id)
+        and cost = (
+          select sum(purchase.cost) from purchase
+          where purchase.settlement_id = settled_item.settlement_id
+            and purchase.item_id = settled_item.item_id)
+        """,
+    ),
+    db_rules.always(
+      "lost_pieces_are_charged_once",
+      "holding",
+      """
+        charged_for = (
+          select coalesce(sum(charge.lost_pieces), 0) from charge
+          where charge.hotel_id = holding.hotel_id and charge.item_id = holding.item_id)
+        """,
+    ),
+    // `missing` can fall below `charged_for` later, when pieces turn up.
+    db_rules.on_update(
+      "only_confirmed_loss_is_charged",
+      "holding",
+      "new.charged_for <= old.charged_for or new.charged_for <= new.missing",
+    ),
+    db_rules.on_update("charge_is_final", "charge", "false"),
+    db_rules.on_update("purchase_is_settled_once", "purchase", "old.settlement_id is null"),
   ]
 }

@@ -25,6 +25,7 @@ data Purchase is Json, Row {
   item_id: Int,
   pieces: Int,
   cost: Money,
+  settlement_id: Int?,
   recorded_by: Int,
   recorded_at: Moment,
 }
@@ -45,6 +46,10 @@ fn list_purchases(controller: Controller, paging: owned.Wanted<100>) -> Page<Pur
 // Takes back a purchase that was entered by mistake.
 fn remove_purchase(controller: Controller, edit tx: Tx, id: Int) {
   purchase = error.found(tx.find<Purchase>(access.purchases(controller), id))
+  if purchase.settlement_id is not none {
+    fail error.conflict("The hotels have been charged for this purchase.", code: "settled")
+  }
+
   stock.add_at_laundry(edit tx, purchase.item_id, -purchase.pieces)
   tx.delete(access.purchases(controller), purchase)
 }

@@ -1,4 +1,5 @@
 import keys
+import tasks
 import server/scenarios { Reply, day, kill, start, wait }
 import ./scene { Hotel, admin, buy, open_pool, sheets, stocked_hotel, towels, with_server }
 
@@ -54,5 +55,64 @@ test "use counts for a year, and a purchase waits until somebody has used its it
 
     _ = summit.send_rooms(1)
     expect bills(draft()) == ["0.00 + 0.00", "400.00 + 0.00"]
+  })
+}
+
+fn settle_up() -> Reply { admin().post("/settlements", "") }
+
+test "a settlement charges what the draft said, once, and is final" {
+  with_server(() => {
+    (_, summit) = two_hotels()
+    count = summit.count(175, 325).int_at("id")
+    _ = buy(towels, 100, "400")
+    drafted = draft()
+
+    settled = settle_up()
+    expect settled.status() == 201 and settled.json_at("charges") == drafted.json_at("charges")
+    expect admin().get("/settlements/1").body == settled.body
+    expect admin().get("/settlements").int_at("items.0.id") == 1
+    expect admin().get("/settlements/2").status() == 404
+
+    expect settle_up().text_at("code") == "nothing_to_settle"
+    expect admin().delete("/purchases/1").text_at("code") == "settled"
+    expect admin().delete("/hotels/2/counts/{count}").text_at("code") == "settled"
+
+    // The 20 towels have been paid for.
+    _ = buy(towels, 10, "41")
+    expect bills(settle_up()) == ["30.00 + 0.00", "11.00 + 0.00"]
+  })
+}
+
+test "a loss that's larger than a purchase is charged over several" {
+  with_server(() => {
+    (_, summit) = two_hotels()
+    _ = summit.count(175, 325)
+    _ = buy(towels, 15, "60")
+    expect bills(settle_up()) == ["0.00 + 0.00", "0.00 + 60.00"]
+    _ = buy(towels, 15, "61.50")
+    expect bills(settle_up()) == ["30.00 + 0.00", "11.00 + 20.50"]
+  })
+}
+
+test "pieces that turn up after they were paid for are set against the next loss" {
+  with_server(() => {
+    (_, summit) = two_hotels()
+    _ = summit.count(175, 325)
+    _ = buy(towels, 20, "80")
+    _ = settle_up()
+
+    expect summit.count(175, 345).int_at("lines.1.missing") == -20
+    expect summit.count(175, 320).int_at("lines.1.missing") == 25
+    _ = buy(towels, 100, "400")
+    expect settle_up().int_at("charges.1.lost_pieces") == 5
+  })
+}
+
+test "when two controllers settle at once, the hotels are charged once" {
+  with_server(() => {
+    _ = two_hotels()
+    _ = buy(towels, 100, "400")
+    expect tasks.map_index(2, _ => settle_up().status()).sorted() == [201, 409]
+    expect scene.number("select sum(wear + loss)::int from charge") == 400
   })
 }

@@ -57,7 +57,8 @@ data Payer is Row { item_id: Int, hotel_id: Int, party: Party }
 pub fn draft(controller: Controller, edit tx: Tx) -> Statement {
   unsettled = tx.all<Bought>("""
     select item_id, sum(pieces)::bigint as pieces, sum(cost) as cost
-    from {access.purchases(controller)} group by item_id order by item_id
+    from {access.purchases(controller)} where settlement_id is null
+    group by item_id order by item_id
     """)
 
   all_payers = tx.all<Payer>("""
