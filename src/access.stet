@@ -117,6 +117,10 @@ LaundryRecords is tables.Shared { name = "laundry_record" }
 
 pub fn laundry_records(_: Launderer) -> Writable<LaundryRecords, Everyone> { LaundryRecords.rows() }
 
+pub fn all_laundry_records(_: Controller) -> sql.Rows<LaundryRecords> {
+  LaundryRecords.rows().read_only()
+}
+
 pub type Purchases {}
 Purchases is tables.Shared { name = "purchase" }
 

@@ -10,6 +10,7 @@ import server/db { Db }
 import server/http
 import ./access { Role }
 import ./accounts
+import ./buying
 import ./carts
 import ./counts
 import ./database
@@ -30,6 +31,7 @@ fn add_routes(edit router: http.Router<Text>) {
   counts.add_routes(edit router)
   purchases.add_routes(edit router)
   settlements.add_routes(edit router)
+  buying.add_routes(edit router)
   router.health("/healthz", () => true)
 }
 

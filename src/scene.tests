@@ -4,7 +4,7 @@ import json
 import keys { FakeKeys }
 import sql
 import server/db { Schema }
-import server/scenarios { Reply, TestClient, as_user }
+import server/scenarios { Reply, TestClient, as_user, day, kill, start, wait }
 import server/test_db
 import ./database
 import ./main
@@ -119,4 +119,11 @@ pub fn Hotel.count(self, sheet_count: Int, towel_count: Int) -> Reply {
 
 pub fn buy(item: Int, pieces: Int, cost: Str) -> Reply {
   admin().post("/purchases", "\{\"item_id\":{item},\"pieces\":{pieces},\"cost\":{cost}}")
+}
+
+// Time passes quickest while the server is off.
+pub fn let_days_pass(days: Int) {
+  kill()
+  wait(day * days)
+  start([])
 }

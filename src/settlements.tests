@@ -1,7 +1,9 @@
 import keys
 import tasks
-import server/scenarios { Reply, day, kill, start, wait }
-import ./scene { Hotel, admin, buy, open_pool, sheets, stocked_hotel, towels, with_server }
+import server/scenarios { Reply }
+import ./scene {
+  Hotel, admin, buy, let_days_pass, open_pool, sheets, stocked_hotel, towels, with_server,
+}
 
 with scenarios, Keys, keys.KeyChecks = scene.fake_keys()
 
@@ -43,14 +45,10 @@ test "use counts for a year, and a purchase waits until somebody has used its it
   with_server(() => {
     (_, summit) = two_hotels()
     _ = buy(towels, 100, "400")
-    kill()
-    wait(day * 364)
-    start([])
+    let_days_pass(364)
     expect bills(draft()) == ["300.00 + 0.00", "100.00 + 0.00"]
 
-    kill()
-    wait(day * 2)
-    start([])
+    let_days_pass(2)
     expect draft().json_at("cost") == "0.00" and bills(draft()).is_empty()
 
     _ = summit.send_rooms(1)

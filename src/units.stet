@@ -24,3 +24,5 @@ pub type Rooms = Int where 0 <= it <= 10_000
 // In the one currency that the pool uses.
 pub type Money = Decimal(2)
 pub type Cost = Money where 0.01 <= it <= 1_000_000_000
+
+pub type Days = Int where 1 <= it <= 365
