@@ -193,6 +193,8 @@ pub fn counts(at: AtHotel) -> Writable<Counts, Everyone> {
   Counts.rows().restrict_to("hotel_id = {at.hotel_id}")
 }
 
+pub fn all_counts(_: Controller) -> sql.Rows<Counts> { Counts.rows().read_only() }
+
 pub type CountLines {}
 
 CountLines is tables.Shared {
@@ -203,3 +205,5 @@ CountLines is tables.Shared {
 pub fn count_lines(at: AtHotel) -> Writable<CountLines, Everyone> {
   CountLines.rows().restrict_to("hotel_id = {at.hotel_id}")
 }
+
+pub fn all_count_lines(_: Controller) -> sql.Rows<CountLines> { CountLines.rows().read_only() }

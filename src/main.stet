@@ -20,6 +20,7 @@ import ./items
 import ./laundry
 import ./purchases
 import ./settlements
+import ./standing
 
 fn add_routes(edit router: http.Router<Text>) {
   items.add_routes(edit router)
@@ -32,6 +33,7 @@ fn add_routes(edit router: http.Router<Text>) {
   purchases.add_routes(edit router)
   settlements.add_routes(edit router)
   buying.add_routes(edit router)
+  standing.add_routes(edit router)
   router.health("/healthz", () => true)
 }
 
