@@ -1,0 +1,104 @@
+#!/usr/bin/env python3
+"""Takes the largest pool, of 100 hotels and 100 items, through two copies of the built server that
+share one database, with several callers at once."""
+import http.client
+import json
+import os
+import subprocess
+import time
+from concurrent.futures import ThreadPoolExecutor
+from decimal import Decimal
+
+TOKEN = "the-admin-token-for-this-script"
+PORTS = [int(os.environ["PORT"]), int(os.environ["PORT"]) + 1]
+HOTELS = ITEMS = range(1, 101)
+
+
+def call(method, path, body=None, copy=0):
+    connection = http.client.HTTPConnection("127.0.0.1", PORTS[copy % 2], timeout=120)
+    headers = {"Authorization": f"Bearer {TOKEN}", "Content-Type": "application/json"}
+    connection.request(method, path, None if body is None else json.dumps(body), headers)
+    reply = connection.getresponse()
+    text = reply.read()
+    connection.close()
+    assert reply.status < 300, (method, path, reply.status, text)
+    return json.loads(text, parse_float=Decimal) if text else None
+
+
+def wait_until_up(copy):
+    for _ in range(600):
+        try:
+            return call("GET", "/items", copy=copy)
+        except OSError:
+            time.sleep(0.1)
+    raise SystemExit("the server didn't start")
+
+
+def step(name, action, inputs=(0,), callers=8):
+    began = time.monotonic()
+    with ThreadPoolExecutor(callers) as pool:
+        results = list(pool.map(action, inputs))
+    print(f"{name}: {len(results)} in {time.monotonic() - began:.1f} s", flush=True)
+    return results
+
+
+def add_item(item):
+    call("POST", "/items", {"name": f"{item}", "dry_grams": 400, "rated_washes": 100, "laundry_par": 0})
+    call("POST", "/laundry/counts", {"item_id": item, "pieces": 1_000_000})
+
+
+def stock_hotel(hotel):
+    for item in ITEMS:
+        standard = {"per_room": 1, "damp_percent": 25, "par": 80}
+        call("PUT", f"/hotels/{hotel}/items/{item}", standard, hotel)
+
+
+def send_carts(hotel):
+    clean = {"lines": [{"item_id": item, "pieces": 100} for item in ITEMS]}
+    call("POST", f"/hotels/{hotel}/clean-carts", clean, hotel)
+    call("POST", f"/hotels/{hotel}/dirty-carts", {"damp_grams": 1_000_000, "occupied_rooms": 20}, hotel)
+
+
+def count(hotel):
+    # Of each item, 4 are short, and the cart could have held 1 of them.
+    lines = [{"item_id": item, "in_closets": 70, "in_use": 6} for item in ITEMS]
+    reply = call("POST", f"/hotels/{hotel}/counts", {"lines": lines}, hotel)
+    assert all((line["correction"], line["missing"]) == (1, 3) for line in reply["lines"]), reply
+
+
+def buy(item):
+    call("POST", "/purchases", {"item_id": item, "pieces": 1_000_000, "cost": 999_999_999.99}, item)
+
+
+def run():
+    step("items", add_item, ITEMS, callers=1)
+    step("hotels", lambda n: call("POST", "/hotels", {"name": f"{n}", "tolerance_percent": 5}), HOTELS, 1)
+    step("standards", stock_hotel, HOTELS)
+    step("carts", send_carts, HOTELS)
+    step("counts", count, HOTELS)
+    step("purchases", buy, ITEMS)
+
+    [bill] = step("settlement", lambda _: call("POST", "/settlements"))
+    assert len(bill["charges"]) == 10_000
+    assert all(charge["lost_pieces"] == 3 for charge in bill["charges"])
+    assert sum(hotel["total"] for hotel in bill["hotels"]) == Decimal("999999999.99") * 100
+    assert call("GET", f"/settlements/{bill['id']}", copy=1) == bill
+
+    [standing] = step("hotels report", lambda _: call("GET", "/reports/hotels"))
+    assert [hotel["concerns"] for hotel in standing["hotels"]] == [["losing"]] * 100
+    [buying] = step("buying report", lambda _: call("GET", "/reports/buying"))
+    assert [item["in_pool"] for item in buying["items"]] == [2_000_000 - 300] * 100
+
+
+servers = []
+try:
+    for copy, port in enumerate(PORTS):
+        settings = {**os.environ, "ADMIN_TOKEN": TOKEN, "PORT": str(port)}
+        with open(f"server{copy}.log", "w") as log:
+            servers.append(subprocess.Popen([os.environ["PROGRAM"]], env=settings, stdout=log, stderr=log))
+        wait_until_up(copy)
+    run()
+finally:
+    for server in servers:
+        server.terminate()
+        server.wait()
