@@ -37,6 +37,7 @@ data Line is Json, Row {
   correction: Int,
   missing: Int,
   brought_in: Int,
+  already_charged_for: Int,  // lost pieces that the hotel had paid for before this count
 }
 
 data Count is Json { header: Flat<Header>, lines: List<Line> }
@@ -63,12 +64,19 @@ fn record_count(at: AtHotel, edit tx: Tx, new: NewCount) -> Created<Count> {
   Created(Count { header: Flat(count), lines })
 }
 
-data Books is Row { item_id: Int, usage: Usage, held: Int, unpaid_loss: Size, is_first_count: Bool }
+data Books is Row {
+  item_id: Int,
+  usage: Usage,
+  held: Int,
+  charged_for: Int,
+  unpaid_loss: Size,
+  is_first_count: Bool,
+}
 
 // Sets what was counted, in order of item, against the hotel's books.
 fn explain(edit tx: Tx, at: AtHotel, counted: [Counted]) -> List<Line> {
   books = tx.all<Books>("""
-    select item_id, per_room, dry_grams, damp_percent, held,
+    select item_id, per_room, dry_grams, damp_percent, held, charged_for,
       greatest(missing - charged_for, 0) as unpaid_loss,
       not exists (select 1 from {access.count_lines(at)} where count_line.item_id = holding.item_id)
         as is_first_count
@@ -104,6 +112,7 @@ fn explain(edit tx: Tx, at: AtHotel, counted: [Counted]) -> List<Line> {
     correction: findings[i].correction,
     missing: findings[i].missing,
     brought_in: findings[i].brought_in,
+    already_charged_for: books[i].charged_for,
   })
 }
 
@@ -145,12 +154,12 @@ fn remove_count(controller: Controller, edit tx: Tx, hotel: Int, id: Int) {
   tx.delete(access.counts(at), count)
 }
 
-// Whether the hotel has paid for pieces that, without this count, no count would have confirmed.
+// Whether the hotel has since paid for pieces that only this count confirmed.
 fn backs_a_charge(edit tx: Tx, at: AtHotel, count_id: Int) -> Bool {
   tx.one<Int>("""
     select item_id from {access.count_lines(at)} join {access.holdings(at)} using (item_id)
-    where count_id = {count_id} and count_line.missing > 0 and charged_for > 0
-      and holding.missing - count_line.missing < charged_for
+    where count_id = {count_id} and charged_for > already_charged_for
+      and charged_for > holding.missing - count_line.missing
     limit 1
     """)
     is not none

@@ -137,6 +137,7 @@ pub Migrations is db.Schema {
           correction bigint not null,
           missing bigint not null,
           brought_in bigint not null,
+          already_charged_for bigint not null,
           primary key (hotel_id, count_id, item_id),
           foreign key (hotel_id, count_id) references hotel_count (hotel_id, id) on delete cascade,
           foreign key (hotel_id, item_id) references holding,

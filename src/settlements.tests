@@ -114,3 +114,21 @@ test "when two controllers settle at once, the hotels are charged once" {
     expect scene.number("select sum(wear + loss)::int from charge") == 400
   })
 }
+
+test "a count can be taken back after a settlement, unless the hotel paid for what it confirmed" {
+  with_server(() => {
+    (_, summit) = two_hotels()
+    _ = summit.count(175, 325)
+
+    // Only the first count's 20 towels are charged.
+    typo = summit.count(175, 32).int_at("id")
+    _ = buy(towels, 20, "80")
+    expect bills(settle_up()) == ["0.00 + 0.00", "0.00 + 80.00"]
+    expect admin().delete("/hotels/2/counts/{typo}").status() == 204
+
+    // They turn up, so the hotel has paid for more than is missing, but not because of this typo.
+    _ = summit.count(175, 345)
+    second_typo = summit.count(175, 34).int_at("id")
+    expect admin().delete("/hotels/2/counts/{second_typo}").status() == 204
+  })
+}
