@@ -84,6 +84,17 @@ fn charges_for(item: Bought, payers: [Payer]) -> List<Charge>? {
     lines.sum(line => line.wear) + lines.sum(line => line.loss) == item.cost
   }
 
+  // Each hotel's line is its own: it pays for loss only if it has lost some, and for wear only if
+  // it has used some.
+  claim if result is some(lines) {
+    lines.size == payers.size and every i in 0..payers.size {
+      lines[i].hotel_id == payers[i].hotel_id
+        and lines[i].lost_pieces <= payers[i].party.unpaid_loss
+        and (payers[i].party.unpaid_loss > 0 or lines[i].loss == 0)
+        and (payers[i].party.used > 0 or lines[i].wear == 0)
+    }
+  }
+
   divided = try charges.divide(item.cost.units, item.pieces, payers.map(payer => payer.party))
   List.filled_by(payers.size, i => Charge {
     item_id: item.item_id,

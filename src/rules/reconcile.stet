@@ -113,9 +113,12 @@ pub Load is Row
 // Returns each cart's new estimate. A correction is spread in proportion to the old estimates, or
 // by the carts' weights if the item wasn't thought to be in any of them.
 pub fn revised(loads: [Load], correction: Int) -> List<Int> {
-  // The carts gain or lose exactly the correction.
+  // The carts gain or lose exactly the correction, and none is left with less than nothing.
   claim result.size == loads.size
   claim result.sum() == loads.sum(load => load.pieces) + correction
+  claim if loads.sum(load => load.pieces) + correction >= 0 {
+    every pieces in result { pieces >= 0 }
+  }
 
   estimated = loads.sum(load => load.pieces)
   weights = loads.map(load => if estimated > 0 { load.pieces } else { load.cart_grams })
