@@ -21,3 +21,44 @@
 5. Every piece in the pool is in one place: at a hotel or at the laundry. After a count, the books
    say what was counted.
 6. A housekeeper sees and changes only their own hotel's records, and only controllers see money.
+
+## Other rules
+**Carts**
+- A dirty cart is taken to hold the hotel's usual mix of items. Its weight sets the amount, and
+  occupancy moves that a quarter of the way to its own figure, but not beyond the hotel's tolerance.
+- The hotel records its clean carts, so it only answers for linen that it has acknowledged.
+- Records take effect in the order that they arrive, and can't be backdated. So enter a hotel's
+  carts before its count.
+- The books of a hotel or of the laundry can be below zero between counts, since they rest on
+  estimates. A delivery or a discard is only refused if the whole pool has fewer pieces.
+
+**Counts**
+- A hotel's count covers every item that it stocks. To retire one, set its use and par to 0.
+- A count revises the dirty carts since the last one, using the weights and the tolerance that are
+  set now. Loss that those carts can't explain is spread over the items that are short, and is
+  rounded in the hotel's favor.
+- A surplus at an item's first count is the hotel's own linen. It joins the pool, and earns nothing.
+- A later surplus first cancels loss that hasn't been charged, and then lowers the carts. The rest
+  has turned up, and is set against future losses. Money is never refunded.
+- The laundry's count covers all that isn't at a hotel, and the pool's total takes up the difference.
+  It's most accurate just after the hotels have counted, since their counts move the laundry's books.
+- Taking back a discard or a purchase always reverses its pieces, even after a laundry count.
+
+**Charges**
+- Each item is settled by itself. Pieces that were bought replace confirmed losses first, at their
+  average price, and the rest is wear. Loss beyond the purchase waits for the next one.
+- An odd cent goes to the share that lost most by rounding, and in a tie to the oldest hotel.
+- A purchase waits, unsettled, while it has wear to pay for and no hotel has used its item.
+
+**Reports**
+- A hotel is hoarding an item if its books and its last count are both over 125% of par. If only
+  the books are, or they're below zero, it needs a count. It's losing if the period's counts
+  confirmed more lost than turned up.
+- An item's life is its washes divided by its discards, with the maker's rating counted as one whole
+  pool that has worn out. Wear ahead goes by the last 28 days' washing.
+- The order to buy covers the hotels' and the laundry's par, and that wear. Hoarded linen counts as
+  stock, and future loss isn't forecast.
+
+**Limits**
+- A pool has at most 100 hotels and 100 items. src/units.stet has the range of each number.
+- The admin's token can only be changed by its setting.

@@ -1,3 +1,99 @@
 # Sheets Shared Among Hotels
 
 An HTTP service, on Postgres, that follows untagged linen between hotels and their shared laundry.
+It estimates the pieces in each dirty cart, corrects those estimates at each physical count, and
+tells controllers who is hoarding or losing linen, what to buy and who should pay.
+
+## Running it
+Build it with `stet release`, which writes the program to out/. It needs these settings:
+
+| Setting | Meaning |
+|-|-|
+| `DATABASE_URL` | A database on Postgres 14 or later. The server makes its own tables, and several copies may share them |
+| `ADMIN_TOKEN` | The first controller's token, of at least 16 bytes |
+| `HOST`, `PORT`, `HOSTS` | Where it listens, which is 127.0.0.1:8080 by default, and the names that it answers to |
+
+With the server running on an empty database:
+
+```sh
+api() { curl -s -X "$1" "127.0.0.1:8080$2" -H "Authorization: Bearer $ADMIN_TOKEN" ${3:+--json "$3"}; echo; }
+
+# Set up an item and a hotel, and count what the laundry and the hotel start with.
+api POST /items '{"name": "Bath towel", "dry_grams": 400, "rated_washes": 100, "laundry_par": 300}'
+api POST /hotels '{"name": "Harbor", "tolerance_percent": 5}'
+api PUT /hotels/1/items/1 '{"per_room": 2, "damp_percent": 25, "par": 400}'
+api POST /laundry/counts '{"item_id": 1, "pieces": 300}'
+api POST /hotels/1/counts '{"lines": [{"item_id": 1, "in_closets": 250, "in_use": 150}]}'
+
+# A cart of about 200 towels goes out, and 200 come back.
+api POST /hotels/1/dirty-carts '{"damp_grams": 100000, "occupied_rooms": 100}'
+api POST /laundry/washes '{"item_id": 1, "pieces": 200}'
+api POST /laundry/discards '{"item_id": 1, "pieces": 4}'
+api POST /hotels/1/clean-carts '{"lines": [{"item_id": 1, "pieces": 200}]}'
+
+# The next count is 25 short. The cart could have held 10 of those, so 15 are lost.
+api POST /hotels/1/counts '{"lines": [{"item_id": 1, "in_closets": 225, "in_use": 150}]}'
+api GET /reports/hotels
+api GET /reports/buying
+
+# Of the 400.00 that 100 new towels cost, 60.00 is for that loss, and the rest is wear.
+api POST /purchases '{"item_id": 1, "pieces": 100, "cost": 400.00}'
+api POST /settlements
+
+# Give the hotel's housekeeper a token of their own.
+api POST /accounts '{"name": "Ann", "role": "housekeeper", "hotel_id": 1}'
+api POST /accounts/2/token
+```
+
+## Routes
+A controller may call every route. A write that repeats its `Idempotency-Key` header is done once.
+A list of records takes `limit` and `after`, and gives the next page's `after` as `next`. To correct
+a record, delete it and enter it again.
+
+| Who | Route | What it does |
+|-|-|-|
+| Anyone signed in | `GET /items` | Lists the kinds of linen |
+| The hotel's `housekeeper` | `GET /hotels/:hotel`, `GET /hotels/:hotel/items` | Shows the hotel, and what the books say it holds |
+| | `POST /hotels/:hotel/dirty-carts` | Records a cart by its linen's weight, and the occupied rooms that it came from |
+| | `POST /hotels/:hotel/clean-carts` | Records a delivery by count |
+| | `GET /hotels/:hotel/carts`, `DELETE /hotels/:hotel/carts/:id` | Lists carts, or takes back one that came after the last count |
+| | `POST`, `GET /hotels/:hotel/counts` | Records or lists counts. `in_use` is all that isn't in a closet |
+| The `laundry` | `POST /laundry/washes`, `/laundry/discards`, `/laundry/counts` | Records pieces of one item |
+| | `GET /laundry/records`, `DELETE /laundry/records/:id` | Lists those, or takes back a wash or a discard |
+| A `controller` | `POST /items`, `PUT /items/:id` | Adds or changes an item |
+| | `POST`, `GET /hotels`, `PUT /hotels/:hotel` | Adds, lists or changes hotels |
+| | `PUT /hotels/:hotel/items/:item` | Sets the pieces that a room uses a day, how damp they come, and how many the hotel should hold in all |
+| | `POST`, `GET /accounts`; `POST`, `DELETE /accounts/:id/token` | Adds or lists accounts; replaces or withdraws a token |
+| | `DELETE /hotels/:hotel/counts/:id` | Takes back a hotel's latest count, unless a charge rests on it |
+| | `POST`, `GET /purchases`, `DELETE /purchases/:id` | Records or lists replacements, or takes back one that isn't settled |
+| | `GET /reports/hotels?days=90` | Says who is `hoarding`, is `losing` or `needs_count` |
+| | `GET /reports/buying?days=30` | Says how many washes each item lasts, and what to buy for the days ahead |
+| | `GET /reports/charges` | Shows what a settlement would charge now |
+| | `POST`, `GET /settlements`, `GET /settlements/:id` | Shares the unsettled purchases for good, or shows past settlements |
+
+NOTES.md says how the estimates and charges are worked out. That code is in src/rules/.
+
+## What's proved, checked and tested
+**Proved,** about the calculations, for every call that returns. Reading their inputs from the
+database and saving their results is only tested.
+- An item's charges add up to its cost, to the cent. None is negative.
+- Each hotel's part of the wear is within a cent of its share of the use, and is nothing without use.
+- A hotel is charged for no more lost pieces than its unpaid, confirmed loss, and to within a cent
+  at the price that they cost. Such loss is charged first, as far as the pieces bought go.
+- What a count finds explains the whole difference from the books. It confirms no more loss than the
+  hotel was short by, and none if the carts' weight allows for all that's short. That it does confirm
+  what the carts can't have held is only tested.
+- Revised carts gain or lose exactly the count's correction, and revising them calls neither of the
+  two functions that change the pool's total.
+- The advised order is the smallest that keeps the pool at par after the expected wear.
+
+**Checked by the database,** before every commit:
+- The pool's total is what the hotels and the laundry hold together.
+- A settlement's charges for each item add up to its purchases, and neither can be updated afterward.
+- A hotel's confirmed loss is the sum of what its counts found, and the pieces that it has been
+  charged for never rise above that.
+
+**Only tested:** who may call each route, the pieces estimated in a cart, the forecast of wear, the
+report on hoarding and losing, taking records back, and callers who act at once or retry. One test
+plays a season in which every piece is known, and another takes the largest pool through two copies
+of the built server.
