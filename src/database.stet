@@ -236,5 +236,54 @@ pub Migrations is db.Schema {
     ),
     db_rules.on_update("charge_is_final", "charge", "false"),
     db_rules.on_update("purchase_is_settled_once", "purchase", "old.settlement_id is null"),
+
+    // Earlier counts didn't save what the books said, so an item's first one takes the difference
+    // that all of them made. An older build doesn't save it either, so it mustn't start.
+    db.step(
+      "add_laundry_on_books",
+      """
+        alter table laundry_record add on_books bigint;
+        update laundry_record set on_books = pieces where kind = 'count';
+        update laundry_record set on_books = pieces - (
+          (select in_pool from item where item.id = laundry_record.item_id)
+          - (select coalesce(sum(purchase.pieces), 0) from purchase
+            where purchase.item_id = laundry_record.item_id)
+          + (select coalesce(sum(discard.pieces), 0) from laundry_record discard
+            where discard.item_id = laundry_record.item_id and discard.kind = 'discard')
+          - (select coalesce(sum(brought_in - missing), 0) from count_line
+            where count_line.item_id = laundry_record.item_id))
+        where id in (select min(id) from laundry_record where kind = 'count' group by item_id);
+        alter table laundry_record
+          add constraint count_has_books check ((kind = 'count') = (on_books is not null))
+        """,
+    ).block_rollback(),
+    db.step(
+      "index_linen_brought_in",
+      """
+        create index concurrently if not exists count_line_brought_in on count_line (item_id)
+        where brought_in <> 0
+        """,
+    ),
+    // No cart is in this sum, so nothing that's done to a cart can change the total.
+    db_rules.always(
+      "pool_follows_its_records",
+      "item",
+      """
+        in_pool = (select coalesce(sum(pieces), 0) from purchase where item_id = item.id)
+          - (select coalesce(sum(pieces), 0) from laundry_record
+            where item_id = item.id and kind = 'discard')
+          + (select coalesce(sum(pieces - on_books), 0) from laundry_record
+            where item_id = item.id and kind = 'count')
+          + (select coalesce(sum(brought_in), 0) from count_line
+            where item_id = item.id and brought_in <> 0)
+          - (select coalesce(sum(missing), 0) from holding where item_id = item.id)
+        """,
+    ),
+    db_rules.on_insert(
+      "laundry_count_sets_its_books",
+      "laundry_record",
+      "new.kind <> 'count' or new.pieces = (select at_laundry from item where id = new.item_id)",
+    ),
+    db_rules.on_update("laundry_record_is_final", "laundry_record", "false"),
   ]
 }

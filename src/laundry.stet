@@ -54,13 +54,23 @@ fn record_count(by: Launderer, edit tx: Tx, count: Count) -> Created<Record> {
     error.found(tx.one<Int>("select at_laundry from {access.items()} where id = {count.item_id}"))
 
   stock.add_at_laundry(edit tx, count.item_id, count.pieces - on_books)
-  Created(save(by, edit tx, :count, count.item_id, count.pieces))
+  Created(save(by, edit tx, :count, count.item_id, count.pieces, on_books))
 }
 
-fn save(by: Launderer, edit tx: Tx, kind: Kind, item_id: Int, pieces: Int) -> Record {
+// A count saves what the books said, which explains its change to the pool. That comes from the
+// hotels' records, so it isn't in the reply.
+fn save(
+  by: Launderer,
+  edit tx: Tx,
+  kind: Kind,
+  item_id: Int,
+  pieces: Int,
+  on_books: Int? = none,
+) -> Record {
   row.required(tx.execute_one<Record>("""
-    insert into {access.laundry_records(by)} (kind, item_id, pieces, recorded_by)
-    values ({kind}, {item_id}, {pieces}, {access.account_number(by.caller.id)}) returning *
+    insert into {access.laundry_records(by)} (kind, item_id, pieces, on_books, recorded_by)
+    values ({kind}, {item_id}, {pieces}, {on_books}, {access.account_number(by.caller.id)})
+    returning *
     """))
 }
 

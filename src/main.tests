@@ -1,12 +1,11 @@
 // Tests of the whole server: who may do what, and what the database itself refuses.
 import keys
-import sql
 import server/access_test { Customer }
-import server/db
 import server/request_search
 import server/scenarios { anonymous }
-import server/test_db
-import ./scene { admin, buy, new_account, open_pool, stocked_hotel, towels, with_server }
+import ./scene {
+  admin, buy, expect_refusal, new_account, open_pool, stocked_hotel, towels, with_server,
+}
 
 with scenarios, Keys, keys.KeyChecks = scene.fake_keys()
 
@@ -87,18 +86,6 @@ test "no request panics, or breaks one of the database's rules" (seed: request_s
   request_search.run(with_pool, seed, set_up_hotel)
 }
 
-// Sends a statement past the server, and expects the database to name the rule that it breaks.
-fn expect_refusal(rule: Str, take statement: sql.Statement) {
-  with db.Pool = db.new_pool(), db.Db = test_db.of_scene() {
-    db.transaction(tx => tx.execute(statement)) catch e {
-      expect "{e}".contains(rule)
-      return
-    }
-  }
-
-  panic("{rule} let it be saved")
-}
-
 test "the database refuses books that don't add up, whoever writes them" {
   with_pool(() => {
     _ = set_up_hotel("Harbor")
@@ -118,6 +105,30 @@ test "the database refuses books that don't add up, whoever writes them" {
           c as (insert into charge values (9, 2, 1, 0, 3, 0, 10)),
           p as (update purchase set settlement_id = 9 where id = 2)
         update holding set charged_for = charged_for + 3 where item_id = 2
+        """,
+    )
+  })
+}
+
+test "the database refuses a change to the pool's total that no record explains" {
+  with_pool(() => {
+    _ = set_up_hotel("Harbor")
+    rule = "pool_follows_its_records"
+    expect_refusal(rule, "update item set in_pool = in_pool + 1, at_laundry = at_laundry + 1")
+    expect_refusal(rule, "delete from purchase where settlement_id is null")
+    expect_refusal(rule, "delete from laundry_record where kind = 'discard'")
+    expect_refusal(rule, "delete from laundry_record where kind = 'count'")
+    expect_refusal(
+      "laundry_record_is_final",
+      "update laundry_record set pieces = 9 where kind = 'wash'",
+    )
+
+    // This count leaves the laundry's books at some other number than it found.
+    expect_refusal(
+      "laundry_count_sets_its_books",
+      """
+        insert into laundry_record (kind, item_id, pieces, on_books, recorded_by)
+        values ('count', 1, 7, 7, 1)
         """,
     )
   })

@@ -74,6 +74,18 @@ pub fn number(query: Sql) -> Int {
   test_db.rows(query)[0][0]?.to_int() else panic("the query should find a number")
 }
 
+// Sends a statement past the server, and expects the database to name the rule that it breaks.
+pub fn expect_refusal(rule: Str, take statement: sql.Statement) {
+  with db.Pool = db.new_pool(), db.Db = test_db.of_scene() {
+    db.transaction(tx => tx.execute(statement)) catch e {
+      expect "{e}".contains(rule)
+      return
+    }
+  }
+
+  panic("{rule} let it be saved")
+}
+
 // Starts the pool with 1,000 sheets and 2,000 towels at the laundry, and returns its clerk.
 pub fn open_pool() -> TestClient {
   add_items()

@@ -1,0 +1,50 @@
+// Runs the later migrations on rows that the first release left.
+import keys
+import sql
+import server/scenarios
+import server/test_db
+import ./main
+import ./scene { Hotel, admin, in_pool, pieces_of, sheets }
+
+with scenarios, Keys, keys.KeyChecks = scene.fake_keys()
+
+const first_release_steps = 20
+
+// The laundry counted 500 sheets, discarded 20, bought 100 and then counted 3 too few. The hotel
+// brought 50 of its own, and its second count was 6 short, of which its cart held 1.
+const first_release_rows: Sql = """
+  with items as (
+      insert into item (name, dry_grams, rated_washes, laundry_par, in_pool, at_laundry)
+      values ('Sheet', 800, 150, 0, 622, 568), ('Towel', 400, 100, 0, 0, 0)),
+    records as (
+      insert into laundry_record (kind, item_id, pieces, recorded_by)
+      values ('count', 1, 500, 1), ('wash', 1, 9, 1), ('discard', 1, 20, 1), ('count', 1, 577, 1)),
+    purchases as (insert into purchase (item_id, pieces, cost, recorded_by) values (1, 100, 900, 1)),
+    hotels as (insert into hotel (name, tolerance_percent) values ('Harbor', 5)),
+    holdings as (insert into holding values (1, 1, 1, 25, 50, 54, 5, 0)),
+    counts as (insert into hotel_count (hotel_id, recorded_by) values (1, 1), (1, 1)),
+    count_lines as (
+      insert into count_line values (1, 1, 1, 0, 50, 0, 0, 0, 50, 0), (1, 2, 1, 30, 24, 0, 1, 5, 0, 0)),
+    carts as (
+      insert into cart (hotel_id, kind, damp_grams, occupied_rooms, recorded_by, count_id)
+      values (1, 'dirty', 20000, 20, 1, 2), (1, 'clean', null, null, 1, null))
+  insert into cart_line values (1, 1, 1, 20, 21), (1, 2, 1, 30, 30)
+  """
+
+test "books from the first release meet the later rules, and can still be changed" {
+  test_db.run(
+    main.main,
+    Migrations.steps[..first_release_steps],
+    inserts: [first_release_rows],
+    () => {
+      expect in_pool() == (622, 0)
+      expect scene.number("select sum(pieces - on_books)::int from laundry_record") == 497
+
+      expect admin().post("/laundry/counts", pieces_of(sheets, 560)).status() == 201
+      expect admin().delete("/hotels/1/carts/2").status() == 204
+      expect admin().delete("/hotels/1/counts/2").status() == 204
+      expect Hotel { id: 1, housekeeper: admin() }.count_items([30]).status() == 201
+      expect in_pool() == (619, 0)
+    },
+  )
+}
