@@ -10,5 +10,6 @@ limits src/main.stet
   nobody may use db.unchecked
 
   // Only these change how many pieces the pool has. So nothing that's done to a cart can.
+  only src/items, src/stock may use src/access.writable_items
   only src/counts may use src/stock.add_at_hotel
   only src/laundry, src/purchases may use src/stock.add_at_laundry

@@ -91,7 +91,10 @@ pub Items is row_ids.Table {
   fn column() -> row_ids.Column { Items.whole().ids_in("id") }
 }
 
-pub fn items() -> Writable<Items, Everyone> { Items.rows() }
+pub fn items() -> sql.Rows<Items> { Items.rows().read_only() }
+
+// An item's row has the pool's total, so package.stet says which modules may call this.
+pub fn writable_items() -> Writable<Items, Everyone> { Items.rows() }
 
 pub type Hotels {}
 Hotels is tables.Shared { name = "hotel" }

@@ -34,7 +34,7 @@ data Item is Json, Row {
 fn add_item(_: Controller, edit tx: Tx, new: Description) -> Created<Item> {
   Created(
     tx.execute_one<Item>("""
-      insert into {access.items()} (name, dry_grams, rated_washes, laundry_par)
+      insert into {access.writable_items()} (name, dry_grams, rated_washes, laundry_par)
       values ({new.name}, {new.dry_grams}, {new.rated_washes}, {new.laundry_par})
       on conflict (name) do nothing returning *
       """)
@@ -45,7 +45,7 @@ fn add_item(_: Controller, edit tx: Tx, new: Description) -> Created<Item> {
 // If the unique key refuses the name, the reply is a 409.
 fn change_item(_: Controller, edit tx: Tx, id: Int, new: Description) -> Item {
   error.found(tx.execute_one<Item>("""
-    update {access.items()}
+    update {access.writable_items()}
     set name = {new.name}, dry_grams = {new.dry_grams}, rated_washes = {new.rated_washes},
       laundry_par = {new.laundry_par}
     where id = {id} returning *

@@ -33,6 +33,7 @@ data OpenCart is Row { id: Int, load: Load }
 // laundry, and none joins the pool or leaves it.
 pub fn revise_open_carts(edit tx: Tx, at: AtHotel, item_id: Int, correction: Int) {
   claim stock.add_at_hotel never called and stock.add_at_laundry never called
+  claim never uses access.writable_items except [stock.move_to_laundry]
 
   if correction == 0 { return }
 
@@ -61,6 +62,8 @@ pub fn close_carts(edit tx: Tx, at: AtHotel, count_id: Int) {
 
 // Gives the carts that a count closed their first estimates again.
 pub fn reopen_carts(edit tx: Tx, at: AtHotel, count_id: Int) {
+  claim access.writable_items never called
+
   tx.execute("""
     update {access.cart_lines(at)} set pieces = first_pieces
     where cart_id in (select cart.id from {access.carts(at)} where cart.count_id = {count_id})

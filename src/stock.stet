@@ -8,7 +8,7 @@ import ./access { AtHotel }
 // `in_pool` alone, and the database refuses books whose places don't add up to that.
 pub fn move_to_laundry(edit tx: Tx, at: AtHotel, item_id: Int, pieces: Int) {
   tx.must_change(
-    "update {access.items()} set at_laundry = at_laundry + {pieces} where id = {item_id}"
+    "update {access.writable_items()} set at_laundry = at_laundry + {pieces} where id = {item_id}"
   )
   tx.must_change(
     "update {access.holdings(at)} set held = held - {pieces} where item_id = {item_id}"
@@ -18,15 +18,17 @@ pub fn move_to_laundry(edit tx: Tx, at: AtHotel, item_id: Int, pieces: Int) {
 // Pieces join the pool at the laundry, or leave it there if `pieces` is negative.
 pub fn add_at_laundry(edit tx: Tx, item_id: Int, pieces: Int) {
   tx.must_change("""
-    update {access.items()} set in_pool = in_pool + {pieces}, at_laundry = at_laundry + {pieces}
-    where id = {item_id}
+    update {access.writable_items()}
+    set in_pool = in_pool + {pieces}, at_laundry = at_laundry + {pieces} where id = {item_id}
     """)
 }
 
 // A hotel's count found that pieces are missing, or that it had brought some of its own.
 pub fn add_at_hotel(edit tx: Tx, at: AtHotel, item_id: Int, brought_in: Int, missing: Int) {
   pieces = brought_in - missing
-  tx.must_change("update {access.items()} set in_pool = in_pool + {pieces} where id = {item_id}")
+  tx.must_change(
+    "update {access.writable_items()} set in_pool = in_pool + {pieces} where id = {item_id}"
+  )
   tx.must_change("""
     update {access.holdings(at)} set held = held + {pieces}, missing = missing + {missing}
     where item_id = {item_id}
