@@ -150,7 +150,7 @@ pub type Holdings {}
 
 Holdings is tables.Shared {
   name = "holding"
-  fixed = ["hotel_id", "item_id"]
+  fixed = ["hotel_id", "item_id", "from_carts", "carts_gained"]
 }
 
 pub fn holdings(at: AtHotel) -> Writable<Holdings, Everyone> {

@@ -1,7 +1,7 @@
 import keys
 import tasks
 import server/scenarios
-import ./scene { Hotel, admin, in_pool, open_pool, stocked_hotel, with_server }
+import ./scene { Hotel, admin, expect_refusal, in_pool, open_pool, stocked_hotel, with_server }
 
 with scenarios, Keys, keys.KeyChecks = scene.fake_keys()
 
@@ -100,5 +100,61 @@ test "two housekeepers who send the same count at once confirm its loss only onc
     harbor = busy_hotel()
     missing = tasks.map_index(2, _ => harbor.count(100, 150).int_at("lines.1.missing"))
     expect missing.sorted() == [0, 30] and in_pool() == (1_000, 1_970)
+  })
+}
+
+test "the database refuses a hotel's books that its carts and counts don't explain" {
+  with_server(() => {
+    harbor = busy_hotel()
+    expect harbor.count(100, 150).status() == 201 and harbor.send_rooms(1).int_at("id") == 4
+
+    rule = "hotel_follows_its_records"
+    expect_refusal(
+      rule,
+      "with i as (update item set at_laundry = at_laundry - 1) update holding set held = held + 1",
+    )
+    expect_refusal(
+      rule,
+      "update cart_line set pieces = pieces + 1, first_pieces = first_pieces + 1",
+    )
+    expect_refusal(rule, "delete from cart where id = 4")
+    expect_refusal(rule, "delete from cart_line where cart_id = 1")
+    expect_refusal("cart_keeps_its_kind", "update cart set kind = 'clean', damp_grams = null")
+    expect_refusal("count_is_final", "update count_line set in_use = in_closets, in_closets = 0")
+
+    // The books follow this revision, but no count made it.
+    expect_refusal(
+      "only_counts_revise_carts",
+      """
+        with c as (update cart_line set pieces = pieces + 1 where cart_id = 4),
+          i as (update item set at_laundry = at_laundry + 1)
+        update holding set held = held - 1
+        """,
+    )
+  })
+}
+
+test "the database refuses a count that leaves other books, or revises another count's carts" {
+  with_server(() => {
+    harbor = busy_hotel()
+    expect harbor.count(100, 200).status() == 201
+    expect_refusal(
+      "count_sets_the_books",
+      """
+        with c as (insert into hotel_count (id, hotel_id, recorded_by) values (9, 1, 1))
+        insert into count_line values (1, 9, 1, 7, 7, 0, 0, 0, 0, 0)
+        """,
+    )
+
+    expect_refusal(
+      "count_revises_its_own_carts",
+      """
+        with c as (insert into hotel_count (id, hotel_id, recorded_by) values (9, 1, 1)),
+          l as (insert into count_line values (1, 9, 1, 100, 99, 0, 1, 0, 0, 0)),
+          r as (update cart_line set pieces = pieces + 1 where cart_id = 2 and item_id = 1),
+          i as (update item set at_laundry = at_laundry + 1 where id = 1)
+        update holding set held = 99 where item_id = 1
+        """,
+    )
   })
 }

@@ -260,8 +260,8 @@ pub Migrations is db.Schema {
     db.step(
       "index_linen_brought_in",
       """
-        create index concurrently if not exists count_line_brought_in on count_line (item_id)
-        where brought_in <> 0
+        create index concurrently if not exists count_line_brought_in
+        on count_line (item_id, hotel_id) where brought_in <> 0
         """,
     ),
     // No cart is in this sum, so nothing that's done to a cart can change the total.
@@ -285,5 +285,99 @@ pub Migrations is db.Schema {
       "new.kind <> 'count' or new.pieces = (select at_laundry from item where id = new.item_id)",
     ),
     db_rules.on_update("laundry_record_is_final", "laundry_record", "false"),
+
+    // A rule that added up a hotel's carts would slow each new one as they pile up. So the database
+    // keeps two totals of their lines, which only its rules read: `from_carts` is the pieces
+    // delivered less those sent away, and `carts_gained` is what revisions have added.
+    db.step(
+      "total_cart_lines",
+      """
+        alter table holding
+          add from_carts bigint not null default 0,
+          add carts_gained bigint not null default 0;
+
+        create function total_cart_lines() returns trigger language plpgsql
+        set search_path from current set enable_seqscan = off set jit = off as $$
+        begin
+          update holding set
+            from_carts = from_carts + tg_argv[0]::int * total.delivered,
+            carts_gained = carts_gained + tg_argv[0]::int * total.gained
+          from (
+            select hotel_id, item_id, sum(pieces - first_pieces) as gained,
+              sum(pieces * (
+                select case kind when 'clean' then 1 else -1 end from cart where id = cart_id))
+                as delivered
+            from lines group by hotel_id, item_id) total
+          where holding.hotel_id = total.hotel_id and holding.item_id = total.item_id;
+          return null;
+        end $$;
+        create trigger add_inserted after insert on cart_line
+          referencing new table as lines execute function total_cart_lines('1');
+        create trigger add_updated after update on cart_line
+          referencing new table as lines execute function total_cart_lines('1');
+        create trigger subtract_updated after update on cart_line
+          referencing old table as lines execute function total_cart_lines('-1');
+        create trigger subtract_deleted after delete on cart_line
+          referencing old table as lines execute function total_cart_lines('-1');
+
+        -- A cascade would come too late to look up the cart's kind.
+        create function delete_cart_lines() returns trigger language plpgsql
+        set search_path from current as $$
+        begin
+          delete from cart_line where hotel_id = old.hotel_id and cart_id = old.id;
+          return old;
+        end $$;
+        create trigger delete_lines_first before delete on cart
+          for each row execute function delete_cart_lines();
+
+        update holding set from_carts = total.delivered, carts_gained = total.gained
+        from (
+          select cart.hotel_id, item_id, sum(pieces - first_pieces) as gained,
+            sum(case kind when 'clean' then pieces else -pieces end) as delivered
+          from cart_line join cart on cart.id = cart_id group by cart.hotel_id, item_id) total
+        where holding.hotel_id = total.hotel_id and holding.item_id = total.item_id
+        """,
+    ),
+    db_rules.on_update("cart_keeps_its_kind", "cart", "new.kind = old.kind"),
+    db_rules.always(
+      "hotel_follows_its_records",
+      "holding",
+      """
+        held = from_carts - missing + (
+          select coalesce(sum(brought_in), 0) from count_line
+          where count_line.hotel_id = holding.hotel_id and count_line.item_id = holding.item_id
+            and brought_in <> 0)
+        """,
+    ),
+    db_rules.always(
+      "only_counts_revise_carts",
+      "holding",
+      """
+        carts_gained = (
+          select coalesce(sum(correction), 0) from count_line
+          where count_line.hotel_id = holding.hotel_id and count_line.item_id = holding.item_id)
+        """,
+    ),
+    db_rules.on_insert(
+      "count_revises_its_own_carts",
+      "count_line",
+      """
+        new.correction = 0 or new.correction = (
+          select sum(line.pieces - line.first_pieces)
+          from cart join cart_line line on line.hotel_id = cart.hotel_id and line.cart_id = cart.id
+          where cart.hotel_id = new.hotel_id and cart.count_id = new.count_id
+            and cart.kind = 'dirty' and line.item_id = new.item_id)
+        """,
+    ),
+    db_rules.on_insert(
+      "count_sets_the_books",
+      "count_line",
+      """
+        new.in_closets + new.in_use = (
+          select held from holding
+          where holding.hotel_id = new.hotel_id and holding.item_id = new.item_id)
+        """,
+    ),
+    db_rules.on_update("count_is_final", "count_line", "false"),
   ]
 }

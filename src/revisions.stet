@@ -66,7 +66,8 @@ pub fn reopen_carts(edit tx: Tx, at: AtHotel, count_id: Int) {
 
   tx.execute("""
     update {access.cart_lines(at)} set pieces = first_pieces
-    where cart_id in (select cart.id from {access.carts(at)} where cart.count_id = {count_id})
+    where pieces <> first_pieces
+      and cart_id in (select cart.id from {access.carts(at)} where cart.count_id = {count_id})
     """)
 
   tx.execute("update {access.carts(at)} set count_id = null where count_id = {count_id}")
