@@ -379,5 +379,47 @@ pub Migrations is db.Schema {
         """,
     ),
     db_rules.on_update("count_is_final", "count_line", "false"),
+
+    // In these two, each amount is less than a cent from its exact share.
+    db_rules.always(
+      "wear_is_divided_by_use",
+      "settled_item",
+      """
+        not exists (
+          select 1 from (
+            select wear, used, sum(wear) over () as all_wear, sum(used) over () as all_used
+            from charge
+            where charge.settlement_id = settled_item.settlement_id
+              and charge.item_id = settled_item.item_id) shares
+          where shares.all_used > 0
+            and abs(shares.wear * shares.all_used - shares.all_wear * shares.used)
+              >= 0.01 * shares.all_used)
+        """,
+    ),
+    db_rules.always(
+      "loss_is_charged_at_cost",
+      "settled_item",
+      """
+        pieces = (
+          select sum(purchase.pieces) from purchase
+          where purchase.settlement_id = settled_item.settlement_id
+            and purchase.item_id = settled_item.item_id)
+        and not exists (
+          select 1 from charge
+          where charge.settlement_id = settled_item.settlement_id
+            and charge.item_id = settled_item.item_id
+            and abs(charge.loss * settled_item.pieces - settled_item.cost * charge.lost_pieces)
+              >= 0.01 * settled_item.pieces)
+        """,
+    ),
+    db_rules.on_delete("charge_is_kept", "charge", "false"),
+    db_rules.on_delete(
+      "charged_loss_keeps_its_count",
+      "count_line",
+      """
+        (select holding.charged_for <= greatest(old.already_charged_for, holding.missing)
+          from holding where holding.hotel_id = old.hotel_id and holding.item_id = old.item_id)
+        """,
+    ),
   ]
 }

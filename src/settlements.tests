@@ -1,8 +1,10 @@
 import keys
+import sql
 import tasks
 import server/scenarios { Reply }
 import ./scene {
-  Hotel, admin, buy, let_days_pass, open_pool, sheets, stocked_hotel, towels, with_server,
+  Hotel, admin, buy, expect_refusal, let_days_pass, open_pool, sheets, stocked_hotel, towels,
+  with_server,
 }
 
 with scenarios, Keys, keys.KeyChecks = scene.fake_keys()
@@ -130,5 +132,70 @@ test "a count can be taken back after a settlement, unless the hotel paid for wh
     _ = summit.count(175, 345)
     second_typo = summit.count(175, 34).int_at("id")
     expect admin().delete("/hotels/2/counts/{second_typo}").status() == 204
+  })
+}
+
+// Settles the first purchase, of 100 towels for 400.00, with charges that are written by hand as
+// (hotel, used, lost pieces, wear in cents, loss in cents).
+fn settlement_of(charges: [(Int, Int, Int, Int, Int)], pieces: Int = 100) -> sql.Statement {
+  """
+    with s as (insert into settlement (id, recorded_by) values (9, 1)),
+      i as (insert into settled_item values (9, 2, {pieces}, 400)),
+      p as (update purchase set settlement_id = 9 where id = 1),
+      c as (
+        insert into charge select 9, 2, hotel, used, lost, wear / 100.0, loss / 100.0
+        from unnest(
+          {charges.map(charge => charge.0)}::bigint[], {charges.map(charge => charge.1)}::bigint[],
+          {charges.map(charge => charge.2)}::bigint[], {charges.map(charge => charge.3)}::bigint[],
+          {charges.map(charge => charge.4)}::bigint[]) given (hotel, used, lost, wear, loss)
+        returning *)
+    update holding set charged_for = c.lost_pieces from c
+    where holding.hotel_id = c.hotel_id and holding.item_id = 2
+    """
+}
+
+test "the database refuses charges that add up, but aren't divided by use and loss" {
+  with_server(() => {
+    // Harbor used 150 towels. Summit used 50, and has lost 20.
+    (_, summit) = two_hotels()
+    _ = summit.count(175, 350)
+    _ = summit.count(175, 330)
+    _ = buy(towels, 100, "400")
+
+    for (rule, charges) in [
+      ("wear_is_divided_by_use", [(1, 150, 0, 24_001, 0), (2, 50, 20, 7_999, 8_000)]),
+      ("wear_is_divided_by_use", [(1, 150, 0, 8_000, 0), (2, 50, 20, 24_000, 8_000)]),
+      ("loss_is_charged_at_cost", [(1, 150, 0, 23_999, 0), (2, 50, 20, 8_000, 8_001)]),
+    ] {
+      expect_refusal(rule, settlement_of(charges))
+    }
+
+    expect_refusal(
+      "loss_is_charged_at_cost",
+      settlement_of([(1, 150, 0, 18_000, 0), (2, 50, 20, 6_000, 16_000)], pieces: 50),
+    )
+
+    expect bills(settle_up()) == ["240.00 + 0.00", "80.00 + 80.00"]
+  })
+}
+
+test "the database keeps a charge, and the count that it rests on" {
+  with_server(() => {
+    (_, summit) = two_hotels()
+    _ = summit.count(175, 350)
+    _ = summit.count(175, 330)
+    _ = buy(towels, 20, "80")
+    expect bills(settle_up()) == ["0.00 + 0.00", "0.00 + 80.00"]
+
+    // Harbor's charge is for nothing, so the sums would still be right without it.
+    expect_refusal("charge_is_kept", "delete from charge where hotel_id = 1")
+    expect_refusal(
+      "charged_loss_keeps_its_count",
+      """
+        with c as (delete from hotel_count where id = 2),
+          i as (update item set in_pool = in_pool + 20 where id = 2)
+        update holding set held = held + 20, missing = 0 where hotel_id = 2 and item_id = 2
+        """,
+    )
   })
 }
