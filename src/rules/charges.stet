@@ -74,8 +74,19 @@ pub fn divide(cents: Size, bought: Size, parties: [Party]) -> List<Charge>? {
   })
 }
 
+// A housekeeper is shown how many lost pieces their hotel has paid for, and that says nothing of
+// the price.
+pub proof fn price_is_hidden(cents: Size, other_cents: Size, bought: Size, parties: [Party]) {
+  require bought >= 1
+
+  claim if divide(cents, bought, parties) is some(charges)
+      and divide(other_cents, bought, parties) is some(others) {
+    every i in 0..parties.size { charges[i].lost_pieces == others[i].lost_pieces }
+  }
+}
+
 // Whether `share` is `amount * part / whole`, rounded one way or the other.
-spec fn is_share(share: Int, amount: Int, part: Int, whole: Int) -> Bool {
+pub spec fn is_share(share: Int, amount: Int, part: Int, whole: Int) -> Bool {
   -whole < share * whole - amount * part < whole
 }
 
