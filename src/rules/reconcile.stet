@@ -4,6 +4,8 @@
 // lost. The carts were weighed, so they can only have held so much. They're corrected as far as
 // their weight allows, and only what they can't have held is confirmed as missing. Pieces that the
 // count finds too many of are explained in the same way, in the other direction.
+part proofs/reconcile
+
 import decimal
 import sql { Row }
 import /src/units { Tolerance }
@@ -35,6 +37,8 @@ fn Tally.brought_in(self) -> Int {
 // against unpaid loss before it goes against the carts, so that a shelf which one count overlooked
 // and the next one found costs the hotel nothing.
 fn Tally.full_correction(self) -> Int {
+  claim result == full_correction_of(self)
+
   turned_up = min(@surplus() - @brought_in(), @unpaid_loss)
   max(@shortfall() + @brought_in() + turned_up, -@in_carts)
 }
@@ -49,6 +53,32 @@ pub fn findings(tallies: [Tally], cart_grams: Size, tolerance: Tolerance) -> Lis
     every finding in result { finding.missing <= 0 }
   }
 
+  claim every i in 0..tallies.size { follows_the_count(tallies[i], result[i]) }
+
+  // A loss isn't hidden in the carts: they're raised no further than their weight allows.
+  claim if result.any(finding => finding.correction > 0) {
+    revised_weight(tallies, result) <= cart_grams * (100 + tolerance) + rounding_weight(tallies)
+  }
+
+  // A loss is only confirmed once the carts are as heavy as they could have been.
+  claim if result.any(finding => finding.missing > 0) {
+    revised_weight(tallies, result) >= cart_grams * (100 + tolerance)
+  }
+
+  // Nor is use hidden: the carts are lowered no further than their weight allows.
+  claim if result.any(finding => finding.correction < 0) {
+    revised_weight(tallies, result) >= cart_grams * (100 - tolerance)
+  }
+
+  // A hotel only earns credit against future losses once the carts have none of the item left, or
+  // are as light as they could have been.
+  claim every i in 0..tallies.size {
+    if -result[i].missing > tallies[i].unpaid_loss
+        and tallies[i].in_carts + result[i].correction > 0 {
+      revised_weight(tallies, result) <= cart_grams * (100 - tolerance) + rounding_weight(tallies)
+    }
+  }
+
   weight = tallies.sum(tally => (tally.in_carts + tally.full_correction()) * tally.damp_centigrams)
   too_heavy = Refused.of(
     weight - cart_grams * (100 + tolerance),
@@ -59,7 +89,33 @@ pub fn findings(tallies: [Tally], cart_grams: Size, tolerance: Tolerance) -> Lis
     tallies.sum(tally => max(-tally.full_correction(), 0) * tally.damp_centigrams),
   )
 
-  tallies.map(tally => tally.finding(too_heavy, too_light))
+  found = tallies.map(tally => tally.finding(too_heavy, too_light))
+  prove weight == full_weight(tallies)
+  prove too_heavy.whole == max(raised_weight(tallies), 1)
+  prove too_light.whole == max(lowered_weight(tallies), 1)
+  prove every i in 0..tallies.size { is_rounded(tallies[i], found[i], too_heavy, too_light) }
+  proof weight_after_refusals(tallies, found, too_heavy, too_light)
+  spec gained = revised_weight(tallies, found) - weight
+  prove raised_weight(tallies) >= 0
+    and lowered_weight(tallies) >= 0
+    and rounding_weight(tallies) >= 0
+  prove too_heavy.part == 0 or too_light.part == 0
+  prove if too_light.part == 0 { gained >= -too_heavy.part }
+  prove if too_light.part == 0 and too_heavy.part < too_heavy.whole {
+    gained <= rounding_weight(tallies) - too_heavy.part
+  }
+
+  prove if too_heavy.part == 0 { gained <= rounding_weight(tallies) + too_light.part }
+  prove if too_heavy.part == 0 and too_light.part < too_light.whole { gained >= too_light.part }
+  prove if too_heavy.part == too_heavy.whole {
+    every finding in found { finding.correction <= 0 }
+  }
+
+  prove if too_light.part == too_light.whole {
+    every finding in found { finding.correction >= 0 }
+  }
+
+  found
 }
 
 spec fn is_sound(tally: Tally, finding: Finding) -> Bool {
@@ -68,6 +124,31 @@ spec fn is_sound(tally: Tally, finding: Finding) -> Bool {
     // No more is confirmed lost than the count was short by.
     and finding.missing <= max(tally.on_books - tally.counted, 0)
     and tally.in_carts + finding.correction >= 0
+}
+
+// Each finding is within the item's own difference from the books, and in its direction.
+spec fn follows_the_count(tally: Tally, finding: Finding) -> Bool {
+  surplus = tally.counted - tally.on_books
+  if surplus <= 0 {
+    finding.brought_in == 0 and finding.correction >= 0 and finding.missing >= 0
+  } else if tally.is_first_count {
+    finding.brought_in == surplus and finding.correction == 0 and finding.missing == 0
+  } else {
+    // No more turns up than the count found, and unpaid loss is canceled first.
+    finding.brought_in == 0
+      and finding.correction <= 0
+      and min(surplus, tally.unpaid_loss) <= -finding.missing <= surplus
+  }
+}
+
+spec fn revised_weight(tallies: [Tally], found: [Finding]) -> Int {
+  range_list(0, min(tallies.size, found.size))
+    .sum(i => (tallies[i].in_carts + found[i].correction) * tallies[i].damp_centigrams)
+}
+
+// Pieces are whole, so each item that differs from the books may be rounded by one.
+spec fn rounding_weight(tallies: [Tally]) -> Int {
+  tallies.sum(tally => if tally.on_books != tally.counted { tally.damp_centigrams } else { 0 })
 }
 
 spec fn weight_with_shortfalls(tallies: [Tally]) -> Int {
@@ -92,8 +173,14 @@ fn Refused.pieces(self, corrected: Int, rounding: Round) -> Int {
 
 // Each rounding is in the hotel's favor.
 fn Tally.finding(self, too_heavy: Refused, too_light: Refused) -> Finding {
-  claim is_sound(self, result)
+  claim is_sound(self, result) and follows_the_count(self, result)
+  claim is_rounded(self, result, too_heavy, too_light)
   claim if too_heavy.part == 0 { result.missing <= 0 }
+  claim if too_heavy.part == too_heavy.whole { result.correction <= 0 }
+  claim if too_light.part == too_light.whole { result.correction >= 0 }
+  claim if too_light.part == 0 {
+    -result.missing <= @unpaid_loss or @in_carts + result.correction == 0
+  }
 
   full = @full_correction()
   correction = if full >= 0 {
