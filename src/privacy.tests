@@ -1,0 +1,113 @@
+// What a housekeeper and the laundry can learn of money, and of other hotels. README.md lists it.
+import keys
+import server/scenarios { Reply, TestClient }
+import server/two_worlds
+import ./scene {
+  Hotel, admin, buy, open_pool, pieces_of, sheets, stocked_hotel, towels, with_server,
+}
+
+with scenarios, Keys, keys.KeyChecks = scene.fake_keys()
+
+data Pool { laundry: TestClient, harbor: Hotel, summit: Hotel }
+
+// Each hotel has used towels and lost 20, and has an open cart.
+fn busy_pool() -> Pool {
+  laundry = open_pool()
+  (harbor, summit) = (stocked_hotel("Harbor"), stocked_hotel("Summit"))
+  for hotel in [harbor, summit] {
+    for reply in [
+      hotel.receive(200, 400),
+      hotel.send_rooms(25),
+      hotel.count(175, 325),
+      hotel.send_rooms(5),
+    ] {
+      expect reply.status() == 201
+    }
+  }
+
+  Pool { laundry, harbor, summit }
+}
+
+// Harbor and the laundry go on with their work, so that those replies are compared too.
+fn Pool.carry_on(self) {
+  for reply in [
+    @harbor.receive(10, 20),
+    @harbor.send_rooms(10),
+    @harbor.count(170, 290),
+    @laundry.post("/laundry/washes", pieces_of(towels, 50)),
+    @laundry.post("/laundry/discards", pieces_of(towels, 5)),
+  ] {
+    expect reply.status() == 201
+  }
+}
+
+// Summit's settings, a delivery, a dirty cart and a count all depend on `scale`. Then enough towels
+// are bought to replace all that are lost, and the hotels are charged.
+fn Pool.keep_secrets(self, scale: Int, cost: Str) -> Reply {
+  standard = "\{\"per_room\":{scale},\"damp_percent\":25,\"par\":{scale}}"
+  expect admin().put("/hotels/{@summit.id}/items/{towels}", standard).status() == 200
+  for reply in [
+    @summit.receive(10 * scale, 20 * scale),
+    @summit.send_rooms(10 * scale),
+    @summit.count(200 - 10 * scale, 400 - 70 * scale),
+    buy(towels, 500 * scale, cost),
+    admin().post("/settlements", ""),
+  ] {
+    expect reply.status() == 201
+  }
+
+  // The pool's total is no secret, so it ends up the same in both worlds.
+  (sheets_in_pool, towels_in_pool) = scene.in_pool()
+  expect buy(sheets, 1_100 - sheets_in_pool, cost).status() == 201
+  buy(towels, 4_000 - towels_in_pool, cost)
+}
+
+// This finds each route by itself, including any that's added later.
+test "a housekeeper and the laundry get the same replies whatever linen cost and another hotel recorded" {
+  set_time_limit(5m)
+  two_worlds.run(with_server, worlds => {
+    pool = busy_pool()
+    _ = worlds.secretly_either(
+      owner: admin(),
+      outsiders: [pool.harbor.housekeeper, pool.laundry],
+      () => pool.keep_secrets(1, "400.00"),
+      () => pool.keep_secrets(3, "9876.54"),
+    )
+
+    pool.carry_on()
+  })
+}
+
+// That test stays clear of the three things that they can learn, which follow.
+
+test "a refusal gives away the pool's total, but not who changed it" {
+  with_server(() => {
+    pool = busy_pool()
+    expect pool.summit.count(170, 215).int_at("lines.1.missing") == 99
+    in_pool = 2_000 - 20 - 20 - 99
+
+    refusal = `{"error":"The whole pool has fewer pieces than that.","code":"more_than_pool"}`
+    expect pool.harbor.receive(1, in_pool + 1).body == refusal
+    expect pool.laundry.post("/laundry/discards", pieces_of(towels, in_pool + 1)).body == refusal
+    expect pool.harbor.receive(1, in_pool).status() == 201
+    expect pool.laundry.post("/laundry/discards", pieces_of(towels, in_pool)).status() == 201
+  })
+}
+
+test "the gaps in a hotel's ids count the other hotels' carts and counts" {
+  with_server(() => {
+    pool = busy_pool()
+    expect pool.harbor.housekeeper.get("/hotels/1/carts").int_at("items.0.id") == 3
+    expect pool.harbor.send_rooms(1).int_at("id") == 7
+    expect pool.harbor.count(169, 313).int_at("id") == 3
+  })
+}
+
+test "a count shows the lost pieces that were paid for, which other hotels' losses can hold back" {
+  with_server(() => {
+    pool = busy_pool()
+    _ = buy(towels, 30, "120")
+    _ = admin().post("/settlements", "")
+    expect pool.harbor.count(170, 315).int_at("lines.1.already_charged_for") == 15
+  })
+}
