@@ -158,3 +158,20 @@ test "the database refuses a count that leaves other books, or revises another c
     )
   })
 }
+
+test "carts that arrive or are taken back during a count are wholly before it or after it" {
+  with_server(() => {
+    harbor = busy_hotel()
+    statuses = tasks.map_index(3, i => match i {
+      0 => harbor.count(100, 150).status()
+      1 => harbor.send_rooms(10).status()
+      else => harbor.housekeeper.delete("/hotels/1/carts/2").status()
+    })
+
+    is_counted = scene.number("select count(*) from cart where id = 2") == 1
+    expect statuses == [201, 201, if is_counted { 409 } else { 204 }]
+    rooms_since =
+      scene.number("select coalesce(sum(occupied_rooms), 0)::int from cart where count_id is null")
+    expect harbor.held() == (100 - rooms_since, 150 - 2 * rooms_since)
+  })
+}

@@ -199,3 +199,21 @@ test "the database keeps a charge, and the count that it rests on" {
     )
   })
 }
+
+test "a loss isn't charged if its count is taken back at the same time" {
+  with_server(() => {
+    (_, summit) = two_hotels()
+    count = summit.count(175, 325).int_at("id")
+    _ = buy(towels, 100, "400")
+    statuses = tasks.map_index(2, i => {
+      if i == 0 {
+        settle_up().status()
+      } else {
+        admin().delete("/hotels/2/counts/{count}").status()
+      }
+    })
+
+    charged_for = scene.number("select sum(lost_pieces)::int from charge")
+    expect (statuses, charged_for) == ([201, 409], 20) or (statuses, charged_for) == ([201, 204], 0)
+  })
+}

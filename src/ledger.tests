@@ -1,0 +1,297 @@
+// Takes random steps on the server and in a plain ledger, and compares them after each. The ledger
+// keeps no totals, and works out each from its records. It calls the proved calculations, so what's
+// tested is the SQL that feeds them and saves their results, and that no fair request is refused.
+import keys
+import random
+import server/scenarios
+import ./rules/charges { Charge, Party }
+import ./rules/reconcile { Finding, Load, Tally }
+import ./scene { Hotel, admin, open_pool, pieces_of, stocked_hotel, with_server }
+import ./units { Money }
+
+with scenarios, Keys, keys.KeyChecks = scene.fake_keys()
+
+// Hotels and items go by their positions here, which are 1 less than their ids.
+const both = [0, 1]
+const damp_centigrams = [100_000, 50_000]
+
+data Cart {
+  id: Int,
+  hotel: Int,
+  day: Int,
+  grams: Int,  // 0 if it's clean
+  first_pieces: List<Int>,
+  pieces: List<Int>,
+  count_id: Int? = none,
+}
+
+fn Cart.is_dirty(self) -> Bool { @grams > 0 }
+
+data Count { id: Int, hotel: Int, found: List<Finding>, paid_before: List<Int> }
+data Purchase { id: Int, item: Int, pieces: Int, cents: Int, is_settled: Bool = false }
+data Discard { id: Int, item: Int, pieces: Int }
+data Bill { hotel: Int, item: Int, used: Int, charge: Charge }
+
+data Ledger {
+  hotels: List<Hotel>,
+  day: Int = 0,
+  carts: List<Cart> = [],
+  counts: List<Count> = [],
+  purchases: List<Purchase> = [],
+  discards: List<Discard> = [],
+  found_at_laundry: List<Int> = [1_000, 2_000],
+  bills: List<Bill> = [],
+}
+
+// ## What the records add up to
+
+fn Ledger.findings(self, hotel: Int, item: Int) -> List<Finding> {
+  @counts.filter(count => count.hotel == hotel).map(count => count.found[item])
+}
+
+fn Ledger.gained_by_counts(self, hotel: Int, item: Int) -> Int {
+  @findings(hotel, item).sum(found => found.brought_in - found.missing)
+}
+
+fn Ledger.held(self, hotel: Int, item: Int) -> Int {
+  own = @carts.filter(cart => cart.hotel == hotel)
+  own.sum(cart => if cart.is_dirty() { -cart.pieces[item] } else { cart.pieces[item] })
+    + @gained_by_counts(hotel, item)
+}
+
+fn Ledger.in_pool(self, item: Int) -> Int {
+  @found_at_laundry[item]
+    + @purchases.filter(purchase => purchase.item == item).sum(purchase => purchase.pieces)
+    - @discards.filter(discard => discard.item == item).sum(discard => discard.pieces)
+    + both.sum(hotel => @gained_by_counts(hotel, item))
+}
+
+fn Ledger.at_laundry(self, item: Int) -> Int {
+  @in_pool(item) - both.sum(hotel => @held(hotel, item))
+}
+
+fn Ledger.paid_for(self, hotel: Int, item: Int) -> Int {
+  @bills
+    .filter(bill => bill.hotel == hotel and bill.item == item)
+    .sum(bill => bill.charge.lost_pieces)
+}
+
+fn Ledger.lost(self, hotel: Int, item: Int) -> Int {
+  @findings(hotel, item).sum(found => found.missing)
+}
+
+fn Ledger.party(self, hotel: Int, item: Int) -> Party {
+  sent = @carts.filter(cart => cart.hotel == hotel and cart.is_dirty() and @day - cart.day < 365)
+  Party {
+    used: sent.sum(cart => cart.pieces[item]),
+    unpaid_loss: max(@lost(hotel, item) - @paid_for(hotel, item), 0),
+  }
+}
+
+fn Ledger.draft(self) -> List<Bill> {
+  var bills = List<Bill>()
+  for item in both {
+    waiting = @purchases.filter(purchase => purchase.item == item and not purchase.is_settled)
+    if waiting.is_empty() { continue }
+    parties = both.map(hotel => @party(hotel, item))
+    divided = charges.divide(
+      waiting.sum(each => each.cents),
+      waiting.sum(each => each.pieces),
+      parties,
+    ) else continue
+    for hotel in both {
+      bills.push(Bill { hotel, item, used: parties[hotel].used, charge: divided[hotel] })
+    }
+  }
+
+  bills
+}
+
+// ## Steps
+
+fn Ledger.add_cart(edit self, id: Int, hotel: Int, grams: Int, pieces: List<Int>) {
+  @carts.push(Cart { id, hotel, day: @day, grams, first_pieces: pieces, pieces })
+}
+
+fn Ledger.send(edit self, hotel: Int, rooms: Int) {
+  id = @hotels[hotel].send_rooms(rooms).int_at("id")
+  @add_cart(id, hotel, rooms * 2_000, [rooms, rooms * 2])
+}
+
+fn Ledger.receive(edit self, hotel: Int, pieces: List<Int>) {
+  reply = @hotels[hotel].receive(pieces[0], pieces[1])
+  expect reply.status() == if both.all(item => pieces[item] <= @in_pool(item)) { 201 } else { 409 }
+  if reply.status() == 201 { @add_cart(reply.int_at("id"), hotel, 0, pieces) }
+}
+
+fn Ledger.count(edit self, hotel: Int, counted: List<Int>) {
+  id = @hotels[hotel].count_items(counted).int_at("id")
+  open = @carts.filter(cart => cart.hotel == hotel and cart.is_dirty() and cart.count_id is none)
+  tallies = both.map(item => Tally {
+    on_books: @held(hotel, item),
+    counted: counted[item],
+    in_carts: open.sum(cart => cart.pieces[item]),
+    damp_centigrams: damp_centigrams[item],
+    unpaid_loss: @party(hotel, item).unpaid_loss,
+    is_first_count: @findings(hotel, item).is_empty(),
+  })
+
+  found = reconcile.findings(tallies, open.sum(cart => cart.grams), 5)
+  for edit cart in @carts {
+    if cart.hotel != hotel or cart.count_id is not none { continue }
+    cart.count_id = id
+    position = open.find_where(each => each.id == cart.id) else continue
+    for item in both {
+      loads = open.map(each => Load { cart_grams: each.grams, pieces: each.pieces[item] })
+      cart.pieces[item] = reconcile.revised(loads, found[item].correction)[position]
+    }
+  }
+
+  @counts.push(Count { id, hotel, found, paid_before: both.map(item => @paid_for(hotel, item)) })
+  expect both.map(item => @held(hotel, item)) == counted
+}
+
+fn Ledger.take_back_cart(edit self, hotel: Int) {
+  at = @carts.find_last_where(cart => cart.hotel == hotel) else return
+  status = @hotels[hotel].housekeeper.delete("/hotels/{hotel + 1}/carts/{@carts[at].id}").status()
+  expect status == if @carts[at].count_id is none { 204 } else { 409 }
+  if status == 204 { @carts.remove(at) }
+}
+
+fn Ledger.take_back_count(edit self, hotel: Int) {
+  at = @counts.find_last_where(count => count.hotel == hotel) else return
+  count = copy @counts[at]
+  backs_a_charge = both.any(item => {
+    lost_without_it = @lost(hotel, item) - count.found[item].missing
+    @paid_for(hotel, item) > max(count.paid_before[item], lost_without_it)
+  })
+
+  status = admin().delete("/hotels/{hotel + 1}/counts/{count.id}").status()
+  expect status == if backs_a_charge { 409 } else { 204 }
+  if backs_a_charge { return }
+
+  @counts.remove(at)
+  for edit cart in @carts {
+    if cart.count_id == count.id {
+      cart = Cart { ..cart, pieces: cart.first_pieces, count_id: none }
+    }
+  }
+}
+
+fn Ledger.discard(edit self, item: Int, pieces: Int) {
+  reply = admin().post("/laundry/discards", pieces_of(item + 1, pieces))
+  expect reply.status() == if pieces <= @in_pool(item) { 201 } else { 409 }
+  if reply.status() == 201 {
+    @discards.push(Discard { id: reply.int_at("id"), item, pieces })
+  }
+}
+
+fn Ledger.take_back_discard(edit self) {
+  discard = @discards.pop() else return
+  expect admin().delete("/laundry/records/{discard.id}").status() == 204
+}
+
+fn Ledger.count_laundry(edit self, item: Int, pieces: Int) {
+  expect admin().post("/laundry/counts", pieces_of(item + 1, pieces)).status() == 201
+  @found_at_laundry[item] += pieces - @at_laundry(item)
+}
+
+fn Ledger.buy(edit self, item: Int, pieces: Int, cents: Int) {
+  id = scene.buy(item + 1, pieces, "{Money.units(cents)}").int_at("id")
+  @purchases.push(Purchase { id, item, pieces, cents })
+}
+
+fn Ledger.take_back_purchase(edit self) {
+  purchase = @purchases.last() else return
+  status = admin().delete("/purchases/{purchase.id}").status()
+  expect status == if purchase.is_settled { 409 } else { 204 }
+  if status == 204 { _ = @purchases.pop() }
+}
+
+fn Ledger.settle(edit self) {
+  bills = @draft()
+  reply = admin().post("/settlements", "")
+  expect reply.status() == if bills.is_empty() { 409 } else { 201 }
+  if bills.is_empty() { return }
+
+  expect_charges(admin().get("/settlements/{reply.int_at("id")}"), bills)
+  for edit purchase in @purchases {
+    if bills.any(bill => bill.item == purchase.item) { purchase.is_settled = true }
+  }
+
+  @bills.append(bills)
+}
+
+fn Ledger.take_step(edit self, edit rng: random.Rng) {
+  (hotel, item) = (rng.below(2), rng.below(2))
+  match rng.below(22) {
+    0..=3 => @send(hotel, 1 + rng.below(60))
+    4..=6 => @receive(hotel, [1 + rng.below(90), 1 + rng.below(180)])
+    7..=10 => @count(hotel, both.map(each => max(@held(hotel, each) - 30 + rng.below(45), 0)))
+    11 => @take_back_cart(hotel)
+    12 | 13 => @take_back_count(hotel)
+    14 => @discard(item, 1 + rng.below(1_200))
+    15 => if item == 0 { @take_back_discard() } else { @take_back_purchase() }
+    16 => @count_laundry(item, rng.below(2_000))
+    17 | 18 => @buy(item, 1 + rng.below(60), 1 + rng.below(50_000))
+    19 | 20 => @settle()
+    else => {
+      scene.let_days_pass(183)
+      @day += 183
+    }
+  }
+}
+
+// ## The comparison
+
+fn expect_charges(reply: scenarios.Reply, bills: [Bill]) {
+  expect reply.int_at("charges.size") == bills.size
+  for i, bill in bills {
+    expect ["hotel_id", "item_id", "used", "lost_pieces"].map(
+      field => reply.int_at("charges.{i}.{field}")
+    ) == [bill.hotel + 1, bill.item + 1, bill.used, bill.charge.lost_pieces]
+    expect reply.json_at("charges.{i}.wear") == "{Money.units(bill.charge.wear_cents)}"
+    expect reply.json_at("charges.{i}.loss") == "{Money.units(bill.charge.loss_cents)}"
+  }
+}
+
+fn Ledger.expect_same_books(self) {
+  (buying, standing) = (admin().get("/reports/buying"), admin().get("/reports/hotels?days=365"))
+  for item in both {
+    expect buying.int_at("items.{item}.in_pool") == @in_pool(item)
+    expect buying.int_at("items.{item}.at_laundry") == @at_laundry(item)
+    for hotel in both {
+      party = @party(hotel, item)
+      expect ["held", "used", "unpaid_loss"].map(
+        field => standing.int_at("hotels.{hotel}.items.{item}.{field}")
+      ) == [@held(hotel, item), party.used, party.unpaid_loss]
+    }
+  }
+}
+
+fn Ledger.expect_same_carts(self) {
+  for hotel in both {
+    listed = admin().get("/hotels/{hotel + 1}/carts")
+    own = @carts.filter(cart => cart.hotel == hotel).reversed()
+    expect listed.int_at("items.size") == own.size
+    for i, cart in own {
+      expect both.map(item => listed.int_at("items.{i}.lines.{item}.pieces")) == cart.pieces
+    }
+  }
+}
+
+test "the server agrees with a plain ledger" (seed: u64) {
+  set_time_limit(120s)
+  with_server(() => {
+    _ = open_pool()
+    var ledger = Ledger { hotels: [stocked_hotel("Harbor"), stocked_hotel("Summit")] }
+    var rng = random.new(seed)
+    for _ in 0..80 {
+      ledger.take_step(edit rng)
+      ledger.expect_same_books()
+    }
+
+    ledger.expect_same_carts()
+    expect_charges(admin().get("/reports/charges"), ledger.draft())
+  })
+}
