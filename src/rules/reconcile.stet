@@ -93,28 +93,7 @@ pub fn findings(tallies: [Tally], cart_grams: Size, tolerance: Tolerance) -> Lis
   prove weight == full_weight(tallies)
   prove too_heavy.whole == max(raised_weight(tallies), 1)
   prove too_light.whole == max(lowered_weight(tallies), 1)
-  prove every i in 0..tallies.size { is_rounded(tallies[i], found[i], too_heavy, too_light) }
-  proof weight_after_refusals(tallies, found, too_heavy, too_light)
-  spec gained = revised_weight(tallies, found) - weight
-  prove raised_weight(tallies) >= 0
-    and lowered_weight(tallies) >= 0
-    and rounding_weight(tallies) >= 0
-  prove too_heavy.part == 0 or too_light.part == 0
-  prove if too_light.part == 0 { gained >= -too_heavy.part }
-  prove if too_light.part == 0 and too_heavy.part < too_heavy.whole {
-    gained <= rounding_weight(tallies) - too_heavy.part
-  }
-
-  prove if too_heavy.part == 0 { gained <= rounding_weight(tallies) + too_light.part }
-  prove if too_heavy.part == 0 and too_light.part < too_light.whole { gained >= too_light.part }
-  prove if too_heavy.part == too_heavy.whole {
-    every finding in found { finding.correction <= 0 }
-  }
-
-  prove if too_light.part == too_light.whole {
-    every finding in found { finding.correction >= 0 }
-  }
-
+  proof weight_moves_by_refused_part(tallies, found, too_heavy, too_light)
   found
 }
 

@@ -27,6 +27,36 @@ spec fn is_rounded(tally: Tally, finding: Finding, too_heavy: Refused, too_light
   0 <= refused.whole * (finding.correction - full) + refused.part * full < refused.whole
 }
 
+// The carts lose the weight that was too heavy, or gain what was too light, unless every correction
+// in that direction is refused first.
+proof fn weight_moves_by_refused_part(
+  tallies: [Tally],
+  found: [Finding],
+  too_heavy: Refused,
+  too_light: Refused,
+) {
+  require found.size == tallies.size
+  require every i in 0..tallies.size { is_rounded(tallies[i], found[i], too_heavy, too_light) }
+  require too_heavy.whole == max(raised_weight(tallies), 1)
+  require too_light.whole == max(lowered_weight(tallies), 1)
+
+  spec gained = revised_weight(tallies, found) - full_weight(tallies)
+  spec rounding = rounding_weight(tallies)
+  claim if too_light.part == 0 {
+    gained >= -too_heavy.part
+      and (too_heavy.part == too_heavy.whole or gained <= rounding - too_heavy.part)
+  }
+
+  claim if too_heavy.part == 0 {
+    gained <= rounding + too_light.part
+      and (too_light.part == too_light.whole or gained >= too_light.part)
+  }
+
+  weight_after_refusals(tallies, found, too_heavy, too_light)
+  prove raised_weight(tallies) >= 0 and lowered_weight(tallies) >= 0 and rounding >= 0
+}
+
+// The weight moves by the refused fraction of the corrections' weight, apart from rounding.
 proof fn weight_after_refusals(
   tallies: [Tally],
   found: [Finding],
@@ -54,16 +84,11 @@ proof fn weight_after_refusals(
     last = tallies.size - 1
     weight_after_refusals(tallies[..last], found[..last], too_heavy, too_light)
     tally = tallies[last]
-    full = full_correction_of(tally)
-    gained = found[last].correction - full
     piece = tally.damp_centigrams
     rounding = if tally.on_books != tally.counted { piece } else { 0 }
     prove revised_weight(tallies, found)
       == revised_weight(tallies[..last], found[..last])
         + (tally.in_carts + found[last].correction) * piece
-    prove full_weight(tallies) == full_weight(tallies[..last]) + (tally.in_carts + full) * piece
-    prove raised_weight(tallies) == raised_weight(tallies[..last]) + max(full, 0) * piece
-    prove lowered_weight(tallies) == lowered_weight(tallies[..last]) + max(-full, 0) * piece
     prove rounding_weight(tallies) == rounding_weight(tallies[..last]) + rounding
     one_item(tally, found[last], too_heavy, too_light)
   }
