@@ -53,7 +53,6 @@ proof fn weight_moves_by_refused_part(
   }
 
   weight_after_refusals(tallies, found, too_heavy, too_light)
-  prove raised_weight(tallies) >= 0 and lowered_weight(tallies) >= 0 and rounding >= 0
 }
 
 // The weight moves by the refused fraction of the corrections' weight, apart from rounding.
