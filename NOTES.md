@@ -11,6 +11,8 @@
   happened to send a cart since the last one.
 - **Who pays for linen that vanishes at the laundry?** We treat it as ordinary wear.
 - **Whom do controllers work for?** We take them to work for the pool, so each sees every hotel.
+- **Is the pool's total a secret from housekeepers?** We take it not to be, since refusing a delivery
+  of more than the pool has catches typing mistakes. README.md says what else they can work out.
 
 ## Rules that must always hold
 1. The charges of a settlement add up, to the cent, to the purchases that it shares, and no

@@ -13,6 +13,9 @@ Build it with `stet release`, which writes the program to out/. It needs these s
 | `ADMIN_TOKEN` | The first controller's token, of at least 16 bytes |
 | `HOST`, `PORT`, `HOSTS` | Where it listens, which is 127.0.0.1:8080 by default, and the names that it answers to |
 
+To upgrade from the first release, stop its copies first. It doesn't save all that the database now
+asks of a laundry count, and it won't start again once this one has migrated.
+
 With the server running on an empty database:
 
 ```sh
@@ -73,27 +76,66 @@ a record, delete it and enter it again.
 
 NOTES.md says how the estimates and charges are worked out. That code is in src/rules/.
 
+## What a housekeeper and the laundry can learn
+Both see the list of items. A housekeeper sees their own hotel's records, and the laundry its own.
+Neither is shown any money, or another hotel's records. They can work out these things, though:
+- **The pool's total of an item,** by trying deliveries or discards until one gets `more_than_pool`.
+  It moves with purchases, discards and every count, so whoever watches it sees the size of each
+  change, but not who made it. With its own count, the laundry can tell what the hotels hold together.
+- **How many carts and counts the other hotels have recorded together,** from the gaps in a hotel's
+  ids. An account's id likewise counts the accounts before it.
+- **How many of their hotel's lost pieces have been paid for,** from a count's `already_charged_for`.
+  If fewer pieces were bought than lost, that depends on how many were bought and what others lost.
+
 ## What's proved, checked and tested
-**Proved,** about the calculations, for every call that returns. Reading their inputs from the
-database and saving their results is only tested.
-- An item's charges add up to its cost, to the cent. None is negative.
-- Each hotel's part of the wear is within a cent of its share of the use, and is nothing without use.
+**Proved,** about the calculations, for every call that returns. The proofs stop at the database:
+they don't cover reading a calculation's inputs or saving its results.
+- An item's charges add up to its cost, to the cent, and none is negative. A hotel's bill is the sum
+  of its own charges, and the bills of a draft or a new settlement add up to the cost being shared.
+- Each charge reports its hotel's use. Its wear is within a cent of that share of all the use, and
+  is nothing without use. An item that anyone has used can always be divided.
 - A hotel is charged for no more lost pieces than its unpaid, confirmed loss, and to within a cent
-  at the price that they cost. Such loss is charged first, as far as the pieces bought go.
-- What a count finds explains the whole difference from the books. It confirms no more loss than the
-  hotel was short by, and none if the carts' weight allows for all that's short. That it does confirm
-  what the carts can't have held is only tested.
-- Revised carts gain or lose exactly the count's correction, and revising them calls neither of the
-  two functions that change the pool's total.
+  at the price that they cost. Such loss is charged first, as far as the pieces bought go. How many
+  pieces a hotel is charged for doesn't depend on the price.
+- What a count finds explains the whole difference from the books. No more is lost than the hotel
+  was short by, and no more turns up than it was over by. A surplus is the hotel's own linen at a
+  first count, and afterward cancels unpaid loss before anything else.
+- A count corrects the carts only as far as their weight allows, so what they can't have held is
+  confirmed lost. Nothing is confirmed lost until they're as heavy as they could have been, and no
+  credit is earned until they're as light, or have none of the item left. Rounding can leave them
+  heavier by one piece of each item that differs from the books. What a damp piece weighs, and how
+  the loss and the correction are spread over items and carts, are only tested.
+- Revised carts gain or lose exactly the count's correction. The code that revises them, or gives
+  them their first estimates again, writes an item's row only through the function that moves pieces
+  between a hotel and the laundry. That this leaves the total alone is checked by the database.
 - The advised order is the smallest that keeps the pool at par after the expected wear.
 
-**Checked by the database,** before every commit:
-- The pool's total is what the hotels and the laundry hold together.
-- A settlement's charges for each item add up to its purchases, and neither can be updated afterward.
-- A hotel's confirmed loss is the sum of what its counts found, and the pieces that it has been
-  charged for never rise above that.
+**Checked by the compiler:** only src/stock and src/items can write an item's row. A statement can
+reach the tables of money only with a controller in hand, and a hotel's only with a controller or
+a caller who was let in to that hotel. That rests on src/access.stet, which is only tested.
 
-**Only tested:** who may call each route, the pieces estimated in a cart, the forecast of wear, the
-report on hoarding and losing, taking records back, and callers who act at once or retry. One test
-plays a season in which every piece is known, and another takes the largest pool through two copies
-of the built server.
+**Checked by the database,** at run time before every commit:
+- The pool's total is what the hotels and the laundry hold together. It's also the purchases, less
+  the discards, plus what the counts found, so no change to a cart can move it.
+- A hotel's books are its deliveries, less its dirty carts, plus what its counts found. Only counts
+  revise carts, and a count's correction is what its own carts gained. These rest on two totals of
+  the carts' lines, which triggers keep.
+- After a count, at a hotel or the laundry, the books say what was counted. Its numbers can't be
+  updated afterward.
+- A settlement's charges for each item add up to its purchases, and neither can be updated
+  afterward. Nor can a charge be deleted. Wear is within a cent of each charge's share of the use
+  that the charges report, and loss is within a cent of what the pieces cost.
+- A hotel's confirmed loss is the sum of what its counts found, and the pieces that it has been
+  charged for never rise above that. A count can't be deleted if a charge rests on it.
+
+**Only tested:**
+- Reading the calculations' inputs, including each hotel's use, taking records back, and that fair
+  requests are accepted. src/ledger.tests compares the server with a plain ledger over random steps.
+- Who may call each route, and what they can learn. src/privacy.tests plays one scene with two sets
+  of prices and of another hotel's records, and compares every route's replies to a housekeeper and
+  the laundry. It keeps the three things above the same in both, and doesn't compare timing.
+- The pieces estimated in a cart, the forecast of wear, the report on hoarding and losing, and
+  callers who act at once or retry.
+
+One test plays a season in which every piece is known, and another takes the largest pool through
+two copies of the built server.
