@@ -62,6 +62,22 @@ test "a hotel's first count brings its own linen into the pool" {
   })
 }
 
+test "a first count corrects the carts too, so a hotel that lost nothing pays for no loss" {
+  with_server(() => {
+    _ = open_pool()
+    harbor = stocked_hotel("Harbor")
+    _ = harbor.receive(200, 400)
+
+    // This cart of 100 kg is taken for 50 sheets and 100 towels, but it's 200 towels.
+    _ = harbor.send_rooms(50)
+    expect harbor.count(200, 200).status() == 201
+
+    _ = scene.buy(scene.towels, 100, "400")
+    expect admin().get("/reports/charges").json_at("hotels.0.loss") == "0.00"
+    expect in_pool() == (1_000, 2_100)
+  })
+}
+
 test "a count has to cover every item, even one that's newer than the carts" {
   with_server(() => {
     harbor = busy_hotel()
