@@ -53,6 +53,20 @@ pub fn findings(tallies: [Tally], cart_grams: Size, tolerance: Tolerance) -> Lis
     every finding in result { finding.missing <= 0 }
   }
 
+  // Whatever mix the carts were taken for, a hotel has lost nothing if they could have held all
+  // that it can't show.
+  claim if weight_unaccounted_for(tallies) <= cart_grams * (100 + tolerance) {
+    every finding in result { finding.missing <= 0 }
+  }
+
+  // If only the estimates were wrong, the pool neither gains nor loses a piece.
+  claim if tallies.all(tally => tally.unpaid_loss == 0 and unaccounted_for(tally) >= 0)
+      and cart_grams * (100 - tolerance)
+        <= weight_unaccounted_for(tallies)
+        <= cart_grams * (100 + tolerance) {
+    every finding in result { finding.missing == 0 and finding.brought_in == 0 }
+  }
+
   claim every i in 0..tallies.size { follows_the_count(tallies[i], result[i]) }
 
   // A loss isn't hidden in the carts: they're raised no further than their weight allows.
@@ -134,6 +148,16 @@ spec fn weight_with_shortfalls(tallies: [Tally]) -> Int {
   tallies.sum(
     tally => (tally.in_carts + max(tally.on_books - tally.counted, 0)) * tally.damp_centigrams
   )
+}
+
+// The pieces that have left the hotel since its last count, or were lost before and aren't paid
+// for. It doesn't depend on the estimates, since the books were lowered by what's in the carts.
+spec fn unaccounted_for(tally: Tally) -> Int {
+  tally.on_books + tally.in_carts + tally.unpaid_loss - tally.counted
+}
+
+spec fn weight_unaccounted_for(tallies: [Tally]) -> Int {
+  tallies.sum(tally => max(unaccounted_for(tally), 0) * tally.damp_centigrams)
 }
 
 // The fraction of the corrections in one direction that the carts' weight rules out.
