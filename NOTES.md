@@ -39,7 +39,8 @@
 - A count revises the dirty carts since the last one, using the weights and the tolerance that are
   set now. Loss that those carts can't explain is spread over the items that are short, and is
   rounded in the hotel's favor.
-- A surplus at an item's first count is the hotel's own linen. It joins the pool, and earns nothing.
+- A surplus at an item's first count lowers the carts as far as their weight allows. The rest is the
+  hotel's own linen, which joins the pool and earns nothing. So count a hotel before its first cart.
 - A later surplus first cancels loss that hasn't been charged, and then lowers the carts. The rest
   has turned up, and is set against future losses. Money is never refunded.
 - The laundry's count covers all that isn't at a hotel, and the pool's total takes up the difference.

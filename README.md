@@ -98,11 +98,14 @@ they don't cover reading a calculation's inputs or saving its results.
   at the price that they cost. Such loss is charged first, as far as the pieces bought go. How many
   pieces a hotel is charged for doesn't depend on the price.
 - What a count finds explains the whole difference from the books. No more is lost than the hotel
-  was short by, and no more turns up than it was over by. A surplus is the hotel's own linen at a
-  first count, and afterward cancels unpaid loss before anything else.
+  was short by, and no more turns up than it was over by. Only a first count brings in the hotel's own
+  linen, and a later surplus cancels unpaid loss before anything else.
+- Nothing is confirmed lost if the carts could have held all that the hotel can't show, counting any
+  loss that it hasn't paid for. If it has no such loss and only the estimates were wrong, a count
+  finds nothing lost, turned up or brought in.
 - A count corrects the carts only as far as their weight allows, so what they can't have held is
   confirmed lost. Nothing is confirmed lost until they're as heavy as they could have been, and no
-  credit is earned until they're as light, or have none of the item left. Rounding can leave them
+  linen is brought in or credit earned until they're as light, or have none of the item left. Rounding can leave them
   heavier by one piece of each item that differs from the books. What a damp piece weighs, and how
   the loss and the correction are spread over items and carts, are only tested.
 - Revised carts gain or lose exactly the count's correction. The code that revises them, or gives

@@ -29,18 +29,14 @@ pub data Finding {
 fn Tally.shortfall(self) -> Int { @on_books - @counted }
 fn Tally.surplus(self) -> Int { max(-@shortfall(), 0) }
 
-fn Tally.brought_in(self) -> Int {
-  if @is_first_count { @surplus() } else { 0 }
-}
-
 // The correction that would explain the count if the carts had never been weighed. A surplus goes
 // against unpaid loss before it goes against the carts, so that a shelf which one count overlooked
 // and the next one found costs the hotel nothing.
 fn Tally.full_correction(self) -> Int {
   claim result == full_correction_of(self)
 
-  turned_up = min(@surplus() - @brought_in(), @unpaid_loss)
-  max(@shortfall() + @brought_in() + turned_up, -@in_carts)
+  turned_up = min(@surplus(), @unpaid_loss)
+  max(@shortfall() + turned_up, -@in_carts)
 }
 
 // `cart_grams` is what the dirty carts since the last count weighed together.
@@ -84,10 +80,10 @@ pub fn findings(tallies: [Tally], cart_grams: Size, tolerance: Tolerance) -> Lis
     revised_weight(tallies, result) >= cart_grams * (100 - tolerance)
   }
 
-  // A hotel only earns credit against future losses once the carts have none of the item left, or
-  // are as light as they could have been.
+  // A hotel only brings linen in, or earns credit against future losses, once the carts have none
+  // of the item left, or are as light as they could have been.
   claim every i in 0..tallies.size {
-    if -result[i].missing > tallies[i].unpaid_loss
+    if result[i].brought_in - result[i].missing > tallies[i].unpaid_loss
         and tallies[i].in_carts + result[i].correction > 0 {
       revised_weight(tallies, result) <= cart_grams * (100 - tolerance) + rounding_weight(tallies)
     }
@@ -125,7 +121,7 @@ spec fn follows_the_count(tally: Tally, finding: Finding) -> Bool {
   if surplus <= 0 {
     finding.brought_in == 0 and finding.correction >= 0 and finding.missing >= 0
   } else if tally.is_first_count {
-    finding.brought_in == surplus and finding.correction == 0 and finding.missing == 0
+    0 <= finding.brought_in <= surplus and finding.correction <= 0 and finding.missing == 0
   } else {
     // No more turns up than the count found, and unpaid loss is canceled first.
     finding.brought_in == 0
@@ -182,7 +178,7 @@ fn Tally.finding(self, too_heavy: Refused, too_light: Refused) -> Finding {
   claim if too_heavy.part == too_heavy.whole { result.correction <= 0 }
   claim if too_light.part == too_light.whole { result.correction >= 0 }
   claim if too_light.part == 0 {
-    -result.missing <= @unpaid_loss or @in_carts + result.correction == 0
+    result.brought_in - result.missing <= @unpaid_loss or @in_carts + result.correction == 0
   }
 
   full = @full_correction()
@@ -192,8 +188,10 @@ fn Tally.finding(self, too_heavy: Refused, too_light: Refused) -> Finding {
     full + too_light.pieces(-full, :ceiling)
   }
 
-  brought_in = @brought_in()
-  Finding { correction, missing: @shortfall() + brought_in - correction, brought_in }
+  // What the carts don't explain of a first count's surplus is the hotel's own linen.
+  unexplained = @shortfall() - correction
+  brought_in = if @is_first_count { max(-unexplained, 0) } else { 0 }
+  Finding { correction, missing: unexplained + brought_in, brought_in }
 }
 
 // One item in one dirty cart.

@@ -43,10 +43,15 @@ test "a surplus first cancels loss that hasn't been charged" {
   expect explained([Tally { ..sheets(-10), unpaid_loss: 7 }, towels(0)]) == [(-3, -7), (0, 0)]
 }
 
-test "a first count's surplus is the hotel's own linen, but its shortfall is like any other" {
+test "at a first count, the surplus that the carts can't explain is the hotel's own linen" {
   first = [sheets(-300), towels(30)].map(item => Tally { ..item, is_first_count: true })
-  expect explained(first) == [(0, 0), (20, 10)]
-  expect findings(first, 200_000, 5).map(finding => finding.brought_in) == [300, 0]
+  expect explained(first) == [(-25, 0), (30, 0)]
+  expect findings(first, 200_000, 5).map(finding => finding.brought_in) == [275, 0]
+}
+
+test "a first count's shortfall is like any other" {
+  first = [sheets(-300), towels(430)].map(item => Tally { ..item, is_first_count: true })
+  expect explained(first) == [(-100, 0), (220, 210)]
 }
 
 type Small = Int where 0 <= it <= 1_000

@@ -5,7 +5,7 @@ part of reconcile
 spec fn full_correction_of(tally: Tally) -> Int {
   shortfall = tally.on_books - tally.counted
   if shortfall >= 0 { return shortfall }
-  if tally.is_first_count { 0 } else { max(min(shortfall + tally.unpaid_loss, 0), -tally.in_carts) }
+  max(min(shortfall + tally.unpaid_loss, 0), -tally.in_carts)
 }
 
 spec fn full_weight(tallies: [Tally]) -> Int {
