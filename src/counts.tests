@@ -93,6 +93,24 @@ test "a count has to cover every item, even one that's newer than the carts" {
   })
 }
 
+test "a rare item's correction isn't all put in the one cart that was thought to have some" {
+  with_server(() => {
+    _ = open_pool()
+    harbor = stocked_hotel("Harbor")
+    _ = admin().post("/items", `{"name":"Robe","dry_grams":800,"rated_washes":90,"laundry_par":0}`)
+    _ = admin().put("/hotels/1/items/3", `{"per_room":0.01,"damp_percent":25,"par":50}`)
+    _ = harbor.count_items([1_000, 2_000, 50])
+
+    // Only the last cart is large enough for its estimate to round up to a robe.
+    for _ in 0..9 { _ = harbor.send_rooms(49) }
+    expect harbor.send_rooms(51).int_at("lines.2.pieces") == 1
+
+    (sheets, towels) = harbor.held()
+    expect harbor.count_items([sheets, towels, 9]).int_at("lines.2.correction") == 40
+    expect harbor.in_last_carts(2) == (4, 5)
+  })
+}
+
 test "a controller takes back the latest count, with all that it did" {
   with_server(() => {
     harbor = busy_hotel()
