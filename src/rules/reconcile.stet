@@ -8,7 +8,7 @@ part proofs/reconcile
 
 import decimal
 import sql { Row }
-import /src/units { Tolerance }
+import /src/units { CartGrams, Tolerance }
 
 // What's known of one item when it's counted.
 pub data Tally {
@@ -195,7 +195,7 @@ fn Tally.finding(self, too_heavy: Refused, too_light: Refused) -> Finding {
 }
 
 // One item in one dirty cart.
-pub data Load { cart_grams: Size, pieces: Size }
+pub data Load { cart_grams: CartGrams, pieces: Size }
 pub Load is Row
 
 // Returns each cart's new estimate. A correction is spread in proportion to the old estimates, or
@@ -206,6 +206,14 @@ pub fn revised(loads: [Load], correction: Int) -> List<Int> {
   claim result.sum() == loads.sum(load => load.pieces) + correction
   claim if loads.sum(load => load.pieces) + correction >= 0 {
     every pieces in result { pieces >= 0 }
+  }
+
+  // No cart gains a whole piece more than its weight's share of the correction.
+  claim if correction > 0 {
+    every i in 0..loads.size {
+      (result[i] - loads[i].pieces - 1) * loads.sum(load => load.cart_grams)
+        < correction * loads[i].cart_grams
+    }
   }
 
   estimated = loads.sum(load => load.pieces)
