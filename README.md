@@ -103,12 +103,14 @@ they don't cover reading a calculation's inputs or saving its results.
 - Nothing is confirmed lost if the carts could have held all that the hotel can't show, counting any
   loss that it hasn't paid for. If it has no such loss and only the estimates were wrong, a count
   finds nothing lost, turned up or brought in.
-- A count corrects the carts only as far as their weight allows, so what they can't have held is
+- A count corrects the carts only as far as their total weight allows, so what they can't have held is
   confirmed lost. Nothing is confirmed lost until they're as heavy as they could have been, and no
   linen is brought in or credit earned until they're as light, or have none of the item left. Rounding can leave them
   heavier by one piece of each item that differs from the books. What a damp piece weighs, and how
-  the loss and the correction are spread over items and carts, are only tested.
-- Revised carts gain or lose exactly the count's correction. The code that revises them, or gives
+  the loss and the correction are spread over the items, are only tested.
+- Revised carts gain or lose exactly the count's correction, and none gains a whole piece more than
+  its weight's share. Which carts pieces are taken off is only tested.
+- The code that revises carts, or gives
   them their first estimates again, writes an item's row only through the function that moves pieces
   between a hotel and the laundry. That this leaves the total alone is checked by the database.
 - The advised order is the smallest that keeps the pool at par after the expected wear.

@@ -198,8 +198,9 @@ fn Tally.finding(self, too_heavy: Refused, too_light: Refused) -> Finding {
 pub data Load { cart_grams: CartGrams, pieces: Size }
 pub Load is Row
 
-// Returns each cart's new estimate. A correction is spread in proportion to the old estimates, or
-// by the carts' weights if the item wasn't thought to be in any of them.
+// Returns each cart's new estimate. Pieces are added by the carts' weights, since the estimates of
+// a rare item are mostly rounding. They're taken off by the estimates, so that none goes below
+// zero.
 pub fn revised(loads: [Load], correction: Int) -> List<Int> {
   // The carts gain or lose exactly the correction, and none is left with less than nothing.
   claim result.size == loads.size
@@ -216,8 +217,13 @@ pub fn revised(loads: [Load], correction: Int) -> List<Int> {
     }
   }
 
-  estimated = loads.sum(load => load.pieces)
-  weights = loads.map(load => if estimated > 0 { load.pieces } else { load.cart_grams })
-  decimal.split_by_weights(estimated + correction, weights)
-    else panic("only carts that weighed something are corrected")
+  estimates = loads.map(load => load.pieces)
+  if correction < 0 {
+    return decimal.split_by_weights(estimates.sum() + correction, estimates)
+      else panic("pieces are only taken off carts that have some")
+  }
+
+  gains = decimal.split_by_weights(correction, loads.map(load => load.cart_grams))
+    else panic("pieces are only added if there are carts")
+  List.filled_by(loads.size, i => estimates[i] + gains[i])
 }

@@ -85,9 +85,10 @@ test "the carts aren't corrected beyond their weight, by more than a piece of ea
   expect change.abs() <= cart_grams * 5 + 100 + items.sum(item => item.weight)
 }
 
-test "a correction is spread over the carts by their estimates, or else by their weights" {
+test "pieces are added to the carts by their weights, and taken off by their estimates" {
   loads = [Load { cart_grams: 100, pieces: 10 }, Load { cart_grams: 100, pieces: 30 }]
-  expect revised(loads, 4) == [11, 33]
+  expect revised(loads, 4) == [12, 32]
+  expect revised(loads, -4) == [9, 27]
   expect revised(loads, -40) == [0, 0]
   expect revised([Load { cart_grams: 300, pieces: 0 }, Load { cart_grams: 100, pieces: 0 }], 4)
     == [3, 1]
