@@ -34,3 +34,12 @@ test "a housekeeper belongs to one hotel, and a controller reaches them all" {
       == 404
   })
 }
+
+test "the admin's token is a setting, so it can't be replaced or withdrawn here" {
+  with_server(() => {
+    cam = new_account("cam", "controller")
+    for reply in [cam.delete("/accounts/1/token"), cam.post("/accounts/1/token", "")] {
+      expect reply.status() == 409 and reply.text_at("code") == "set_by_setting"
+    }
+  })
+}
