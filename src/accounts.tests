@@ -43,3 +43,15 @@ test "the admin's token is a setting, so it can't be replaced or withdrawn here"
     }
   })
 }
+
+test "an account's old token stops working if and only if the reply says so" {
+  with_server(() => {
+    cam = new_account("cam", "controller")
+    holders = [admin(), cam, new_hotel("Harbor").housekeeper, new_account("lee", "laundry")]
+
+    expect admin().get("/accounts").int_at("items.size") == holders.size
+    position = each(0..holders.size)
+    reply = cam.call(each("POST", "DELETE"), "/accounts/{position + 1}/token", "")
+    expect holders[position].get("/items").status() == if reply.status() < 300 { 401 } else { 200 }
+  })
+}
