@@ -64,4 +64,3 @@
 
 **Limits**
 - A pool has at most 100 hotels and 100 items. src/units.stet has the range of each number.
-- The admin's token can only be changed by its setting.

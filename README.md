@@ -10,7 +10,7 @@ Build it with `stet release`, which writes the program to out/. It needs these s
 | Setting | Meaning |
 |-|-|
 | `DATABASE_URL` | A database on Postgres 14 or later. The server makes its own tables, and several copies may share them |
-| `ADMIN_TOKEN` | The first controller's token, of at least 16 bytes |
+| `ADMIN_TOKEN` | The token of account 1, the first controller, of at least 16 bytes. No route can replace or withdraw it |
 | `HOST`, `PORT`, `HOSTS` | Where it listens, which is 127.0.0.1:8080 by default, and the names that it answers to |
 
 To upgrade from the first release, stop its copies first. It doesn't save all that the database now

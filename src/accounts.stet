@@ -48,13 +48,19 @@ fn list_accounts(controller: Controller, paging: owned.Wanted<100>) -> Page<Acco
 // The account's last token stops working.
 fn replace_token(controller: Controller, edit tx: Tx, id: Int) -> http.Response {
   token = auth.new_token()
-  tx.must_change(
-    "update {access.accounts(controller)} set token_hash = {token.hash} where id = {id}"
-  )
+  set_token(controller, edit tx, id, token.hash)
   http.json_with_token(201, "token", token)
 }
 
 // The account itself stays, since its records name it.
 fn withdraw_token(controller: Controller, edit tx: Tx, id: Int) {
-  tx.must_change("update {access.accounts(controller)} set token_hash = null where id = {id}")
+  set_token(controller, edit tx, id, none)
+}
+
+fn set_token(controller: Controller, edit tx: Tx, id: Int, hash: [u8; 32]?) {
+  if id == access.admin_id {
+    fail error.conflict("To change the admin's token, set ADMIN_TOKEN.", code: "set_by_setting")
+  }
+
+  tx.must_change("update {access.accounts(controller)} set token_hash = {hash} where id = {id}")
 }

@@ -421,5 +421,15 @@ pub Migrations is db.Schema {
           from holding where holding.hotel_id = old.hotel_id and holding.item_id = old.item_id)
         """,
     ),
+
+    // A stored token would let someone act as the admin after ADMIN_TOKEN has been changed.
+    db.step(
+      "admin_has_no_stored_token",
+      """
+        update account set token_hash = null where id = 1;
+        alter table account
+          add constraint admin_has_no_stored_token check (id <> 1 or token_hash is null)
+        """,
+    ),
   ]
 }

@@ -48,3 +48,17 @@ test "books from the first release meet the later rules, and can still be change
     },
   )
 }
+
+const stored_tokens: Sql = """
+  insert into account (id, name, role, token_hash)
+  values (1, 'admin', 'controller', sha256('second token')), (2, 'cam', 'controller', sha256('cam'))
+  on conflict (id) do update set token_hash = excluded.token_hash
+  """
+
+test "a token that the first release stored for the admin stops working" {
+  test_db.run(main.main, Migrations.steps[..first_release_steps], inserts: [stored_tokens], () => {
+    expect scene.with_token("mallory", "second token").get("/items").status() == 401
+    expect scene.with_token("cam", "cam").get("/items").status() == 200
+    expect admin().get("/items").status() == 200
+  })
+}
