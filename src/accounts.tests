@@ -1,5 +1,6 @@
 import keys
-import server/scenarios
+import tasks
+import server/scenarios { Reply, TestClient, wait }
 import ./scene { new_account, new_hotel, admin, with_server, with_token }
 
 with scenarios, Keys, keys.KeyChecks = scene.fake_keys()
@@ -53,5 +54,31 @@ test "an account's old token stops working if and only if the reply says so" {
     position = each(0..holders.size)
     reply = cam.call(each("POST", "DELETE"), "/accounts/{position + 1}/token", "")
     expect holders[position].get("/items").status() == if reply.status() < 300 { 401 } else { 200 }
+  })
+}
+
+// The caller's headers arrive, and then `meanwhile` is sent, and then the caller's body arrives.
+fn overtaken(caller: TestClient, route: Str, body: Str, meanwhile: Str) -> Reply {
+  replies = tasks.map_index(2, i => {
+    if i == 0 { return send(caller.with_slow_body(1s), route, body) }
+    wait(300ms)
+    send(admin(), meanwhile, "")
+  })
+
+  expect replies[1].status() < 300
+  replies[0]
+}
+
+fn send(caller: TestClient, route: Str, body: Str) -> Reply {
+  (method, path) = route.cut(' ')
+  caller.call(method, path else panic("a route has a path"), body)
+}
+
+test "a controller whose token is withdrawn can't finish a request for a new one" {
+  with_server(() => {
+    cam = new_account("cam", "controller")
+    reply = overtaken(cam, "POST /accounts/2/token", "\{   }", "DELETE /accounts/2/token")
+    expect reply.status() == 401
+    expect scene.number("select count(token_hash) from account") == 0
   })
 }
