@@ -13,3 +13,6 @@ limits src/main.stet
   only src/items, src/stock may use src/access.writable_items
   only src/counts may use src/stock.add_at_hotel
   only src/laundry, src/purchases may use src/stock.add_at_laundry
+
+  // These callers trust the token that a request began with. Those in src/access check it again.
+  nobody may use http.SignedIn.admit, http.Staff.admit, http.MaybeStaff.admit, verbs.HasRole.admit

@@ -82,3 +82,25 @@ test "a controller whose token is withdrawn can't finish a request for a new one
     expect scene.number("select count(token_hash) from account") == 0
   })
 }
+
+test "no caller can finish a write once their token has been replaced or withdrawn" {
+  with_server(() => {
+    clerk = scene.open_pool()
+    (harbor, cam) = (scene.stocked_hotel("Harbor"), new_account("cam", "controller"))
+    cart = `{"damp_grams":2000,"occupied_rooms":1}`
+    sheet = scene.pieces_of(scene.sheets, 1)
+    writes = [
+      (2, clerk, "POST /laundry/discards", sheet),
+      (3, harbor.housekeeper, "POST /hotels/1/dirty-carts", cart),
+      (4, cam, "POST /hotels/1/dirty-carts", cart),
+      (4, cam, "POST /laundry/discards", sheet),
+      (4, cam, "POST /purchases", `{"item_id":1,"pieces":1,"cost":1}`),
+      (4, cam, "PUT /hotels/1/items/1", `{"per_room":1,"damp_percent":0,"par":0}`),
+    ]
+
+    (account, caller, route, body) = writes[each(0..writes.size)]
+    expect send(caller, route, body).status() < 300
+    change = "{each("POST", "DELETE")} /accounts/{account}/token"
+    expect overtaken(caller, route, body, change).status() == 401
+  })
+}
