@@ -117,7 +117,9 @@ they don't cover reading a calculation's inputs or saving its results.
 
 **Checked by the compiler:** only src/stock and src/items can write an item's row. A statement can
 reach the tables of money only with a controller in hand, and a hotel's only with a controller or
-a caller who was let in to that hotel. That rests on src/access.stet, which is only tested.
+a caller who was let in to that hotel. No route can take one of the library's signed-in callers in
+place of ours, which check the token again in the request's transaction. The last two rest on
+src/access.stet, which is only tested.
 
 **Checked by the database,** at run time before every commit:
 - The pool's total is what the hotels and the laundry hold together. It's also the purchases, less

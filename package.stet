@@ -15,4 +15,5 @@ limits src/main.stet
   only src/laundry, src/purchases may use src/stock.add_at_laundry
 
   // These callers trust the token that a request began with. Those in src/access check it again.
-  nobody may use http.SignedIn.admit, http.Staff.admit, http.MaybeStaff.admit, verbs.HasRole.admit
+  nobody may use http.SignedIn.admit, http.IfSignedIn.admit, verbs.HasRole.admit
+  nobody may use http.Staff.admit, http.MaybeStaff.admit

@@ -19,33 +19,80 @@ pub type Role = housekeeper | laundry | controller
 pub Role is Json
 pub Role is Row
 
-pub type Controller = Staff<Text>
-
-const laundry_rank = 1
-expect laundry_rank == Int(Role.laundry)
-
-// The laundry's staff, or a controller.
-pub type Launderer = verbs.HasRole<Text, laundry_rank>
-
 // The first controller, whom a migration adds.
 pub const admin_id = 1
+
+// Who holds the token that a request came with.
+pub type Holder { account_id: Int, token_hash: [u8; 32]? }
+
+fn Holder.name(self) -> Text { "{@account_id}" }
 
 data TokenOwner is Row { id: Int, role: Role }
 
 // The admin's token is a setting. Every other is stored, as its hash.
-pub fn sign_in(request: http.SignInRequest, admin_token: keys.Key) -> auth.SignIn<Text> {
+pub fn sign_in(request: http.SignInRequest, admin_token: keys.Key) -> auth.SignIn<Holder> {
   proof = auth.verify_key("ADMIN_TOKEN", request.bearer(), admin_token) catch e {
     return auth.key_unavailable(e)
   }
 
   if proof is not none {
-    return auth.by_proof_lookup(proof, _ => :found("{admin_id}", Int(Role.controller)))
+    return auth.by_proof_lookup_with_id(
+      proof,
+      _ => :found(Holder { account_id: admin_id, token_hash: none }, Int(Role.controller)),
+      holder => holder.name(),
+    )
   }
 
-  auth.by_hash(request.bearer(), hash => {
-    owner = Accounts.whole().find_by_token<TokenOwner>("token_hash", hash) else return :unknown
-    :found("{owner.id}", Int(owner.role))
-  })
+  auth.by_hash_with_id(
+    request.bearer(),
+    hash => {
+      owner = Accounts.whole().find_by_token<TokenOwner>("token_hash", hash) else return :unknown
+      :found(Holder { account_id: owner.id, token_hash: hash }, Int(owner.role))
+    },
+    holder => holder.name(),
+  )
+}
+
+// A token can end while its request's body is on the way, so this checks it again in the request's
+// own transaction.
+fn Holder.current_account(self, edit tx: Tx) -> Int {
+  hash = @token_hash else return @account_id
+  tx.one<Int>("select id from {Accounts.rows()} where id = {@account_id} and token_hash = {hash}")
+    else fail error.new(401, "That token has been replaced or withdrawn.", code: "token_ended")
+}
+
+// Anyone who has an account.
+pub check Member {}
+
+pub Member is verbs.Caller<Holder> {
+  checks = ["current token"]
+
+  fn admit(take by: SignedIn<Holder>, _given: (), edit tx: Tx) -> Member {
+    _ = by.id.current_account(edit tx)
+    Member {}
+  }
+}
+
+// The laundry's staff, or a controller.
+pub check Launderer { pub readonly account_id: Int }
+
+pub Launderer is verbs.Caller<Holder> {
+  checks = ["current token"]
+  role = Int(Role.laundry)
+
+  fn admit(take by: SignedIn<Holder>, _given: (), edit tx: Tx) -> Launderer {
+    Launderer { account_id: by.id.current_account(edit tx) }
+  }
+}
+
+pub check Controller { pub readonly account_id: Int }
+
+pub Controller is verbs.Caller<Holder> {
+  checks = ["current token"]
+
+  fn admit(take by: Staff<Holder>, _given: (), edit tx: Tx) -> Controller {
+    Controller { account_id: by.id.current_account(edit tx) }
+  }
 }
 
 // Someone who may act for the hotel in the path: one of its housekeepers, or a controller.
@@ -53,17 +100,18 @@ pub check AtHotel { pub readonly hotel_id: Int, pub readonly account_id: Int }
 
 data HotelInPath { hotel: Int }
 
-pub AtHotel is verbs.Caller<Text> {
-  checks = ["housekeeper of the hotel, or controller"]
+pub AtHotel is verbs.Caller<Holder> {
+  checks = ["current token", "housekeeper of the hotel, or controller"]
 
-  fn admit(take by: SignedIn<Text>, given: HotelInPath, edit tx: Tx) -> AtHotel {
-    enter_hotel(edit tx, account_number(by.id), given.hotel)
+  fn admit(take by: SignedIn<Holder>, given: HotelInPath, edit tx: Tx) -> AtHotel {
+    account_id = by.id.current_account(edit tx)
+    enter_hotel(edit tx, account_id, given.hotel)
   }
 }
 
 // For a hotel's routes that only a controller may call.
 pub fn controller_at(controller: Controller, edit tx: Tx, hotel: Int) -> AtHotel {
-  enter_hotel(edit tx, account_number(controller.id), hotel)
+  enter_hotel(edit tx, controller.account_id, hotel)
 }
 
 // Another hotel gets 404, as if it didn't exist.
@@ -75,10 +123,6 @@ fn enter_hotel(edit tx: Tx, account_id: Int, hotel: Int) -> AtHotel {
     """))
 
   AtHotel { hotel_id, account_id }
-}
-
-pub fn account_number(caller_id: Str) -> Int {
-  caller_id.to_int() else panic("sign_in gives an account's number as its id")
 }
 
 // ## The pool's tables

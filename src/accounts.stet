@@ -8,10 +8,10 @@ import server/http { Created }
 import server/owned
 import server/row
 import server/verbs { Verbs }
-import ./access { Controller, Role }
+import ./access { Controller, Holder, Role }
 import ./units { Name }
 
-pub fn add_routes(edit router: http.Router<Text>) {
+pub fn add_routes(edit router: http.Router<Holder>) {
   router.change("POST /accounts", add_account)
   router.read("GET /accounts", list_accounts)
 

@@ -4,12 +4,12 @@ import sql { Row }
 import server/db { Tx }
 import server/http
 import server/verbs { Verbs }
-import ./access { Controller }
+import ./access { Controller, Holder }
 import ./laundry { Kind }
 import ./rules/wear { History, Pace }
 import ./units { Days, Money }
 
-pub fn add_routes(edit router: http.Router<Text>) { router.query("GET /reports/buying", report) }
+pub fn add_routes(edit router: http.Router<Holder>) { router.query("GET /reports/buying", report) }
 
 // Whole weeks, since hotels are busier on some days of the week.
 const pace_days = 28

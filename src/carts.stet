@@ -8,13 +8,13 @@ import server/http { Created }
 import server/owned
 import server/row
 import server/verbs { Verbs }
-import ./access { AtHotel, Controller }
+import ./access { AtHotel, Controller, Holder }
 import ./holdings
 import ./rules/estimate { DirtyCart }
 import ./stock
 import ./units { SomePieces }
 
-pub fn add_routes(edit router: http.Router<Text>) {
+pub fn add_routes(edit router: http.Router<Holder>) {
   router.change("POST /hotels/:hotel/dirty-carts", record_dirty)
   router.change("POST /hotels/:hotel/clean-carts", record_clean)
   router.query("GET /hotels/:hotel/carts", list_carts)

@@ -8,7 +8,7 @@ import server/http { Created }
 import server/owned
 import server/row
 import server/verbs { Verbs }
-import ./access { AtHotel, Controller }
+import ./access { AtHotel, Controller, Holder }
 import ./holdings
 import ./revisions
 import ./rules/estimate { Usage }
@@ -16,7 +16,7 @@ import ./rules/reconcile { Tally }
 import ./stock
 import ./units { Pieces }
 
-pub fn add_routes(edit router: http.Router<Text>) {
+pub fn add_routes(edit router: http.Router<Holder>) {
   router.change("POST /hotels/:hotel/counts", record_count)
   router.query("GET /hotels/:hotel/counts", list_counts)
   router.change("DELETE /hotels/:hotel/counts/:id", remove_count)

@@ -6,11 +6,11 @@ import server/db { Tx }
 import server/http
 import server/row
 import server/verbs { Verbs }
-import ./access { AtHotel, Controller }
+import ./access { AtHotel, Controller, Holder }
 import ./rules/estimate { Usage }
 import ./units { Dampness, PerRoom, Pieces, Tolerance }
 
-pub fn add_routes(edit router: http.Router<Text>) {
+pub fn add_routes(edit router: http.Router<Holder>) {
   router.change("PUT /hotels/:hotel/items/:item", set_standard)
   router.query("GET /hotels/:hotel/items", list_holdings)
 }

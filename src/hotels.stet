@@ -7,10 +7,10 @@ import server/http { Created }
 import server/owned
 import server/row_ids { Id }
 import server/verbs { Verbs }
-import ./access { AtHotel, Controller, Hotels }
+import ./access { AtHotel, Controller, Holder, Hotels }
 import ./units { Name, Tolerance }
 
-pub fn add_routes(edit router: http.Router<Text>) {
+pub fn add_routes(edit router: http.Router<Holder>) {
   router.change("POST /hotels", add_hotel)
   router.change("PUT /hotels/:hotel", change_hotel)
   router.read("GET /hotels", list_hotels)

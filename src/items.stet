@@ -3,14 +3,14 @@ import error
 import json { Json }
 import sql { Row }
 import server/db { Page, Tx }
-import server/http { Created, SignedIn }
+import server/http { Created }
 import server/owned
 import server/row_ids { Id }
 import server/verbs { Verbs }
-import ./access { Controller, Items }
+import ./access { Controller, Holder, Items, Member }
 import ./units { Name, PieceGrams, Pieces, Washes }
 
-pub fn add_routes(edit router: http.Router<Text>) {
+pub fn add_routes(edit router: http.Router<Holder>) {
   router.change("POST /items", add_item)
   router.change("PUT /items/:id", change_item)
   router.read("GET /items", list_items)
@@ -52,6 +52,6 @@ fn change_item(_: Controller, edit tx: Tx, id: Int, new: Description) -> Item {
     """))
 }
 
-fn list_items(_: SignedIn<Text>, paging: owned.Wanted<100>) -> Page<Item> {
+fn list_items(_: Member, paging: owned.Wanted<100>) -> Page<Item> {
   db.page<Item>(access.items(), "id", paging.page())
 }

@@ -7,11 +7,11 @@ import server/http { Created }
 import server/owned
 import server/row
 import server/verbs { Verbs }
-import ./access { Launderer }
+import ./access { Holder, Launderer }
 import ./stock
 import ./units { Pieces, SomePieces }
 
-pub fn add_routes(edit router: http.Router<Text>) {
+pub fn add_routes(edit router: http.Router<Holder>) {
   router.change("POST /laundry/washes", record_wash)
   router.change("POST /laundry/discards", record_discard)
   router.change("POST /laundry/counts", record_count)
@@ -69,7 +69,7 @@ fn save(
 ) -> Record {
   row.required(tx.execute_one<Record>("""
     insert into {access.laundry_records(by)} (kind, item_id, pieces, on_books, recorded_by)
-    values ({kind}, {item_id}, {pieces}, {on_books}, {access.account_number(by.caller.id)})
+    values ({kind}, {item_id}, {pieces}, {on_books}, {by.account_id})
     returning *
     """))
 }

@@ -8,7 +8,7 @@ import system
 import server/config
 import server/db { Db }
 import server/http
-import ./access { Role }
+import ./access { Holder, Role }
 import ./accounts
 import ./buying
 import ./carts
@@ -22,7 +22,7 @@ import ./purchases
 import ./settlements
 import ./standing
 
-fn add_routes(edit router: http.Router<Text>) {
+fn add_routes(edit router: http.Router<Holder>) {
   items.add_routes(edit router)
   hotels.add_routes(edit router)
   accounts.add_routes(edit router)

@@ -7,11 +7,11 @@ import server/http { Created }
 import server/owned
 import server/row
 import server/verbs { Verbs }
-import ./access { Controller }
+import ./access { Controller, Holder }
 import ./stock
 import ./units { Cost, Money, SomePieces }
 
-pub fn add_routes(edit router: http.Router<Text>) {
+pub fn add_routes(edit router: http.Router<Holder>) {
   router.change("POST /purchases", record_purchase)
   router.read("GET /purchases", list_purchases)
   router.change("DELETE /purchases/:id", remove_purchase)
@@ -34,7 +34,7 @@ fn record_purchase(controller: Controller, edit tx: Tx, new: NewPurchase) -> Cre
   stock.add_at_laundry(edit tx, new.item_id, new.pieces)
   Created(row.required(tx.execute_one<Purchase>("""
     insert into {access.purchases(controller)} (item_id, pieces, cost, recorded_by)
-    values ({new.item_id}, {new.pieces}, {new.cost}, {access.account_number(controller.id)})
+    values ({new.item_id}, {new.pieces}, {new.cost}, {controller.account_id})
     returning *
     """)))
 }

@@ -8,10 +8,10 @@ import server/http { Created }
 import server/owned
 import server/row
 import server/verbs { Verbs }
-import ./access { Controller }
+import ./access { Controller, Holder }
 import ./statement { Bought, Charge, Statement }
 
-pub fn add_routes(edit router: http.Router<Text>) {
+pub fn add_routes(edit router: http.Router<Holder>) {
   router.query("GET /reports/charges", statement.draft)
   router.change("POST /settlements", settle)
   router.read("GET /settlements", list_settlements)
@@ -32,7 +32,7 @@ fn settle(controller: Controller, edit tx: Tx) -> Created<Settlement> {
 
   header = row.required(tx.execute_one<Header>("""
     insert into {access.settlements(controller)} (recorded_by)
-    values ({access.account_number(controller.id)}) returning *
+    values ({controller.account_id}) returning *
     """))
 
   _ = tx.insert_all(

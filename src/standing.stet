@@ -5,12 +5,12 @@ import sql { Row }
 import server/db { Tx }
 import server/http
 import server/verbs { Verbs }
-import ./access { Controller }
+import ./access { Controller, Holder }
 import ./carts
 import ./rules/concerns { Concern, Position }
 import ./units { Days }
 
-pub fn add_routes(edit router: http.Router<Text>) { router.query("GET /reports/hotels", report) }
+pub fn add_routes(edit router: http.Router<Holder>) { router.query("GET /reports/hotels", report) }
 
 data Facts is Row {
   hotel_id: Int,
