@@ -64,3 +64,4 @@
 
 **Limits**
 - A pool has at most 100 hotels and 100 items. src/units.stet has the range of each number.
+- A hotel's count, or taking one back, may take 10 minutes. Any other request gets 30 s.

@@ -17,9 +17,14 @@ import ./stock
 import ./units { Pieces }
 
 pub fn add_routes(edit router: http.Router<Holder>) {
-  router.change("POST /hotels/:hotel/counts", record_count)
   router.query("GET /hotels/:hotel/counts", list_counts)
-  router.change("DELETE /hotels/:hotel/counts/:id", remove_count)
+
+  // These rewrite all the carts between two counts. A count that ran out of time would have even
+  // more to do at its next try, so the hotel could never be counted.
+  router.with(http.Options { time_limit: 10m }, group => {
+    group.change("POST /hotels/:hotel/counts", record_count)
+    group.change("DELETE /hotels/:hotel/counts/:id", remove_count)
+  })
 }
 
 // `in_use` is the rest of the hotel's linen: on beds, in bathrooms, or dirty and not yet in a cart.
