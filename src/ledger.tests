@@ -1,19 +1,24 @@
 // Takes random steps on the server and in a plain ledger, and compares them after each. The ledger
 // keeps no totals, and works out each from its records. It calls the proved calculations, so what's
 // tested is the SQL that feeds them and saves their results, and that no fair request is refused.
+import json
 import keys
 import random
 import server/scenarios
 import ./rules/charges { Charge, Party }
+import ./rules/estimate { DirtyCart, Usage }
 import ./rules/reconcile { Finding, Load, Tally }
 import ./scene { Hotel, admin, open_pool, pieces_of, stocked_hotel, with_server }
-import ./units { Money }
+import ./units { Money, Rate, Tolerance }
 
 with scenarios, Keys, keys.KeyChecks = scene.fake_keys()
 
 // Hotels and items go by their positions here, which are 1 less than their ids.
 const both = [0, 1]
-const damp_centigrams = [100_000, 50_000]
+const dry_grams = [800, 400]
+
+// What a controller has set for a hotel.
+data Settings { tolerance: Tolerance, usages: List<Usage> }
 
 data Cart {
   id: Int,
@@ -34,6 +39,7 @@ data Bill { hotel: Int, item: Int, used: Int, charge: Charge }
 
 data Ledger {
   hotels: List<Hotel>,
+  settings: Map<Int, Settings> = Map(),
   day: Int = 0,
   carts: List<Cart> = [],
   counts: List<Count> = [],
@@ -113,9 +119,32 @@ fn Ledger.add_cart(edit self, id: Int, hotel: Int, grams: Int, pieces: List<Int>
   @carts.push(Cart { id, hotel, day: @day, grams, first_pieces: pieces, pieces })
 }
 
-fn Ledger.send(edit self, hotel: Int, rooms: Int) {
-  id = @hotels[hotel].send_rooms(rooms).int_at("id")
-  @add_cart(id, hotel, rooms * 2_000, [rooms, rooms * 2])
+fn Ledger.settings_of(self, hotel: Int) -> Settings {
+  @settings.get(hotel) else panic("each hotel's settings are drawn before the first step")
+}
+
+fn Ledger.change_settings(edit self, hotel: Int, edit rng: random.Rng) {
+  tolerance = rng.below(15)
+  body = json.object().put("name", "{hotel}").put("tolerance_percent", tolerance).finish()
+  expect admin().put("/hotels/{hotel + 1}", body).status() == 200
+
+  var usages = List<Usage>()
+  for item in both {
+    (per_room, damp_percent) = (Rate.units(50 + rng.below(200)), rng.below(60))
+    standard = "\{\"per_room\":{per_room},\"damp_percent\":{damp_percent},\"par\":0}"
+    expect admin().put("/hotels/{hotel + 1}/items/{item + 1}", standard).status() == 200
+    usages.push(Usage { per_room, dry_grams: dry_grams[item], damp_percent })
+  }
+
+  @settings[hotel] = Settings { tolerance, usages }
+}
+
+fn Ledger.send(edit self, hotel: Int, cart: DirtyCart) {
+  reply = @hotels[hotel].housekeeper.post("/hotels/{hotel + 1}/dirty-carts", json.encode(cart))
+  settings = @settings_of(hotel)
+  pieces = estimate.pieces_in(cart, settings.usages, settings.tolerance)
+    else panic("these rooms use linen")
+  @add_cart(reply.int_at("id"), hotel, cart.damp_grams, pieces)
 }
 
 fn Ledger.receive(edit self, hotel: Int, pieces: List<Int>) {
@@ -127,16 +156,17 @@ fn Ledger.receive(edit self, hotel: Int, pieces: List<Int>) {
 fn Ledger.count(edit self, hotel: Int, counted: List<Int>) {
   id = @hotels[hotel].count_items(counted).int_at("id")
   open = @carts.filter(cart => cart.hotel == hotel and cart.is_dirty() and cart.count_id is none)
+  settings = @settings_of(hotel)
   tallies = both.map(item => Tally {
     on_books: @held(hotel, item),
     counted: counted[item],
     in_carts: open.sum(cart => cart.pieces[item]),
-    damp_centigrams: damp_centigrams[item],
+    damp_centigrams: dry_grams[item] * (100 + settings.usages[item].damp_percent),
     unpaid_loss: @party(hotel, item).unpaid_loss,
     is_first_count: @findings(hotel, item).is_empty(),
   })
 
-  found = reconcile.findings(tallies, open.sum(cart => cart.grams), 5)
+  found = reconcile.findings(tallies, open.sum(cart => cart.grams), settings.tolerance)
   for edit cart in @carts {
     if cart.hotel != hotel or cart.count_id is not none { continue }
     cart.count_id = id
@@ -224,8 +254,9 @@ fn Ledger.settle(edit self) {
 
 fn Ledger.take_step(edit self, edit rng: random.Rng) {
   (hotel, item) = (rng.below(2), rng.below(2))
-  match rng.below(22) {
-    0..=3 => @send(hotel, 1 + rng.below(60))
+  match rng.below(23) {
+    0..=3 =>
+      @send(hotel, DirtyCart { damp_grams: 1 + rng.below(120_000), occupied_rooms: rng.below(60) })
     4..=6 => @receive(hotel, [1 + rng.below(90), 1 + rng.below(180)])
     7..=10 => @count(hotel, both.map(each => max(@held(hotel, each) - 30 + rng.below(45), 0)))
     11 => @take_back_cart(hotel)
@@ -235,6 +266,7 @@ fn Ledger.take_step(edit self, edit rng: random.Rng) {
     16 => @count_laundry(item, rng.below(2_000))
     17 | 18 => @buy(item, 1 + rng.below(60), 1 + rng.below(50_000))
     19 | 20 => @settle()
+    21 => @change_settings(hotel, edit rng)
     else => {
       scene.let_days_pass(183)
       @day += 183
@@ -286,6 +318,7 @@ test "the server agrees with a plain ledger" (seed: u64) {
     _ = open_pool()
     var ledger = Ledger { hotels: [stocked_hotel("Harbor"), stocked_hotel("Summit")] }
     var rng = random.new(seed)
+    for hotel in both { ledger.change_settings(hotel, edit rng) }
     for _ in 0..80 {
       ledger.take_step(edit rng)
       ledger.expect_same_books()
