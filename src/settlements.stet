@@ -9,7 +9,7 @@ import server/owned
 import server/row
 import server/verbs { Verbs }
 import ./access { Controller, Holder }
-import ./statement { Bought, Charge, Statement }
+import ./statement { Bought, Charge, Statement, adds_up }
 
 pub fn add_routes(edit router: http.Router<Holder>) {
   router.query("GET /reports/charges", statement.draft)
@@ -25,6 +25,9 @@ data StoredItem is Row { settlement_id: Int, item: Bought }
 data StoredCharge is Row { settlement_id: Int, charge: Charge }
 
 fn settle(controller: Controller, edit tx: Tx) -> Created<Settlement> {
+  // The bills that are sent add up, to the cent, to the cost that's being shared.
+  claim if succeeds { adds_up(result.value.statement.value) }
+
   draft = statement.draft(controller, edit tx)
   if draft.items.is_empty() {
     fail error.conflict("No purchase is ready to be shared.", code: "nothing_to_settle")

@@ -61,6 +61,12 @@ pub fn Statement.of(take items: List<Bought>, take lines: List<Charge>) -> State
   Statement { cost: items.sum(item => item.cost), hotels, items, charges: lines }
 }
 
+pub spec fn adds_up(statement: Statement) -> Bool {
+  statement.hotels.sum(hotel => hotel.total) == statement.cost
+    and statement.cost == statement.items.sum(item => item.cost)
+    and every hotel in statement.hotels { is_bill_for(hotel, statement.charges) }
+}
+
 spec fn is_bill_for(hotel: HotelTotal, lines: [Charge]) -> Bool {
   own = lines.filter(line => line.hotel_id == hotel.hotel_id)
   hotel.wear == own.sum(line => line.wear)
@@ -77,7 +83,7 @@ data Payer is Row { item_id: Int, hotel_id: Int, party: Party }
 // charged for yet, because no hotel has used it.
 pub fn draft(controller: Controller, edit tx: Tx) -> Statement {
   // The bills add up, to the cent, to the cost that's being shared.
-  claim if succeeds { result.hotels.sum(hotel => hotel.total) == result.cost }
+  claim if succeeds { adds_up(result) }
 
   unsettled = tx.all<Bought>("""
     select item_id, sum(pieces)::bigint as pieces, sum(cost) as cost
@@ -107,6 +113,8 @@ pub fn draft(controller: Controller, edit tx: Tx) -> Statement {
 }
 
 fn charges_for(item: Bought, payers: [Payer]) -> List<Charge>? {
+  proved require every payer in payers { payer.item_id == item.item_id }
+
   claim if result is some(lines) {
     lines.sum(line => line.wear) + lines.sum(line => line.loss) == item.cost
   }
