@@ -11,8 +11,26 @@
   happened to send a cart since the last one.
 - **Who pays for linen that vanishes at the laundry?** We treat it as ordinary wear.
 - **Whom do controllers work for?** We take them to work for the pool, so each sees every hotel.
-- **Is the pool's total a secret from housekeepers?** We take it not to be, since refusing a delivery
-  of more than the pool has catches typing mistakes. README.md says what else they can work out.
+- **Is a surplus lost linen that has turned up, or a cart that was overestimated?** While a hotel has
+  unpaid loss, we take it for the first, so an overlooked shelf costs nothing. But then an unusual
+  cart can cancel a real loss, or swap it for another item: 40 lost sheets can become 60 lost towels.
+  Lowering the carts first would stop that, and charge some hotels for linen that they've found.
+- **Should a recount undo a count that was too high?** It doesn't: the first count lowered the carts,
+  and the recount confirms those pieces as lost. A controller has to take the mistake back. The
+  alternative is to let a count revise the carts that the last one closed.
+- **May a housekeeper take back a delivery?** They may until the next count, whoever entered it, and
+  no row is left to show it. So a hotel can pass its loss to the laundry, where all share it as wear.
+  The alternatives are to keep such carts on the list, or to have the laundry record deliveries.
+- **What if a purchase or a discard is taken back after the laundry has counted?** We reverse its
+  pieces, so that entering it again with the right cost leaves the books alone. If the pieces were
+  the mistake, the count had already mended that, and the order to buy is wrong until the next one.
+  Refusing would leave a wrong cost to be shared.
+- **Should a hotel have to count every so many carts?** It needn't, but every hotel's carts wait
+  while one is being counted. That took 3 s for 7,300 carts of 20 items, 17 s with 100 items, and
+  48 s for 16,000 of those. A cart that has waited 30 s gets 503, and has to be sent again.
+- **May housekeepers learn anything about other hotels?** README.md lists three things that they can
+  work out, and we allow them. The main one is the pool's total, since refusing a delivery of more
+  than the pool has catches typing mistakes. Hiding it would take dropping that refusal.
 
 ## Rules that must always hold
 1. The charges of a settlement add up, to the cent, to the purchases that it shares, and no
@@ -38,14 +56,13 @@
 - A hotel's count covers every item that it stocks. To retire one, set its use and par to 0.
 - A count revises the dirty carts since the last one, using the weights and the tolerance that are
   set now. Loss that those carts can't explain is spread over the items that are short, and is
-  rounded in the hotel's favor.
+  rounded in the hotel's favor. Pieces are added to the carts by weight, and taken off by estimate.
 - A surplus at an item's first count lowers the carts as far as their weight allows. The rest is the
   hotel's own linen, which joins the pool and earns nothing. So count a hotel before its first cart.
 - A later surplus first cancels loss that hasn't been charged, and then lowers the carts. The rest
   has turned up, and is set against future losses. Money is never refunded.
 - The laundry's count covers all that isn't at a hotel, and the pool's total takes up the difference.
   It's most accurate just after the hotels have counted, since their counts move the laundry's books.
-- Taking back a discard or a purchase always reverses its pieces, even after a laundry count.
 
 **Charges**
 - Each item is settled by itself. Pieces that were bought replace confirmed losses first, at their

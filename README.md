@@ -49,9 +49,11 @@ api POST /accounts/2/token
 ```
 
 ## Routes
-A controller may call every route. A write that repeats its `Idempotency-Key` header is done once.
-A list of records takes `limit` and `after`, and gives the next page's `after` as `next`. To correct
-a record, delete it and enter it again.
+A controller may call every route. A write that repeats its `Idempotency-Key` header within a day is
+done once, except that each request for a token makes a new one. A list of records takes `limit` and
+`after`, and gives the next page's `after` as `next`. To correct a record, delete it and enter it
+again. If that changes the pieces of a purchase or a discard that the laundry has counted since, have
+it count again.
 
 | Who | Route | What it does |
 |-|-|-|
@@ -98,21 +100,21 @@ they don't cover reading a calculation's inputs or saving its results.
   at the price that they cost. Such loss is charged first, as far as the pieces bought go. How many
   pieces a hotel is charged for doesn't depend on the price.
 - What a count finds explains the whole difference from the books. No more is lost than the hotel
-  was short by, and no more turns up than it was over by. Only a first count brings in the hotel's own
-  linen, and a later surplus cancels unpaid loss before anything else.
+  was short by, and no more turns up than it was over by. Only a first count brings in the hotel's
+  own linen, and a later surplus cancels unpaid loss before anything else.
 - Nothing is confirmed lost if the carts could have held all that the hotel can't show, counting any
   loss that it hasn't paid for. If it has no such loss and only the estimates were wrong, a count
   finds nothing lost, turned up or brought in.
-- A count corrects the carts only as far as their total weight allows, so what they can't have held is
-  confirmed lost. Nothing is confirmed lost until they're as heavy as they could have been, and no
-  linen is brought in or credit earned until they're as light, or have none of the item left. Rounding can leave them
-  heavier by one piece of each item that differs from the books. What a damp piece weighs, and how
-  the loss and the correction are spread over the items, are only tested.
+- A count corrects the carts only as far as their total weight allows, so what they can't have held
+  is confirmed lost. Nothing is confirmed lost until they're as heavy as they could have been, and
+  no linen is brought in or credit earned until they're as light, or have none of the item left.
+  Rounding can leave them heavier by one piece of each item that differs from the books. What a damp
+  piece weighs, and how the loss and the correction are spread over the items, are only tested.
 - Revised carts gain or lose exactly the count's correction, and none gains a whole piece more than
   its weight's share. Which carts pieces are taken off is only tested.
-- The code that revises carts, or gives
-  them their first estimates again, writes an item's row only through the function that moves pieces
-  between a hotel and the laundry. That this leaves the total alone is checked by the database.
+- The code that revises carts, or gives them their first estimates again, writes an item's row only
+  through the function that moves pieces between a hotel and the laundry. That this leaves the total
+  alone is checked by the database.
 - The advised order is the smallest that keeps the pool at par after the expected wear.
 
 **Checked by the compiler:** only src/stock and src/items can write an item's row. A statement can
@@ -124,9 +126,10 @@ src/access.stet, which is only tested.
 **Checked by the database,** at run time before every commit:
 - The pool's total is what the hotels and the laundry hold together. It's also the purchases, less
   the discards, plus what the counts found, so no change to a cart can move it.
-- A hotel's books are its deliveries, less its dirty carts, plus what its counts found. Only counts
-  revise carts, and a count's correction is what its own carts gained. These rest on two totals of
-  the carts' lines, which triggers keep.
+- A hotel's books are its deliveries, less its dirty carts, plus what its counts found. Its carts
+  have gained, in all, what its counts corrected them by, and a new count's correction is what its
+  own carts gained. These rest on two totals of the carts' lines, which triggers keep, so they don't
+  see pieces that are moved from one cart to another.
 - After a count, at a hotel or the laundry, the books say what was counted. Its numbers can't be
   updated afterward.
 - A settlement's charges for each item add up to its purchases, and neither can be updated
@@ -136,8 +139,9 @@ src/access.stet, which is only tested.
   charged for never rise above that. A count can't be deleted if a charge rests on it.
 
 **Only tested:**
-- Reading the calculations' inputs, including each hotel's use, taking records back, and that fair
-  requests are accepted. src/ledger.tests compares the server with a plain ledger over random steps.
+- Reading the calculations' inputs, including each hotel's use, that a draft leaves out no hotel and
+  no purchase that's ready, taking records back, and that fair requests are accepted.
+  src/ledger.tests compares the server with a plain ledger over random steps and settings.
 - Who may call each route, and what they can learn. src/privacy.tests plays one scene with two sets
   of prices and of another hotel's records, and compares every route's replies to a housekeeper and
   the laundry. It keeps the three things above the same in both, and doesn't compare timing.
