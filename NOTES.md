@@ -1,20 +1,6 @@
 # Notes
 
 ## Open questions about the spec
-- **When does a count confirm a loss, and when does it only correct the carts?** A short count can
-  mean either. We give the hotel the benefit of the doubt: a shortfall goes into its dirty carts as
-  far as their weight allows, within a tolerance that a controller sets for each hotel. Only the
-  rest is a loss. So a hotel that loses less than its tolerance is never charged for it.
-- **What is the cost being shared?** We take it to be what the pool paid for replacements.
-- **What is use?** We take it to be the pieces that a hotel sent away dirty, as corrected by counts,
-  in the last 365 days. That's about a piece's life, and it keeps a bill from depending on who
-  happened to send a cart since the last one.
-- **Who pays for linen that vanishes at the laundry?** We treat it as ordinary wear.
-- **Whom do controllers work for?** We take them to work for the pool, so each sees every hotel.
-- **Is a surplus lost linen that has turned up, or a cart that was overestimated?** While a hotel has
-  unpaid loss, we take it for the first, so an overlooked shelf costs nothing. But then an unusual
-  cart can cancel a real loss, or swap it for another item: 40 lost sheets can become 60 lost towels.
-  Lowering the carts first would stop that, and charge some hotels for linen that they've found.
 - **Should a recount undo a count that was too high?** It doesn't: the first count lowered the carts,
   and the recount confirms those pieces as lost. A controller has to take the mistake back. The
   alternative is to let a count revise the carts that the last one closed.
@@ -25,12 +11,6 @@
   pieces, so that entering it again with the right cost leaves the books alone. If the pieces were
   the mistake, the count had already mended that, and the order to buy is wrong until the next one.
   Refusing would leave a wrong cost to be shared.
-- **Should a hotel have to count every so many carts?** It needn't, but every hotel's carts wait
-  while one is being counted. That took 3 s for 7,300 carts of 20 items, 17 s with 100 items, and
-  48 s for 16,000 of those. A cart that has waited 30 s gets 503, and has to be sent again.
-- **May housekeepers learn anything about other hotels?** README.md lists three things that they can
-  work out, and we allow them. The main one is the pool's total, since refusing a delivery of more
-  than the pool has catches typing mistakes. Hiding it would take dropping that refusal.
 
 ## Rules that must always hold
 1. The charges of a settlement add up, to the cent, to the purchases that it shares, and no
@@ -41,6 +21,8 @@
 5. Every piece in the pool is in one place: at a hotel or at the laundry. After a count, the books
    say what was counted.
 6. A housekeeper sees and changes only their own hotel's records, and only controllers see money.
+   Controllers work for the pool, so each sees every hotel. A housekeeper may work out the three
+   things that README.md lists.
 
 ## Other rules
 **Carts**
@@ -54,6 +36,9 @@
 
 **Counts**
 - A hotel's count covers every item that it stocks. To retire one, set its use and par to 0.
+- A hotel gets the benefit of the doubt. A shortfall goes into its dirty carts as far as their
+  weight allows, within a tolerance that a controller sets for each hotel, and only the rest is a
+  loss. So a hotel that loses less than its tolerance is never charged for it.
 - A count revises the dirty carts since the last one, using the weights and the tolerance that are
   set now. Loss that those carts can't explain is spread over the items that are short, and is
   rounded in the hotel's favor. Pieces are added to the carts by weight, and taken off by estimate.
@@ -65,6 +50,9 @@
   It's most accurate just after the hotels have counted, since their counts move the laundry's books.
 
 **Charges**
+- The cost being shared is what the pool paid for replacements.
+- Use is the pieces that a hotel sent away dirty, as corrected by counts, in the last 365 days.
+- Linen that vanishes at the laundry is ordinary wear.
 - Each item is settled by itself. Pieces that were bought replace confirmed losses first, at their
   average price, and the rest is wear. Loss beyond the purchase waits for the next one.
 - An odd cent goes to the share that lost most by rounding, and in a tie to the oldest hotel.
@@ -82,3 +70,6 @@
 **Limits**
 - A pool has at most 100 hotels and 100 items. src/units.stet has the range of each number.
 - A hotel's count, or taking one back, may take 10 minutes. Any other request gets 30 s.
+- A hotel needn't count every so many carts, but every hotel's carts wait while one is being
+  counted. That took 3 s for 7,300 carts of 20 items, 17 s with 100 items, and 48 s for 16,000 of
+  those. A cart that has waited 30 s gets 503, and has to be sent again.

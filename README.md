@@ -78,6 +78,10 @@ it count again.
 
 NOTES.md says how the estimates and charges are worked out. That code is in src/rules/.
 
+A count's surplus cancels the hotel's unpaid loss first, so an overlooked shelf costs nothing. The
+limit of that is that an unusual cart can cancel a real loss, or turn one item's loss into
+another's: 40 lost sheets can become 60 lost towels.
+
 ## What a housekeeper and the laundry can learn
 Both see the list of items. A housekeeper sees their own hotel's records, and the laundry its own.
 Neither is shown any money, or another hotel's records. They can work out these things, though:
