@@ -33,19 +33,24 @@ data Cart {
 fn Cart.is_dirty(self) -> Bool { @grams > 0 }
 
 data Count { id: Int, hotel: Int, found: List<Finding>, paid_before: List<Int> }
-data Purchase { id: Int, item: Int, pieces: Int, cents: Int, is_settled: Bool = false }
-data Discard { id: Int, item: Int, pieces: Int }
+data Purchase { id: Int, step: Int, item: Int, pieces: Int, cents: Int, is_settled: Bool = false }
+data Discard { id: Int, step: Int, item: Int, pieces: Int }
+data LaundryCount { step: Int = 0, pieces: Int, sent_before: Int = 0 }
 data Bill { hotel: Int, item: Int, used: Int, charge: Charge }
 
 data Ledger {
   hotels: List<Hotel>,
   settings: Map<Int, Settings> = Map(),
   day: Int = 0,
+  step: Int = 0,
   carts: List<Cart> = [],
   counts: List<Count> = [],
   purchases: List<Purchase> = [],
   discards: List<Discard> = [],
-  found_at_laundry: List<Int> = [1_000, 2_000],
+  last_at_laundry: List<LaundryCount> = [
+    LaundryCount { pieces: 1_000 },
+    LaundryCount { pieces: 2_000 },
+  ],
   bills: List<Bill> = [],
 }
 
@@ -65,15 +70,24 @@ fn Ledger.held(self, hotel: Int, item: Int) -> Int {
     + @gained_by_counts(hotel, item)
 }
 
-fn Ledger.in_pool(self, item: Int) -> Int {
-  @found_at_laundry[item]
-    + @purchases.filter(purchase => purchase.item == item).sum(purchase => purchase.pieces)
-    - @discards.filter(discard => discard.item == item).sum(discard => discard.pieces)
-    + both.sum(hotel => @gained_by_counts(hotel, item))
+// What the hotels have sent to the laundry, less what they've had back.
+fn Ledger.sent(self, item: Int) -> Int {
+  @carts.sum(cart => if cart.is_dirty() { cart.pieces[item] } else { -cart.pieces[item] })
 }
 
+// The laundry has what it last counted, and what has come and gone since.
 fn Ledger.at_laundry(self, item: Int) -> Int {
-  @in_pool(item) - both.sum(hotel => @held(hotel, item))
+  last = @last_at_laundry[item]
+  bought = @purchases.filter(purchase => purchase.item == item and purchase.step > last.step)
+  discarded = @discards.filter(discard => discard.item == item and discard.step > last.step)
+  last.pieces
+    + bought.sum(purchase => purchase.pieces)
+    - discarded.sum(discard => discard.pieces)
+    + (@sent(item) - last.sent_before)
+}
+
+fn Ledger.in_pool(self, item: Int) -> Int {
+  @at_laundry(item) + both.sum(hotel => @held(hotel, item))
 }
 
 fn Ledger.paid_for(self, hotel: Int, item: Int) -> Int {
@@ -212,30 +226,30 @@ fn Ledger.discard(edit self, item: Int, pieces: Int) {
   reply = admin().post("/laundry/discards", pieces_of(item + 1, pieces))
   expect reply.status() == if pieces <= @in_pool(item) { 201 } else { 409 }
   if reply.status() == 201 {
-    @discards.push(Discard { id: reply.int_at("id"), item, pieces })
+    @discards.push(Discard { id: reply.int_at("id"), step: @step, item, pieces })
   }
 }
 
-fn Ledger.take_back_discard(edit self) {
-  discard = @discards.pop() else return
+fn Ledger.take_back_discard(edit self, at: Int) {
+  discard = @discards.remove(at)
   expect admin().delete("/laundry/records/{discard.id}").status() == 204
 }
 
 fn Ledger.count_laundry(edit self, item: Int, pieces: Int) {
   expect admin().post("/laundry/counts", pieces_of(item + 1, pieces)).status() == 201
-  @found_at_laundry[item] += pieces - @at_laundry(item)
+  @last_at_laundry[item] = LaundryCount { step: @step, pieces, sent_before: @sent(item) }
 }
 
 fn Ledger.buy(edit self, item: Int, pieces: Int, cents: Int) {
   id = scene.buy(item + 1, pieces, "{Money.units(cents)}").int_at("id")
-  @purchases.push(Purchase { id, item, pieces, cents })
+  @purchases.push(Purchase { id, step: @step, item, pieces, cents })
 }
 
-fn Ledger.take_back_purchase(edit self) {
-  purchase = @purchases.last() else return
+fn Ledger.take_back_purchase(edit self, at: Int) {
+  purchase = @purchases[at]
   status = admin().delete("/purchases/{purchase.id}").status()
   expect status == if purchase.is_settled { 409 } else { 204 }
-  if status == 204 { _ = @purchases.pop() }
+  if status == 204 { @purchases.remove(at) }
 }
 
 fn Ledger.settle(edit self) {
@@ -254,7 +268,8 @@ fn Ledger.settle(edit self) {
 
 fn Ledger.take_step(edit self, edit rng: random.Rng) {
   (hotel, item) = (rng.below(2), rng.below(2))
-  match rng.below(23) {
+  @step += 1
+  match rng.below(25) {
     0..=3 =>
       @send(hotel, DirtyCart { damp_grams: 1 + rng.below(120_000), occupied_rooms: rng.below(60) })
     4..=6 => @receive(hotel, [1 + rng.below(90), 1 + rng.below(180)])
@@ -262,11 +277,12 @@ fn Ledger.take_step(edit self, edit rng: random.Rng) {
     11 => @take_back_cart(hotel)
     12 | 13 => @take_back_count(hotel)
     14 => @discard(item, 1 + rng.below(1_200))
-    15 => if item == 0 { @take_back_discard() } else { @take_back_purchase() }
-    16 => @count_laundry(item, rng.below(2_000))
-    17 | 18 => @buy(item, 1 + rng.below(60), 1 + rng.below(50_000))
-    19 | 20 => @settle()
-    21 => @change_settings(hotel, edit rng)
+    15 => if not @discards.is_empty() { @take_back_discard(rng.below(@discards.size)) }
+    16 => if not @purchases.is_empty() { @take_back_purchase(rng.below(@purchases.size)) }
+    17 | 18 => @count_laundry(item, rng.below(2_000))
+    19 | 20 => @buy(item, 1 + rng.below(60), 1 + rng.below(50_000))
+    21 | 22 => @settle()
+    23 => @change_settings(hotel, edit rng)
     else => {
       scene.let_days_pass(183)
       @day += 183
