@@ -7,10 +7,6 @@
 - **May a housekeeper take back a delivery?** They may until the next count, whoever entered it, and
   no row is left to show it. So a hotel can pass its loss to the laundry, where all share it as wear.
   The alternatives are to keep such carts on the list, or to have the laundry record deliveries.
-- **What if a purchase or a discard is taken back after the laundry has counted?** We reverse its
-  pieces, so that entering it again with the right cost leaves the books alone. If the pieces were
-  the mistake, the count had already mended that, and the order to buy is wrong until the next one.
-  Refusing would leave a wrong cost to be shared.
 
 ## Rules that must always hold
 1. The charges of a settlement add up, to the cent, to the purchases that it shares, and no
@@ -23,6 +19,7 @@
 6. A housekeeper sees and changes only their own hotel's records, and only controllers see money.
    Controllers work for the pool, so each sees every hotel. A housekeeper may work out the three
    things that README.md lists.
+7. Correcting or deleting a purchase or a discard never undoes what the laundry has counted since.
 
 ## Other rules
 **Carts**
@@ -48,6 +45,10 @@
   has turned up, and is set against future losses. Money is never refunded.
 - The laundry's count covers all that isn't at a hotel, and the pool's total takes up the difference.
   It's most accurate just after the hotels have counted, since their counts move the laundry's books.
+
+**Purchases and discards**
+- Deleting one moves no pieces if the laundry has counted its item since it was first entered.
+  Otherwise the laundry's books and the pool move by the difference.
 
 **Charges**
 - The cost being shared is what the pool paid for replacements.

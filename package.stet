@@ -12,7 +12,8 @@ limits src/main.stet
   // Only these change how many pieces the pool has. So nothing that's done to a cart can.
   only src/items, src/stock may use src/access.writable_items
   only src/counts may use src/stock.add_at_hotel
-  only src/laundry, src/purchases may use src/stock.add_at_laundry
+  only src/laundry, src/purchases may use src/stock.add_at_laundry, src/stock.correct_at_laundry
+  only src/stock may use src/access.laundry_counts
 
   // These callers trust the token that a request began with. Those in src/access check it again.
   nobody may use http.SignedIn.admit, http.IfSignedIn.admit, verbs.HasRole.admit

@@ -168,6 +168,11 @@ pub fn all_laundry_records(_: Controller) -> sql.Rows<LaundryRecords> {
   LaundryRecords.rows().read_only()
 }
 
+// These say what the laundry's books held, so package.stet says which module may call this.
+pub fn laundry_counts() -> Writable<LaundryRecords, Everyone> {
+  LaundryRecords.rows().where("kind = 'count'")
+}
+
 pub type Purchases {}
 Purchases is tables.Shared { name = "purchase" }
 

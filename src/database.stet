@@ -431,5 +431,41 @@ pub Migrations is db.Schema {
           add constraint admin_has_no_stored_token check (id <> 1 or token_hash is null)
         """,
     ),
+
+    // A purchase saves the id of the laundry's newest count, so any with a higher id came after it.
+    // Times could tie or cross, and are only used for the purchases that were saved without one.
+    // An older build would undo those counts, so it mustn't start.
+    db.step(
+      "add_last_laundry_count",
+      """
+        create index laundry_count_by_id on laundry_record (id) where kind = 'count';
+        create function last_laundry_count() returns bigint language sql stable
+        set search_path from current set enable_seqscan = off set jit = off as $$
+          select coalesce(max(id), 0) from laundry_record where kind = 'count'
+        $$;
+        alter table purchase add last_laundry_count bigint not null default last_laundry_count();
+        update purchase set last_laundry_count = (
+          select coalesce(max(id), 0) from laundry_record
+          where item_id = purchase.item_id and kind = 'count' and recorded_at < purchase.recorded_at)
+        where settlement_id is null
+        """,
+    ).block_rollback(),
+
+    // If an earlier record is corrected, so is what the books said at the next count. What that
+    // count found is still final.
+    db_rules.drop("laundry_record_is_final"),
+    db_rules.on_update(
+      "laundry_record_keeps_its_place",
+      "laundry_record",
+      """
+        new.id = old.id and new.kind = old.kind and new.item_id = old.item_id
+          and new.recorded_by = old.recorded_by and new.recorded_at = old.recorded_at
+        """,
+    ),
+    db_rules.on_update(
+      "laundry_count_is_final",
+      "laundry_record",
+      "old.kind <> 'count' or new.pieces = old.pieces",
+    ),
   ]
 }

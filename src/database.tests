@@ -62,3 +62,39 @@ test "a token that the first release stored for the admin stops working" {
     expect admin().get("/items").status() == 200
   })
 }
+
+// The laundry counted sheets three days ago and yesterday, and towels just now. Before each count
+// of sheets, and after the last, it discarded some and got some new ones.
+const records_around_counts: Sql = """
+  with items as (
+      insert into item (name, dry_grams, rated_washes, laundry_par, in_pool, at_laundry)
+      values ('Sheet', 800, 150, 0, 896, 896), ('Towel', 400, 100, 0, 0, 0)),
+    records as (
+      insert into laundry_record (kind, item_id, pieces, recorded_by, recorded_at)
+      select kind, item_id, pieces, 1, now() - days * interval '1 day'
+      from (values ('discard', 1, 1, 4), ('count', 1, 300, 3), ('discard', 1, 2, 2),
+        ('count', 1, 500, 1), ('discard', 1, 4, 0), ('count', 2, 0, 0)) given (kind, item_id, pieces, days))
+  insert into purchase (item_id, pieces, cost, recorded_by, recorded_at)
+  select 1, pieces, 900, 1, now() - days * interval '1 day'
+  from (values (100, 4), (200, 2), (400, 0.5)) given (pieces, days)
+  """
+
+test "a saved purchase or discard only moves pieces if the laundry hasn't counted its item since" {
+  test_db.run(
+    main.main,
+    Migrations.steps[..first_release_steps],
+    inserts: [records_around_counts],
+    () => {
+      for (path, sheets_left) in [
+        ("/purchases/1", 896),
+        ("/purchases/2", 896),
+        ("/purchases/3", 496),
+        ("/laundry/records/1", 496),
+        ("/laundry/records/3", 496),
+        ("/laundry/records/5", 500),
+      ] {
+        expect admin().delete(path).status() == 204 and in_pool() == (sheets_left, 0)
+      }
+    },
+  )
+}

@@ -83,7 +83,7 @@ fn remove_record(by: Launderer, edit tx: Tx, id: Int) {
   record = error.found(tx.find<Record>(access.laundry_records(by), id))
   match record.kind {
     :wash => {}
-    :discard => stock.add_at_laundry(edit tx, record.item_id, record.pieces)
+    :discard => stock.correct_at_laundry(edit tx, record.item_id, record.id, record.pieces)
     :count => fail error.conflict("To correct the laundry's count, count again.", code: "recount")
   }
 

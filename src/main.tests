@@ -119,8 +119,12 @@ test "the database refuses a change to the pool's total that no record explains"
     expect_refusal(rule, "delete from laundry_record where kind = 'discard'")
     expect_refusal(rule, "delete from laundry_record where kind = 'count'")
     expect_refusal(
-      "laundry_record_is_final",
-      "update laundry_record set pieces = 9 where kind = 'wash'",
+      "laundry_count_is_final",
+      "update laundry_record set pieces = pieces + 1, on_books = on_books + 1 where kind = 'count'",
+    )
+    expect_refusal(
+      "laundry_record_keeps_its_place",
+      "update laundry_record set recorded_at = now() - interval '1 day' where kind = 'wash'",
     )
 
     // This count leaves the laundry's books at some other number than it found.

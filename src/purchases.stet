@@ -43,13 +43,16 @@ fn list_purchases(controller: Controller, paging: owned.Wanted<100>) -> Page<Pur
   db.page<Purchase>(access.purchases(controller), "id desc", paging.page())
 }
 
+data Stored is Row { purchase: Purchase, last_laundry_count: Int }
+
 // Takes back a purchase that was entered by mistake.
 fn remove_purchase(controller: Controller, edit tx: Tx, id: Int) {
-  purchase = error.found(tx.find<Purchase>(access.purchases(controller), id))
+  Stored { purchase, last_laundry_count } =
+    error.found(tx.find<Stored>(access.purchases(controller), id))
   if purchase.settlement_id is not none {
     fail error.conflict("The hotels have been charged for this purchase.", code: "settled")
   }
 
-  stock.add_at_laundry(edit tx, purchase.item_id, -purchase.pieces)
+  stock.correct_at_laundry(edit tx, purchase.item_id, last_laundry_count, -purchase.pieces)
   tx.delete(access.purchases(controller), purchase)
 }

@@ -23,6 +23,25 @@ pub fn add_at_laundry(edit tx: Tx, item_id: Int, pieces: Int) {
     """)
 }
 
+// The laundry's first count of an item after its record with the id `since`.
+fn next_laundry_count(edit tx: Tx, item_id: Int, since: Int) -> Int? {
+  tx.one<Int>("""
+    select id from {access.laundry_counts()} where item_id = {item_id} and id > {since}
+    order by id limit 1
+    """)
+}
+
+// A record that was entered at `since` should have added `pieces` more to the laundry. If that has
+// counted the item since, its books are right already, and only what they said then has changed.
+pub fn correct_at_laundry(edit tx: Tx, item_id: Int, since: Int, pieces: Int) {
+  match next_laundry_count(edit tx, item_id, since) {
+    some(count_id) => tx.must_change(
+      "update {access.laundry_counts()} set on_books = on_books + {pieces} where id = {count_id}"
+    )
+    none => add_at_laundry(edit tx, item_id, pieces)
+  }
+}
+
 // A hotel's count found that pieces are missing, or that it had brought some of its own.
 pub fn add_at_hotel(edit tx: Tx, at: AtHotel, item_id: Int, brought_in: Int, missing: Int) {
   pieces = brought_in - missing
