@@ -47,8 +47,9 @@
   It's most accurate just after the hotels have counted, since their counts move the laundry's books.
 
 **Purchases and discards**
-- Deleting one moves no pieces if the laundry has counted its item since it was first entered.
-  Otherwise the laundry's books and the pool move by the difference.
+- Correcting or deleting one moves no pieces if the laundry has counted its item since it was first
+  entered. Otherwise the laundry's books and the pool move by the difference, and a discard can't be
+  raised by more than the pool has. Costs and wear always go by the corrected record.
 
 **Charges**
 - The cost being shared is what the pool paid for replacements.

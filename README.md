@@ -51,9 +51,7 @@ api POST /accounts/2/token
 ## Routes
 A controller may call every route. A write that repeats its `Idempotency-Key` header within a day is
 done once, except that each request for a token makes a new one. A list of records takes `limit` and
-`after`, and gives the next page's `after` as `next`. To correct a record, delete it and enter it
-again. If that changes the pieces of a purchase or a discard that the laundry has counted since, have
-it count again.
+`after`, and gives the next page's `after` as `next`.
 
 | Who | Route | What it does |
 |-|-|-|
@@ -64,13 +62,13 @@ it count again.
 | | `GET /hotels/:hotel/carts`, `DELETE /hotels/:hotel/carts/:id` | Lists carts, or takes back one that came after the last count |
 | | `POST`, `GET /hotels/:hotel/counts` | Records or lists counts. `in_use` is all that isn't in a closet |
 | The `laundry` | `POST /laundry/washes`, `/laundry/discards`, `/laundry/counts` | Records pieces of one item |
-| | `GET /laundry/records`, `DELETE /laundry/records/:id` | Lists those, or takes back a wash or a discard |
+| | `GET /laundry/records`; `PUT`, `DELETE /laundry/records/:id` | Lists those; corrects the `pieces` of a wash or a discard, or takes it back |
 | A `controller` | `POST /items`, `PUT /items/:id` | Adds or changes an item |
 | | `POST`, `GET /hotels`, `PUT /hotels/:hotel` | Adds, lists or changes hotels |
 | | `PUT /hotels/:hotel/items/:item` | Sets the pieces that a room uses a day, how damp they come, and how many the hotel should hold in all |
 | | `POST`, `GET /accounts`; `POST`, `DELETE /accounts/:id/token` | Adds or lists accounts; replaces or withdraws a token |
 | | `DELETE /hotels/:hotel/counts/:id` | Takes back a hotel's latest count, unless a charge rests on it |
-| | `POST`, `GET /purchases`, `DELETE /purchases/:id` | Records or lists replacements, or takes back one that isn't settled |
+| | `POST`, `GET /purchases`; `PUT`, `DELETE /purchases/:id` | Records or lists replacements; corrects the `pieces` and `cost` of one that isn't settled, or takes it back |
 | | `GET /reports/hotels?days=90` | Says who is `hoarding`, is `losing` or `needs_count` |
 | | `GET /reports/buying?days=30` | Says how many washes each item lasts, and what to buy for the days ahead |
 | | `GET /reports/charges` | Shows what a settlement would charge now |
@@ -81,6 +79,12 @@ NOTES.md says how the estimates and charges are worked out. That code is in src/
 A count's surplus cancels the hotel's unpaid loss first, so an overlooked shelf costs nothing. The
 limit of that is that an unusual cart can cancel a real loss, or turn one item's loss into
 another's: 40 lost sheets can become 60 lost towels.
+
+## Correcting a mistake
+- **A purchase, a wash or a discard: correct it in place,** with `PUT`. That leaves alone whatever
+  the laundry has counted since. Don't delete it and enter it again, because a new entry always
+  moves its pieces, even if a count has already included them.
+- **The laundry's count:** count again.
 
 ## What a housekeeper and the laundry can learn
 Both see the list of items. A housekeeper sees their own hotel's records, and the laundry its own.

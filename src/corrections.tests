@@ -1,6 +1,8 @@
 // Mistakes, and what correcting them leaves on the books. This pool has only towels.
+import json
 import keys
-import server/scenarios
+import tasks
+import server/scenarios { Reply }
 import ./scene { Hotel, admin, buy, new_hotel, pieces_of, with_server }
 
 with scenarios, Keys, keys.KeyChecks = scene.fake_keys()
@@ -36,7 +38,16 @@ fn buying(field: Str) -> Int { admin().get("/reports/buying").int_at("items.0.{f
 // The pool's total, and how many of those are at the laundry.
 fn pool() -> (Int, Int) { (buying("in_pool"), buying("at_laundry")) }
 
+fn Hotel.send(self, damp_grams: Int, rooms: Int) -> Reply {
+  body = json.object().put("damp_grams", damp_grams).put("occupied_rooms", rooms).finish()
+  @housekeeper.post("/hotels/{@id}/dirty-carts", body)
+}
+
 // ## Purchases and discards
+
+fn correct(path: Str, pieces: Int) -> Reply {
+  admin().put(path, json.object().put("pieces", pieces).finish())
+}
 
 test "deleting a purchase leaves what the laundry has counted since" {
   with_hotel(_ => {
@@ -53,5 +64,127 @@ test "deleting a discard leaves what the laundry has counted since" {
     _ = record("counts", 960)
     expect admin().delete(discard).status() == 204
     expect pool() == (1_760, 960) and buying("discarded") == 0
+  })
+}
+
+test "a purchase that the laundry has counted since is corrected in its cost, and not in the pool" {
+  with_hotel(a => {
+    _ = buy(towel, 5_000, "2000.00")
+    _ = record("counts", 1_500)
+    expect admin().put("/purchases/1", `{"pieces":500,"cost":1900.00}`).status() == 200
+    expect pool() == (2_300, 1_500)
+
+    _ = a.send(100_000, 100)
+    draft = admin().get("/reports/charges")
+    expect draft.int_at("hotels.0.hotel_id") == a.id
+      and draft.json_at("hotels.0.total") == "1900.00"
+
+    expect admin().delete("/purchases/1").status() == 204
+    expect buying("in_pool") == 2_300 and admin().get("/reports/charges").json_at("cost") == "0.00"
+  })
+}
+
+test "a correction moves the difference until the laundry counts" {
+  with_hotel(_ => {
+    _ = buy(towel, 500, "2000.00")
+    expect admin().put("/purchases/1", `{"pieces":450,"cost":2000.00}`).status() == 200
+    expect pool() == (2_250, 1_450)
+    expect admin().delete("/purchases/1").status() == 204 and pool() == (1_800, 1_000)
+
+    discard = record("discards", 400)
+    refusal = correct(discard, 1_801)
+    expect refusal.status() == 409 and refusal.text_at("code") == "more_than_pool"
+    expect pool() == (1_400, 600)
+    expect correct(discard, 1_800).status() == 200 and pool() == (0, -800)
+    expect correct(discard, 400).status() == 200 and pool() == (1_400, 600)
+
+    count = record("counts", 960)
+    for pieces in [5_000, 40] {
+      expect correct(discard, pieces).status() == 200
+      expect pool() == (1_760, 960) and buying("discarded") == pieces
+    }
+
+    expect admin().delete(discard).status() == 204
+    expect pool() == (1_760, 960) and buying("discarded") == 0
+    expect correct(count, 900).status() == 409 and correct(count, 900).text_at("code") == "recount"
+  })
+}
+
+test "a discard can be lowered even if the pool is below zero" {
+  with_hotel(_ => {
+    _ = buy(towel, 5_000, "2000.00")
+    discard = record("discards", 3_000)
+    expect admin().delete("/purchases/1").status() == 204 and buying("in_pool") == -1_200
+    expect correct(discard, 2_999).status() == 200 and buying("in_pool") == -1_199
+  })
+}
+
+test "a corrected record keeps its id, author, date and place" {
+  with_hotel(_ => {
+    (bought, wash) = (buy(towel, 77, "66.00").body, record("washes", 77))
+    washed = admin().get("/laundry/records").json_at("items.0")
+    _ = buy(towel, 1, "1.00")
+    _ = record("washes", 1)
+    scene.let_days_pass(1)
+
+    purchase = admin().put("/purchases/1", `{"pieces":88,"cost":99}`).body
+    expect purchase == bought.replace(`:77,"cost":66.00`, `:88,"cost":99.00`)
+    expect admin().get("/purchases").json_at("items.1") == purchase
+
+    clerk = scene.new_account("lee", "laundry")
+    corrected = clerk.put(wash, `{"pieces":88}`).body
+    expect corrected == washed.replace(`"pieces":77`, `"pieces":88`)
+    expect clerk.get("/laundry/records").json_at("items.1") == corrected
+    expect buying("washed") == 89 and pool() == (1_889, 1_089)
+  })
+}
+
+test "a correction has the ranges of a new record, and the refusals of a deletion" {
+  with_hotel(a => {
+    _ = buy(towel, 500, "2000.00")
+    discard = record("discards", 1)
+    for pieces in [0, 1_000_001] {
+      expect correct(discard, pieces).status() == 400
+      expect admin().put("/purchases/1", "\{\"pieces\":{pieces},\"cost\":1}").status() == 400
+    }
+
+    for body in [`{"pieces":1,"cost":0}`, `{"pieces":1,"cost":1.005}`, `{"pieces":1}`] {
+      expect admin().put("/purchases/1", body).status() == 400
+    }
+
+    body = `{"pieces":1,"cost":1}`
+    expect admin().put("/purchases/2", body).status() == 404
+    expect correct("/laundry/records/9", 1).status() == 404
+    expect scene.new_account("lee", "laundry").put("/purchases/1", body).status() == 403
+    expect a.housekeeper.put(discard, `{"pieces":1}`).status() == 403
+
+    _ = a.send(100_000, 100)
+    expect admin().post("/settlements", "").status() == 201
+    expect admin().put("/purchases/1", body).text_at("code") == "settled"
+  })
+}
+
+test "a purchase that's entered during the laundry's count is wholly before it or after it" {
+  with_hotel(_ => {
+    first = each(0, 1)
+    _ = tasks.map_index(2, i => {
+      if i == first { _ = buy(towel, 5_000, "2000.00") } else { _ = record("counts", 1_500) }
+    })
+
+    expect admin().delete("/purchases/1").status() == 204 and pool() == (2_300, 1_500)
+  })
+}
+
+test "corrections that are sent during the laundry's count don't undo it" {
+  with_hotel(_ => {
+    _ = buy(towel, 5_000, "2000.00")
+    discard = record("discards", 400)
+    statuses = tasks.map_index(3, i => match i {
+      0 => admin().put("/purchases/1", `{"pieces":500,"cost":1900.00}`).status()
+      1 => admin().post("/laundry/counts", pieces_of(towel, 1_460)).status()
+      else => correct(discard, 40).status()
+    })
+
+    expect statuses == [200, 201, 200] and pool() == (2_260, 1_460)
   })
 }

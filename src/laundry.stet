@@ -16,6 +16,7 @@ pub fn add_routes(edit router: http.Router<Holder>) {
   router.change("POST /laundry/discards", record_discard)
   router.change("POST /laundry/counts", record_count)
   router.read("GET /laundry/records", list_records)
+  router.change("PUT /laundry/records/:id", correct_record)
   router.change("DELETE /laundry/records/:id", remove_record)
 }
 
@@ -78,14 +79,37 @@ fn list_records(by: Launderer, paging: owned.Wanted<100>) -> Page<Record> {
   db.page<Record>(access.laundry_records(by), "id desc", paging.page())
 }
 
+data Correction is Json { pieces: SomePieces }
+
+fn correct_record(by: Launderer, edit tx: Tx, id: Int, new: Correction) -> Record {
+  record = correct_books(by, edit tx, id, new.pieces)
+  corrected = Record { ..record, pieces: new.pieces }
+  tx.save(access.laundry_records(by), record, corrected)
+  corrected
+}
+
 // Takes back a wash or a discard that was entered by mistake.
 fn remove_record(by: Launderer, edit tx: Tx, id: Int) {
+  record = correct_books(by, edit tx, id, 0)
+  tx.delete(access.laundry_records(by), record)
+}
+
+// Corrects the books for a wash or a discard that was really of `pieces`, and returns it as it's
+// saved.
+fn correct_books(by: Launderer, edit tx: Tx, id: Int, pieces: Int) -> Record {
   record = error.found(tx.find<Record>(access.laundry_records(by), id))
   match record.kind {
     :wash => {}
-    :discard => stock.correct_at_laundry(edit tx, record.item_id, record.id, record.pieces)
+    :discard => {
+      raised_by = pieces - record.pieces
+      if raised_by > 0 and stock.next_laundry_count(edit tx, record.item_id, id) is none {
+        stock.check_pool_has(edit tx, record.item_id, raised_by)
+      }
+
+      stock.correct_at_laundry(edit tx, record.item_id, id, -raised_by)
+    }
     :count => fail error.conflict("To correct the laundry's count, count again.", code: "recount")
   }
 
-  tx.delete(access.laundry_records(by), record)
+  record
 }

@@ -230,6 +230,15 @@ fn Ledger.discard(edit self, item: Int, pieces: Int) {
   }
 }
 
+fn Ledger.correct_discard(edit self, at: Int, pieces: Int) {
+  discard = @discards[at]
+  is_counted = discard.step < @last_at_laundry[discard.item].step
+  fits = is_counted or pieces - discard.pieces <= max(@in_pool(discard.item), 0)
+  body = json.object().put("pieces", pieces).finish()
+  expect admin().put("/laundry/records/{discard.id}", body).status() == if fits { 200 } else { 409 }
+  if fits { @discards[at].pieces = pieces }
+}
+
 fn Ledger.take_back_discard(edit self, at: Int) {
   discard = @discards.remove(at)
   expect admin().delete("/laundry/records/{discard.id}").status() == 204
@@ -243,6 +252,14 @@ fn Ledger.count_laundry(edit self, item: Int, pieces: Int) {
 fn Ledger.buy(edit self, item: Int, pieces: Int, cents: Int) {
   id = scene.buy(item + 1, pieces, "{Money.units(cents)}").int_at("id")
   @purchases.push(Purchase { id, step: @step, item, pieces, cents })
+}
+
+fn Ledger.correct_purchase(edit self, at: Int, pieces: Int, cents: Int) {
+  edit purchase = @purchases[at]
+  body = "\{\"pieces\":{pieces},\"cost\":{Money.units(cents)}}"
+  status = admin().put("/purchases/{purchase.id}", body).status()
+  expect status == if purchase.is_settled { 409 } else { 200 }
+  if status == 200 { purchase = Purchase { ..purchase, pieces, cents } }
 }
 
 fn Ledger.take_back_purchase(edit self, at: Int) {
@@ -269,7 +286,7 @@ fn Ledger.settle(edit self) {
 fn Ledger.take_step(edit self, edit rng: random.Rng) {
   (hotel, item) = (rng.below(2), rng.below(2))
   @step += 1
-  match rng.below(25) {
+  match rng.below(27) {
     0..=3 =>
       @send(hotel, DirtyCart { damp_grams: 1 + rng.below(120_000), occupied_rooms: rng.below(60) })
     4..=6 => @receive(hotel, [1 + rng.below(90), 1 + rng.below(180)])
@@ -283,6 +300,12 @@ fn Ledger.take_step(edit self, edit rng: random.Rng) {
     19 | 20 => @buy(item, 1 + rng.below(60), 1 + rng.below(50_000))
     21 | 22 => @settle()
     23 => @change_settings(hotel, edit rng)
+    24 => if not @discards.is_empty() {
+      @correct_discard(rng.below(@discards.size), 1 + rng.below(2_400))
+    }
+    25 => if not @purchases.is_empty() {
+      @correct_purchase(rng.below(@purchases.size), 1 + rng.below(60), 1 + rng.below(50_000))
+    }
     else => {
       scene.let_days_pass(183)
       @day += 183
@@ -308,6 +331,8 @@ fn Ledger.expect_same_books(self) {
   for item in both {
     expect buying.int_at("items.{item}.in_pool") == @in_pool(item)
     expect buying.int_at("items.{item}.at_laundry") == @at_laundry(item)
+    expect buying.int_at("items.{item}.discarded")
+      == @discards.filter(discard => discard.item == item).sum(discard => discard.pieces)
     for hotel in both {
       party = @party(hotel, item)
       expect ["held", "used", "unpaid_loss"].map(

@@ -39,6 +39,11 @@ fn Pool.carry_on(self) {
   ] {
     expect reply.status() == 201
   }
+
+  // A correction's reply has the purchase, so neither may send one.
+  for outsider in [@harbor.housekeeper, @laundry] {
+    expect outsider.put("/purchases/2", `{"pieces":1,"cost":1}`).status() == 403
+  }
 }
 
 // Summit's settings, a delivery, a dirty cart and a count all depend on `scale`. Then enough towels

@@ -14,6 +14,7 @@ import ./units { Cost, Money, SomePieces }
 pub fn add_routes(edit router: http.Router<Holder>) {
   router.change("POST /purchases", record_purchase)
   router.read("GET /purchases", list_purchases)
+  router.change("PUT /purchases/:id", correct_purchase)
   router.change("DELETE /purchases/:id", remove_purchase)
 }
 
@@ -43,16 +44,31 @@ fn list_purchases(controller: Controller, paging: owned.Wanted<100>) -> Page<Pur
   db.page<Purchase>(access.purchases(controller), "id desc", paging.page())
 }
 
-data Stored is Row { purchase: Purchase, last_laundry_count: Int }
+data Correction is Json { pieces: SomePieces, cost: Cost }
+
+fn correct_purchase(controller: Controller, edit tx: Tx, id: Int, new: Correction) -> Purchase {
+  purchase = correct_books(controller, edit tx, id, new.pieces)
+  corrected = Purchase { ..purchase, pieces: new.pieces, cost: new.cost }
+  tx.save(access.purchases(controller), purchase, corrected)
+  corrected
+}
 
 // Takes back a purchase that was entered by mistake.
 fn remove_purchase(controller: Controller, edit tx: Tx, id: Int) {
+  purchase = correct_books(controller, edit tx, id, 0)
+  tx.delete(access.purchases(controller), purchase)
+}
+
+data Stored is Row { purchase: Purchase, last_laundry_count: Int }
+
+// Corrects the books for a purchase that was really of `pieces`, and returns it as it's saved.
+fn correct_books(controller: Controller, edit tx: Tx, id: Int, pieces: Int) -> Purchase {
   Stored { purchase, last_laundry_count } =
     error.found(tx.find<Stored>(access.purchases(controller), id))
   if purchase.settlement_id is not none {
     fail error.conflict("The hotels have been charged for this purchase.", code: "settled")
   }
 
-  stock.correct_at_laundry(edit tx, purchase.item_id, last_laundry_count, -purchase.pieces)
-  tx.delete(access.purchases(controller), purchase)
+  stock.correct_at_laundry(edit tx, purchase.item_id, last_laundry_count, pieces - purchase.pieces)
+  purchase
 }

@@ -24,7 +24,7 @@ pub fn add_at_laundry(edit tx: Tx, item_id: Int, pieces: Int) {
 }
 
 // The laundry's first count of an item after its record with the id `since`.
-fn next_laundry_count(edit tx: Tx, item_id: Int, since: Int) -> Int? {
+pub fn next_laundry_count(edit tx: Tx, item_id: Int, since: Int) -> Int? {
   tx.one<Int>("""
     select id from {access.laundry_counts()} where item_id = {item_id} and id > {since}
     order by id limit 1
