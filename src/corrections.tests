@@ -188,3 +188,42 @@ test "corrections that are sent during the laundry's count don't undo it" {
     expect statuses == [200, 201, 200] and pool() == (2_260, 1_460)
   })
 }
+
+// ## Recounts
+
+fn Hotel.deliver(self, pieces: Int) -> Reply {
+  @housekeeper.post("/hotels/{@id}/clean-carts", "\{\"lines\":[{pieces_of(towel, pieces)}]}")
+}
+
+// It sends about 2,000 towels, give or take 100, and gets 2,000 back.
+fn Hotel.turn_over(self) {
+  expect @send(1_000_000, 1_000).int_at("lines.0.pieces") == 2_000
+  for _ in 0..2 { expect @deliver(1_000).status() == 201 }
+}
+
+// Counts its towels, and returns the correction and the pieces that are missing.
+fn Hotel.finds(self, pieces: Int) -> (Int, Int) {
+  count = @count_items([pieces])
+  (count.int_at("lines.0.correction"), count.int_at("lines.0.missing"))
+}
+
+fn Hotel.in_first_cart(self) -> Int {
+  carts = @housekeeper.get("/hotels/{@id}/carts")
+  carts.int_at("items.{carts.int_at("items.size") - 1}.lines.0.pieces")
+}
+
+fn Hotel.standing(self, field: Str) -> Int {
+  admin().get("/reports/hotels").int_at("hotels.{@id - 1}.items.0.{field}")
+}
+
+test "a recount undoes a count that was too high, and a controller can take it back" {
+  with_hotel(a => {
+    a.turn_over()
+    expect a.finds(490) == (-90, 0)
+    expect a.finds(400) == (90, 0)
+    expect a.in_first_cart() == 2_000 and pool() == (1_800, 1_000)
+
+    expect admin().delete("/hotels/{a.id}/counts/4").status() == 204
+    expect a.in_first_cart() == 1_910 and a.standing("held") == 490 and pool() == (1_800, 910)
+  })
+}
