@@ -227,3 +227,18 @@ test "a recount undoes a count that was too high, and a controller can take it b
     expect a.in_first_cart() == 1_910 and a.standing("held") == 490 and pool() == (1_800, 910)
   })
 }
+
+// Any number that's too low, or that's too high by no more than the cart can explain.
+type Miscount = Int where 0 <= it <= 500
+
+test "a hotel that lost nothing ends with the right books, whatever it miscounted first" (
+  miscounts: [Miscount; 3],
+) {
+  with_hotel(a => {
+    a.turn_over()
+    for pieces in miscounts { _ = a.finds(pieces) }
+    _ = a.finds(400)
+    expect ["lost", "unpaid_loss", "used"].map(field => a.standing(field)) == [0, 0, 2_000]
+    expect pool() == (1_800, 1_000)
+  })
+}

@@ -25,14 +25,20 @@ data Cart {
   hotel: Int,
   day: Int,
   grams: Int,  // 0 if it's clean
-  first_pieces: List<Int>,
   pieces: List<Int>,
   count_id: Int? = none,
 }
 
 fn Cart.is_dirty(self) -> Bool { @grams > 0 }
 
-data Count { id: Int, hotel: Int, found: List<Finding>, paid_before: List<Int> }
+data Count {
+  id: Int,
+  hotel: Int,
+  found: List<Finding>,
+  paid_before: List<Int>,
+  could_revise: List<Cart>,  // as they were just before it
+}
+
 data Purchase { id: Int, step: Int, item: Int, pieces: Int, cents: Int, is_settled: Bool = false }
 data Discard { id: Int, step: Int, item: Int, pieces: Int }
 data LaundryCount { step: Int = 0, pieces: Int, sent_before: Int = 0 }
@@ -130,7 +136,7 @@ fn Ledger.draft(self) -> List<Bill> {
 // ## Steps
 
 fn Ledger.add_cart(edit self, id: Int, hotel: Int, grams: Int, pieces: List<Int>) {
-  @carts.push(Cart { id, hotel, day: @day, grams, first_pieces: pieces, pieces })
+  @carts.push(Cart { id, hotel, day: @day, grams, pieces })
 }
 
 fn Ledger.settings_of(self, hotel: Int) -> Settings {
@@ -167,31 +173,39 @@ fn Ledger.receive(edit self, hotel: Int, pieces: List<Int>) {
   if reply.status() == 201 { @add_cart(reply.int_at("id"), hotel, 0, pieces) }
 }
 
+// The dirty carts since the hotel's last count, or if there are none, those that it could revise.
+fn Ledger.revisable(self, hotel: Int) -> List<Cart> {
+  new = @carts.filter(cart => cart.hotel == hotel and cart.is_dirty() and cart.count_id is none)
+  if not new.is_empty() { return new }
+  last = @counts.last_where(count => count.hotel == hotel) else return []
+  @carts.filter(cart => last.could_revise.any(earlier => earlier.id == cart.id))
+}
+
 fn Ledger.count(edit self, hotel: Int, counted: List<Int>) {
   id = @hotels[hotel].count_items(counted).int_at("id")
-  open = @carts.filter(cart => cart.hotel == hotel and cart.is_dirty() and cart.count_id is none)
+  revisable = @revisable(hotel)
   settings = @settings_of(hotel)
   tallies = both.map(item => Tally {
     on_books: @held(hotel, item),
     counted: counted[item],
-    in_carts: open.sum(cart => cart.pieces[item]),
+    in_carts: revisable.sum(cart => cart.pieces[item]),
     damp_centigrams: dry_grams[item] * (100 + settings.usages[item].damp_percent),
     unpaid_loss: @party(hotel, item).unpaid_loss,
     is_first_count: @findings(hotel, item).is_empty(),
   })
 
-  found = reconcile.findings(tallies, open.sum(cart => cart.grams), settings.tolerance)
+  found = reconcile.findings(tallies, revisable.sum(cart => cart.grams), settings.tolerance)
   for edit cart in @carts {
-    if cart.hotel != hotel or cart.count_id is not none { continue }
-    cart.count_id = id
-    position = open.find_where(each => each.id == cart.id) else continue
+    if cart.hotel == hotel and cart.count_id is none { cart.count_id = id }
+    position = revisable.find_where(each => each.id == cart.id) else continue
     for item in both {
-      loads = open.map(each => Load { cart_grams: each.grams, pieces: each.pieces[item] })
+      loads = revisable.map(each => Load { cart_grams: each.grams, pieces: each.pieces[item] })
       cart.pieces[item] = reconcile.revised(loads, found[item].correction)[position]
     }
   }
 
-  @counts.push(Count { id, hotel, found, paid_before: both.map(item => @paid_for(hotel, item)) })
+  paid_before = both.map(item => @paid_for(hotel, item))
+  @counts.push(Count { id, hotel, found, paid_before, could_revise: revisable })
   expect both.map(item => @held(hotel, item)) == counted
 }
 
@@ -216,10 +230,11 @@ fn Ledger.take_back_count(edit self, hotel: Int) {
 
   @counts.remove(at)
   for edit cart in @carts {
-    if cart.count_id == count.id {
-      cart = Cart { ..cart, pieces: cart.first_pieces, count_id: none }
-    }
+    if cart.count_id == count.id { cart.count_id = none }
+    if count.could_revise.first_where(each => each.id == cart.id) is some(before) { cart = before }
   }
+
+  @expect_same_carts()
 }
 
 fn Ledger.discard(edit self, item: Int, pieces: Int) {
