@@ -1,9 +1,6 @@
 # Notes
 
 ## Open questions about the spec
-- **Should a recount undo a count that was too high?** It doesn't: the first count lowered the carts,
-  and the recount confirms those pieces as lost. A controller has to take the mistake back. The
-  alternative is to let a count revise the carts that the last one closed.
 - **May a housekeeper take back a delivery?** They may until the next count, whoever entered it, and
   no row is left to show it. So a hotel can pass its loss to the laundry, where all share it as wear.
   The alternatives are to keep such carts on the list, or to have the laundry record deliveries.
@@ -20,6 +17,7 @@
    Controllers work for the pool, so each sees every hotel. A housekeeper may work out the three
    things that README.md lists.
 7. Correcting or deleting a purchase or a discard never undoes what the laundry has counted since.
+8. A recount gets the usual benefit of the doubt, and revising carts never changes the pool's total.
 
 ## Other rules
 **Carts**
@@ -39,6 +37,10 @@
 - A count revises the dirty carts since the last one, using the weights and the tolerance that are
   set now. Loss that those carts can't explain is spread over the items that are short, and is
   rounded in the hotel's favor. Pieces are added to the carts by weight, and taken off by estimate.
+- A count with no dirty cart since the hotel's last one is a recount. It revises the carts that the
+  last one could revise, from their present estimates, by the usual rules and within the usual
+  limits of their weight. So does each further recount. Past counts and settlements aren't redone.
+- Taking a recount back leaves everything as it was just before it.
 - A surplus at an item's first count lowers the carts as far as their weight allows. The rest is the
   hotel's own linen, which joins the pool and earns nothing. So count a hotel before its first cart.
 - A later surplus first cancels loss that hasn't been charged, and then lowers the carts. The rest

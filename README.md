@@ -85,6 +85,9 @@ another's: 40 lost sheets can become 60 lost towels.
   the laundry has counted since. Don't delete it and enter it again, because a new entry always
   moves its pieces, even if a count has already included them.
 - **The laundry's count:** count again.
+- **A hotel's count:** count again before its next dirty cart. That recount revises the same carts,
+  as far as their weight allows. A controller still has to take back a mistake that the carts can't
+  absorb, such as a first count that's too high, or the recount confirms the difference as lost.
 
 ## What a housekeeper and the laundry can learn
 Both see the list of items. A housekeeper sees their own hotel's records, and the laundry its own.
@@ -120,7 +123,7 @@ they don't cover reading a calculation's inputs or saving its results.
   piece weighs, and how the loss and the correction are spread over the items, are only tested.
 - Revised carts gain or lose exactly the count's correction, and none gains a whole piece more than
   its weight's share. Which carts pieces are taken off is only tested.
-- The code that revises carts, or gives them their first estimates again, writes an item's row only
+- The code that revises carts, or gives them their earlier estimates again, writes an item's row only
   through the function that moves pieces between a hotel and the laundry. That this leaves the total
   alone is checked by the database.
 - The advised order is the smallest that keeps the pool at par after the expected wear.
@@ -136,7 +139,7 @@ src/access.stet, which is only tested.
   the discards, plus what the counts found, so no change to a cart can move it.
 - A hotel's books are its deliveries, less its dirty carts, plus what its counts found. Its carts
   have gained, in all, what its counts corrected them by, and a new count's correction is what its
-  own carts gained. These rest on two totals of the carts' lines, which triggers keep, so they don't
+  own carts gained, or for a recount, what carts gained over the estimates that it saved. These rest on two totals of the carts' lines, which triggers keep, so they don't
   see pieces that are moved from one cart to another.
 - After a count, at a hotel or the laundry, the books say what was counted. Its numbers can't be
   updated afterward.

@@ -234,6 +234,17 @@ pub fn cart_lines(at: AtHotel) -> Writable<CartLines, Everyone> {
 
 pub fn all_cart_lines(_: Controller) -> sql.Rows<CartLines> { CartLines.rows().read_only() }
 
+pub type EarlierEstimates {}
+
+EarlierEstimates is tables.Shared {
+  name = "earlier_estimate"
+  fixed = ["hotel_id"]
+}
+
+pub fn earlier_estimates(at: AtHotel) -> Writable<EarlierEstimates, Everyone> {
+  EarlierEstimates.rows().restrict_to("hotel_id = {at.hotel_id}")
+}
+
 pub type Counts {}
 
 Counts is tables.Shared {

@@ -195,6 +195,10 @@ fn Hotel.deliver(self, pieces: Int) -> Reply {
   @housekeeper.post("/hotels/{@id}/clean-carts", "\{\"lines\":[{pieces_of(towel, pieces)}]}")
 }
 
+fn Hotel.take_back(self, cart: Reply) -> Reply {
+  @housekeeper.delete("/hotels/{@id}/carts/{cart.int_at("id")}")
+}
+
 // It sends about 2,000 towels, give or take 100, and gets 2,000 back.
 fn Hotel.turn_over(self) {
   expect @send(1_000_000, 1_000).int_at("lines.0.pieces") == 2_000
@@ -225,6 +229,34 @@ test "a recount undoes a count that was too high, and a controller can take it b
 
     expect admin().delete("/hotels/{a.id}/counts/4").status() == 204
     expect a.in_first_cart() == 1_910 and a.standing("held") == 490 and pool() == (1_800, 910)
+  })
+}
+
+test "recounts stay within the weight of the carts, however many there are" {
+  with_hotel(a => {
+    a.turn_over()
+    _ = a.finds(490)
+    expect a.finds(250) == (190, 50) and a.in_first_cart() == 2_100
+    expect a.finds(240) == (0, 10) and buying("in_pool") == 1_740
+  })
+}
+
+test "a count is still a recount if the only dirty cart since was taken back" {
+  with_hotel(a => {
+    a.turn_over()
+    expect a.finds(310) == (90, 0)
+    expect a.take_back(a.send(100_000, 100)).status() == 204
+    expect a.finds(400) == (-90, 0) and pool() == (1_800, 1_000)
+  })
+}
+
+test "a count after a new dirty cart leaves the earlier ones alone, and so does its recount" {
+  with_hotel(a => {
+    a.turn_over()
+    _ = a.finds(490)
+    _ = a.send(100_000, 100)
+    expect a.finds(285) == (5, 0) and a.finds(200) == (5, 80)
+    expect a.in_first_cart() == 1_910
   })
 }
 

@@ -10,7 +10,7 @@ import server/row
 import server/verbs { Verbs }
 import ./access { AtHotel, Controller, Holder }
 import ./holdings
-import ./revisions
+import ./revisions { Revisable }
 import ./rules/estimate { Usage }
 import ./rules/reconcile { Tally }
 import ./stock
@@ -49,7 +49,8 @@ data Count is Json { header: Flat<Header>, lines: List<Line> }
 data StoredLine is Row { hotel_id: Int, count_id: Int, line: Line }
 
 fn record_count(at: AtHotel, edit tx: Tx, new: NewCount) -> Created<Count> {
-  lines = explain(edit tx, at, new.lines.sorted_by(line => line.item_id))
+  carts = revisions.revisable(edit tx, at)
+  lines = explain(edit tx, at, carts, new.lines.sorted_by(line => line.item_id))
   count = row.required(tx.execute_one<Header>("""
     insert into {access.counts(at)} (hotel_id, recorded_by) values ({at.hotel_id}, {at.account_id})
     returning *
@@ -61,7 +62,7 @@ fn record_count(at: AtHotel, edit tx: Tx, new: NewCount) -> Created<Count> {
   )
 
   for line in lines {
-    revisions.revise_open_carts(edit tx, at, line.item_id, line.correction)
+    carts.revise(edit tx, at, count.id, line.item_id, line.correction)
     stock.add_at_hotel(edit tx, at, line.item_id, line.brought_in, line.missing)
   }
 
@@ -79,7 +80,7 @@ data Books is Row {
 }
 
 // Sets what was counted, in order of item, against the hotel's books.
-fn explain(edit tx: Tx, at: AtHotel, counted: [Counted]) -> List<Line> {
+fn explain(edit tx: Tx, at: AtHotel, carts: Revisable, counted: [Counted]) -> List<Line> {
   books = tx.all<Books>("""
     select item_id, per_room, dry_grams, damp_percent, held, charged_for,
       greatest(missing - charged_for, 0) as unpaid_loss,
@@ -96,7 +97,7 @@ fn explain(edit tx: Tx, at: AtHotel, counted: [Counted]) -> List<Line> {
     )
   }
 
-  in_carts = revisions.open_pieces(edit tx, at)
+  in_carts = carts.pieces(edit tx, at)
   tallies = List.filled_by(books.size, i => Tally {
     on_books: books[i].held,
     counted: counted[i].in_closets + counted[i].in_use,
@@ -106,8 +107,7 @@ fn explain(edit tx: Tx, at: AtHotel, counted: [Counted]) -> List<Line> {
     is_first_count: books[i].is_first_count,
   })
 
-  findings =
-    reconcile.findings(tallies, revisions.open_grams(edit tx, at), holdings.tolerance(edit tx, at))
+  findings = reconcile.findings(tallies, carts.grams(edit tx, at), holdings.tolerance(edit tx, at))
 
   List.filled_by(books.size, i => Line {
     item_id: books[i].item_id,
@@ -155,7 +155,7 @@ fn remove_count(controller: Controller, edit tx: Tx, hotel: Int, id: Int) {
     stock.add_at_hotel(edit tx, at, line.item_id, -line.brought_in, -line.missing)
   }
 
-  revisions.reopen_carts(edit tx, at, id)
+  revisions.restore_carts(edit tx, at, id)
   tx.delete(access.counts(at), count)
 }
 

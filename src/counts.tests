@@ -40,7 +40,7 @@ test "a count confirms the loss of what the carts can't have held" {
     expect harbor.count(100, 150).int_at("lines.1.missing") == 30
     expect harbor.held() == (100, 150) and in_pool() == (1_000, 1_970)
 
-    // Those carts are closed, so they can't explain a second shortfall, or be taken back.
+    // Those carts are full, so they can't explain a second shortfall. Nor can they be taken back.
     expect harbor.count(100, 145).int_at("lines.1.missing") == 5
     expect harbor.housekeeper.delete("/hotels/1/carts/2").text_at("code") == "counted"
 
@@ -129,6 +129,30 @@ test "a controller takes back the latest count, with all that it did" {
   })
 }
 
+test "taking back a recount leaves every cart as it was, even if it added a line for a new item" {
+  with_server(() => {
+    harbor = busy_hotel()
+    _ = harbor.count(97, 207)
+    _ = admin().post("/items", `{"name":"Mat","dry_grams":500,"rated_washes":90,"laundry_par":0}`)
+    _ = admin().put("/hotels/1/items/3", `{"per_room":0,"damp_percent":0,"par":10}`)
+    _ = admin().post("/laundry/counts", scene.pieces_of(3, 10))
+    _ = admin().post("/hotels/1/clean-carts", `{"lines":[{"item_id":3,"pieces":10}]}`)
+
+    var earlier = List<(Int, Text)>()
+    for counted in [[104, 190, 9], [93, 215, 6]] {
+      carts = harbor.housekeeper.get("/hotels/1/carts").body
+      recount = harbor.count_items(counted)
+      expect [0, 1, 2].all(i => recount.int_at("lines.{i}.correction") != 0)
+      earlier.push((recount.int_at("id"), carts))
+    }
+
+    for (id, carts) in earlier.reversed() {
+      expect admin().delete("/hotels/1/counts/{id}").status() == 204
+      expect harbor.housekeeper.get("/hotels/1/carts").body == carts
+    }
+  })
+}
+
 test "two housekeepers who send the same count at once confirm its loss only once" {
   with_server(() => {
     harbor = busy_hotel()
@@ -168,7 +192,7 @@ test "the database refuses a hotel's books that its carts and counts don't expla
   })
 }
 
-test "the database refuses a count that leaves other books, or revises another count's carts" {
+test "the database refuses a count that leaves other books, or revises carts in a way that can't be undone" {
   with_server(() => {
     harbor = busy_hotel()
     expect harbor.count(100, 200).status() == 201
@@ -181,7 +205,7 @@ test "the database refuses a count that leaves other books, or revises another c
     )
 
     expect_refusal(
-      "count_revises_its_own_carts",
+      "count_can_be_undone",
       """
         with c as (insert into hotel_count (id, hotel_id, recorded_by) values (9, 1, 1)),
           l as (insert into count_line values (1, 9, 1, 100, 99, 0, 1, 0, 0, 0)),

@@ -2,50 +2,89 @@
 import sql { Row }
 import server/db { Tx }
 import server/row
-import ./access { AtHotel }
+import ./access { AtHotel, Carts }
 import ./carts { Kind }
 import ./rules/reconcile { Load }
 import ./stock
 
-// What the dirty carts since the hotel's last count weighed together.
-pub fn open_grams(edit tx: Tx, at: AtHotel) -> Size {
-  row.required(tx.one<Size>("""
-    select coalesce(sum(damp_grams), 0)::bigint from {access.carts(at)} where count_id is null
-    """))
+// The carts that a count can revise are the dirty ones since the hotel's last count. If there are
+// none, it's a recount, and they're those that the last one could revise.
+pub type Revisable { closed_by: Int? }  // For a recount, this is the count that closed them.
+
+pub fn revisable(edit tx: Tx, at: AtHotel) -> Revisable {
+  newest = tx.one<Closing>("""
+    select count_id from {access.carts(at)} where kind = {Kind.dirty}
+    order by count_id desc nulls first limit 1
+    """)
+
+  Revisable { closed_by: newest?.count_id }
+}
+
+data Closing is Row { count_id: Int? }
+
+fn Revisable.rows(self, at: AtHotel) -> sql.Rows<Carts> {
+  dirty = access.carts(at).read_only().where("kind = {Kind.dirty}")
+  match @closed_by {
+    some(count_id) => dirty.where("count_id = {count_id}")
+    none => dirty.where("count_id is null")
+  }
+}
+
+// What the carts weighed together.
+pub fn Revisable.grams(self, edit tx: Tx, at: AtHotel) -> Size {
+  row.required(tx.one<Size>("select coalesce(sum(damp_grams), 0)::bigint from {@rows(at)}"))
 }
 
 data ItemTotal is Row { item_id: Int, pieces: Size }
 
-// The pieces that those carts are estimated to have held, by item.
-pub fn open_pieces(edit tx: Tx, at: AtHotel) -> Map<Int, Size> {
+// The pieces that the carts are now estimated to have held, by item.
+pub fn Revisable.pieces(self, edit tx: Tx, at: AtHotel) -> Map<Int, Size> {
   totals = tx.all<ItemTotal>("""
     select item_id, sum(pieces)::bigint as pieces
-    from {access.carts(at)} join {access.cart_lines(at)} on cart_id = cart.id
-    where count_id is null and kind = {Kind.dirty} group by item_id
+    from {@rows(at)} join {access.cart_lines(at)} on cart_id = cart.id group by item_id
     """)
 
   Map.of(totals, total => (total.item_id, total.pieces))
 }
 
-data OpenCart is Row { id: Int, load: Load }
+data LoadedCart is Row { id: Int, load: Load }
 
-// Adds `correction` pieces of an item to those carts. The pieces move between the hotel and the
-// laundry, and none joins the pool or leaves it.
-pub fn revise_open_carts(edit tx: Tx, at: AtHotel, item_id: Int, correction: Int) {
+// Adds a count's `correction` pieces of an item to the carts. The pieces move between the hotel and
+// the laundry, and none joins the pool or leaves it.
+pub fn Revisable.revise(
+  self,
+  edit tx: Tx,
+  at: AtHotel,
+  count_id: Int,
+  item_id: Int,
+  correction: Int,
+) {
   claim stock.add_at_hotel never called and stock.add_at_laundry never called
   claim never uses access.writable_items except [stock.move_to_laundry]
 
   if correction == 0 { return }
 
   // A cart has no line for an item that the hotel only began to stock afterward.
-  open = tx.all<OpenCart>("""
+  loaded = tx.all<LoadedCart>("""
     select id, damp_grams as cart_grams, coalesce(pieces, 0) as pieces
-    from {access.carts(at)} left join {access.cart_lines(at)} on cart_id = cart.id and item_id = {item_id}
-    where count_id is null and damp_grams is not null order by id
+    from {@rows(at)} left join {access.cart_lines(at)} on cart_id = cart.id and item_id = {item_id}
+    where damp_grams is not null order by id
     """)
 
-  cart_ids = open.map(cart => cart.id)
-  pieces = reconcile.revised(open.map(cart => cart.load), correction)
+  cart_ids = loaded.map(cart => cart.id)
+  pieces = reconcile.revised(loaded.map(cart => cart.load), correction)
+
+  // A recount doesn't start from the first estimates, so it saves the ones that it replaces.
+  if @closed_by is not none {
+    tx.execute("""
+      insert into {access.earlier_estimates(at)} (hotel_id, count_id, item_id, cart_id, pieces)
+      select {at.hotel_id}, {count_id}, {item_id}, revised.id, cart_line.pieces
+      from unnest({cart_ids}::bigint[], {pieces}::bigint[]) revised (id, pieces)
+        left join {access.cart_lines(at)} on cart_id = revised.id and item_id = {item_id}
+      where cart_line.pieces is distinct from revised.pieces
+      """)
+  }
+
   tx.execute("""
     insert into {access.cart_lines(at)} (hotel_id, cart_id, item_id, first_pieces, pieces)
     select {at.hotel_id}, unnest({cart_ids}::bigint[]), {item_id}, 0, unnest({pieces}::bigint[])
@@ -55,14 +94,27 @@ pub fn revise_open_carts(edit tx: Tx, at: AtHotel, item_id: Int, correction: Int
   stock.move_to_laundry(edit tx, at, item_id, correction)
 }
 
-// Later counts leave these carts alone.
+// These carts can't be taken back now, and only a recount revises them again.
 pub fn close_carts(edit tx: Tx, at: AtHotel, count_id: Int) {
   tx.execute("update {access.carts(at)} set count_id = {count_id} where count_id is null")
 }
 
-// Gives the carts that a count closed their first estimates again.
-pub fn reopen_carts(edit tx: Tx, at: AtHotel, count_id: Int) {
+// Leaves the carts as they were before the hotel's latest count.
+pub fn restore_carts(edit tx: Tx, at: AtHotel, count_id: Int) {
   claim access.writable_items never called
+
+  tx.execute("""
+    insert into {access.cart_lines(at)} (hotel_id, cart_id, item_id, first_pieces, pieces)
+    select hotel_id, cart_id, item_id, 0, pieces from {access.earlier_estimates(at)}
+    where count_id = {count_id} and pieces is not null
+    on conflict (hotel_id, cart_id, item_id) do update set pieces = excluded.pieces
+    """)
+
+  tx.execute("""
+    delete from {access.cart_lines(at)} where (cart_id, item_id) in (
+      select earlier_estimate.cart_id, earlier_estimate.item_id from {access.earlier_estimates(at)}
+      where earlier_estimate.count_id = {count_id} and earlier_estimate.pieces is null)
+    """)
 
   tx.execute("""
     update {access.cart_lines(at)} set pieces = first_pieces

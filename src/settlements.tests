@@ -101,7 +101,8 @@ test "pieces that turn up after they were paid for are set against the next loss
     _ = buy(towels, 20, "80")
     _ = settle_up()
 
-    expect summit.count(175, 345).int_at("lines.1.missing") == -20
+    // In each of these recounts, the cart explains 10 towels.
+    expect summit.count(175, 355).int_at("lines.1.missing") == -20
     expect summit.count(175, 320).int_at("lines.1.missing") == 25
     _ = buy(towels, 100, "400")
     expect settle_up().int_at("charges.1.lost_pieces") == 5
@@ -129,7 +130,7 @@ test "a count can be taken back after a settlement, unless the hotel paid for wh
     expect admin().delete("/hotels/2/counts/{typo}").status() == 204
 
     // They turn up, so the hotel has paid for more than is missing, but not because of this typo.
-    _ = summit.count(175, 345)
+    _ = summit.count(175, 355)
     second_typo = summit.count(175, 34).int_at("id")
     expect admin().delete("/hotels/2/counts/{second_typo}").status() == 204
   })
@@ -158,7 +159,7 @@ test "the database refuses charges that add up, but aren't divided by use and lo
   with_server(() => {
     // Harbor used 150 towels. Summit used 50, and has lost 20.
     (_, summit) = two_hotels()
-    _ = summit.count(175, 350)
+    _ = admin().put("/hotels/2", `{"name":"Summit","tolerance_percent":0}`)
     _ = summit.count(175, 330)
     _ = buy(towels, 100, "400")
 
@@ -182,8 +183,8 @@ test "the database refuses charges that add up, but aren't divided by use and lo
 test "the database keeps a charge, and the count that it rests on" {
   with_server(() => {
     (_, summit) = two_hotels()
-    _ = summit.count(175, 350)
-    _ = summit.count(175, 330)
+    _ = summit.count(175, 345)
+    _ = summit.count(175, 325)
     _ = buy(towels, 20, "80")
     expect bills(settle_up()) == ["0.00 + 0.00", "0.00 + 80.00"]
 

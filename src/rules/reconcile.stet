@@ -14,7 +14,7 @@ import /src/units { CartGrams, Tolerance }
 pub data Tally {
   on_books: Int,
   counted: Size,
-  in_carts: Size,         // as estimated, in the dirty carts since the last count
+  in_carts: Size,         // as now estimated, in the dirty carts that the count can revise
   damp_centigrams: Size,  // of one piece
   unpaid_loss: Size,      // confirmed by earlier counts, and not yet charged
   is_first_count: Bool,
@@ -39,7 +39,7 @@ fn Tally.full_correction(self) -> Int {
   max(@shortfall() + turned_up, -@in_carts)
 }
 
-// `cart_grams` is what the dirty carts since the last count weighed together.
+// `cart_grams` is what the dirty carts that the count can revise weighed together.
 pub fn findings(tallies: [Tally], cart_grams: Size, tolerance: Tolerance) -> List<Finding> {
   claim result.size == tallies.size
   claim every i in 0..tallies.size { is_sound(tallies[i], result[i]) }
