@@ -274,3 +274,16 @@ test "a hotel that lost nothing ends with the right books, whatever it miscounte
     expect pool() == (1_800, 1_000)
   })
 }
+
+// ## Carts that are taken back
+
+// The hotel, as the admin works with it.
+fn Hotel.for_controller(self) -> Hotel { Hotel { id: @id, housekeeper: admin() } }
+
+test "a housekeeper can't hide a loss by deleting a delivery that someone else entered" {
+  with_hotel(a => {
+    delivery = a.for_controller().deliver(200)
+    expect a.take_back(delivery).status() == 403 and a.standing("held") == 600
+    expect a.finds(400) == (0, 200)
+  })
+}
