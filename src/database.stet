@@ -500,5 +500,7 @@ pub Migrations is db.Schema {
               and earlier.item_id = new.item_id))
         """,
     ),
+
+    db_rules.on_delete("cart_is_kept", "cart", "false"),
   ]
 }

@@ -5,6 +5,7 @@ import json
 import keys
 import random
 import server/scenarios
+import ./access { admin_id }
 import ./rules/charges { Charge, Party }
 import ./rules/estimate { DirtyCart, Usage }
 import ./rules/reconcile { Finding, Load, Tally }
@@ -27,9 +28,12 @@ data Cart {
   grams: Int,  // 0 if it's clean
   pieces: List<Int>,
   count_id: Int? = none,
+  entered_by: Int,
 }
 
 fn Cart.is_dirty(self) -> Bool { @grams > 0 }
+
+data TakenBack { cart: Cart, by: Int }
 
 data Count {
   id: Int,
@@ -50,6 +54,7 @@ data Ledger {
   day: Int = 0,
   step: Int = 0,
   carts: List<Cart> = [],
+  taken_back: List<TakenBack> = [],  // These are only ever listed, so they count for nothing.
   counts: List<Count> = [],
   purchases: List<Purchase> = [],
   discards: List<Discard> = [],
@@ -133,10 +138,25 @@ fn Ledger.draft(self) -> List<Bill> {
   bills
 }
 
+// Every cart that was ever entered for a hotel, newest first.
+fn Ledger.listed(self, hotel: Int) -> List<Cart> {
+  entered = @carts + @taken_back.map(each => each.cart)
+  entered.filter(cart => cart.hotel == hotel).sorted_by(cart => -cart.id)
+}
+
 // ## Steps
 
-fn Ledger.add_cart(edit self, id: Int, hotel: Int, grams: Int, pieces: List<Int>) {
-  @carts.push(Cart { id, hotel, day: @day, grams, pieces })
+// Someone who acts for a hotel.
+data Actor { account_id: Int, at: Hotel }
+
+// The admin, or the hotel's housekeeper, whose account comes after the laundry's.
+fn Ledger.draw_actor(self, hotel: Int, edit rng: random.Rng) -> Actor {
+  if rng.below(3) > 0 { return Actor { account_id: hotel + 3, at: @hotels[hotel] } }
+  Actor { account_id: admin_id, at: Hotel { id: hotel + 1, housekeeper: admin() } }
+}
+
+fn Ledger.add_cart(edit self, id: Int, by: Actor, grams: Int, pieces: List<Int>) {
+  @carts.push(Cart { id, hotel: by.at.id - 1, day: @day, grams, pieces, entered_by: by.account_id })
 }
 
 fn Ledger.settings_of(self, hotel: Int) -> Settings {
@@ -159,18 +179,18 @@ fn Ledger.change_settings(edit self, hotel: Int, edit rng: random.Rng) {
   @settings[hotel] = Settings { tolerance, usages }
 }
 
-fn Ledger.send(edit self, hotel: Int, cart: DirtyCart) {
-  reply = @hotels[hotel].housekeeper.post("/hotels/{hotel + 1}/dirty-carts", json.encode(cart))
-  settings = @settings_of(hotel)
+fn Ledger.send(edit self, by: Actor, cart: DirtyCart) {
+  reply = by.at.housekeeper.post("/hotels/{by.at.id}/dirty-carts", json.encode(cart))
+  settings = @settings_of(by.at.id - 1)
   pieces = estimate.pieces_in(cart, settings.usages, settings.tolerance)
     else panic("these rooms use linen")
-  @add_cart(reply.int_at("id"), hotel, cart.damp_grams, pieces)
+  @add_cart(reply.int_at("id"), by, cart.damp_grams, pieces)
 }
 
-fn Ledger.receive(edit self, hotel: Int, pieces: List<Int>) {
-  reply = @hotels[hotel].receive(pieces[0], pieces[1])
+fn Ledger.receive(edit self, by: Actor, pieces: List<Int>) {
+  reply = by.at.receive(pieces[0], pieces[1])
   expect reply.status() == if both.all(item => pieces[item] <= @in_pool(item)) { 201 } else { 409 }
-  if reply.status() == 201 { @add_cart(reply.int_at("id"), hotel, 0, pieces) }
+  if reply.status() == 201 { @add_cart(reply.int_at("id"), by, 0, pieces) }
 }
 
 // The dirty carts since the hotel's last count, or if there are none, those that it could revise.
@@ -209,11 +229,20 @@ fn Ledger.count(edit self, hotel: Int, counted: List<Int>) {
   expect both.map(item => @held(hotel, item)) == counted
 }
 
-fn Ledger.take_back_cart(edit self, hotel: Int) {
-  at = @carts.find_last_where(cart => cart.hotel == hotel) else return
-  status = @hotels[hotel].housekeeper.delete("/hotels/{hotel + 1}/carts/{@carts[at].id}").status()
-  expect status == if @carts[at].count_id is none { 204 } else { 409 }
-  if status == 204 { @carts.remove(at) }
+fn Ledger.take_back_cart(edit self, by: Actor, newer_carts: Int) {
+  cart = @listed(by.at.id - 1).get(newer_carts) else return
+  reply = by.at.housekeeper.delete("/hotels/{by.at.id}/carts/{cart.id}")
+  if not cart.is_dirty() and by.account_id != admin_id and by.account_id != cart.entered_by {
+    expect reply.status() == 403
+  } else if @taken_back.any(each => each.cart.id == cart.id) {
+    expect reply.status() == 409 and reply.text_at("code") == "taken_back"
+  } else if cart.count_id is not none {
+    expect reply.status() == 409 and reply.text_at("code") == "counted"
+  } else {
+    expect reply.status() == 204
+    @carts.retain(each => each.id != cart.id)
+    @taken_back.push(TakenBack { cart, by: by.account_id })
+  }
 }
 
 fn Ledger.take_back_count(edit self, hotel: Int) {
@@ -300,13 +329,14 @@ fn Ledger.settle(edit self) {
 
 fn Ledger.take_step(edit self, edit rng: random.Rng) {
   (hotel, item) = (rng.below(2), rng.below(2))
+  actor = @draw_actor(hotel, edit rng)
   @step += 1
-  match rng.below(27) {
+  match rng.below(29) {
     0..=3 =>
-      @send(hotel, DirtyCart { damp_grams: 1 + rng.below(120_000), occupied_rooms: rng.below(60) })
-    4..=6 => @receive(hotel, [1 + rng.below(90), 1 + rng.below(180)])
+      @send(actor, DirtyCart { damp_grams: 1 + rng.below(120_000), occupied_rooms: rng.below(60) })
+    4..=6 => @receive(actor, [1 + rng.below(90), 1 + rng.below(180)])
     7..=10 => @count(hotel, both.map(each => max(@held(hotel, each) - 30 + rng.below(45), 0)))
-    11 => @take_back_cart(hotel)
+    11 | 26 | 27 => @take_back_cart(actor, rng.below(2))
     12 | 13 => @take_back_count(hotel)
     14 => @discard(item, 1 + rng.below(1_200))
     15 => if not @discards.is_empty() { @take_back_discard(rng.below(@discards.size)) }
@@ -360,10 +390,14 @@ fn Ledger.expect_same_books(self) {
 fn Ledger.expect_same_carts(self) {
   for hotel in both {
     listed = admin().get("/hotels/{hotel + 1}/carts")
-    own = @carts.filter(cart => cart.hotel == hotel).reversed()
+    own = @listed(hotel)
     expect listed.int_at("items.size") == own.size
     for i, cart in own {
       expect both.map(item => listed.int_at("items.{i}.lines.{item}.pieces")) == cart.pieces
+      taken_back = @taken_back.first_where(each => each.cart.id == cart.id)
+      shown = json.parse(listed.json_at("items.{i}"))
+      expect shown.at("taken_back_by").opt_int() == taken_back?.by
+      expect (shown.at("taken_back_at").opt_text() is none) == (taken_back is none)
     }
   }
 }
