@@ -1,9 +1,7 @@
 # Notes
 
 ## Open questions about the spec
-- **May a housekeeper take back a delivery?** They may until the next count, whoever entered it, and
-  no row is left to show it. So a hotel can pass its loss to the laundry, where all share it as wear.
-  The alternatives are to keep such carts on the list, or to have the laundry record deliveries.
+None.
 
 ## Rules that must always hold
 1. The charges of a settlement add up, to the cent, to the purchases that it shares, and no
@@ -18,12 +16,16 @@
    things that README.md lists.
 7. Correcting or deleting a purchase or a discard never undoes what the laundry has counted since.
 8. A recount gets the usual benefit of the doubt, and revising carts never changes the pool's total.
+9. A cart that's taken back stays on record, and leaves every balance and later charge as if it had
+   never been entered.
 
 ## Other rules
 **Carts**
 - A dirty cart is taken to hold the hotel's usual mix of items. Its weight sets the amount, and
   occupancy moves that a quarter of the way to its own figure, but not beyond the hotel's tolerance.
 - The hotel records its clean carts, so it only answers for linen that it has acknowledged.
+- A cart can be taken back once, before the hotel's next count. A housekeeper may take back a
+  delivery only if their own account entered it, and a controller may take back any.
 - Records take effect in the order that they arrive, and can't be backdated. So enter a hotel's
   carts before its count.
 - The books of a hotel or of the laundry can be below zero between counts, since they rest on

@@ -84,6 +84,9 @@ another's: 40 lost sheets can become 60 lost towels.
 - **A purchase, a wash or a discard: correct it in place,** with `PUT`. That leaves alone whatever
   the laundry has counted since. Don't delete it and enter it again, because a new entry always
   moves its pieces, even if a count has already included them.
+- **A cart:** take it back before the hotel's next count, and enter it again. A housekeeper gets 403
+  for a delivery that another account entered. The cart stays in the hotel's list, with its lines,
+  `taken_back_by` (an account's id) and `taken_back_at`, and counts for nothing.
 - **The laundry's count:** count again.
 - **A hotel's count:** count again before its next dirty cart. That recount revises the same carts,
   as far as their weight allows. A controller still has to take back a mistake that the carts can't
@@ -141,6 +144,7 @@ src/access.stet, which is only tested.
   have gained, in all, what its counts corrected them by, and a new count's correction is what its
   own carts gained, or for a recount, what carts gained over the estimates that it saved. These rest on two totals of the carts' lines, which triggers keep, so they don't
   see pieces that are moved from one cart to another.
+- A cart can't be deleted. One that's taken back leaves those totals, and no count can close it.
 - After a count, at a hotel or the laundry, the books say what was counted. Its numbers can't be
   updated afterward.
 - A settlement's charges for each item add up to its purchases, and neither can be updated

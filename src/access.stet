@@ -96,7 +96,12 @@ pub Controller is verbs.Caller<Holder> {
 }
 
 // Someone who may act for the hotel in the path: one of its housekeepers, or a controller.
-pub check AtHotel { pub readonly hotel_id: Int, pub readonly account_id: Int }
+pub check AtHotel { pub readonly hotel_id: Int, pub readonly account_id: Int, role: Role }
+
+// A delivery is the evidence of what a hotel answers for, so it can't deny someone else's.
+pub fn AtHotel.may_take_back_delivery(self, recorded_by: Int) -> Bool {
+  @role == :controller or @account_id == recorded_by
+}
 
 data HotelInPath { hotel: Int }
 
@@ -116,13 +121,13 @@ pub fn controller_at(controller: Controller, edit tx: Tx, hotel: Int) -> AtHotel
 
 // Another hotel gets 404, as if it didn't exist.
 fn enter_hotel(edit tx: Tx, account_id: Int, hotel: Int) -> AtHotel {
-  hotel_id = error.found(tx.one<Int>("""
-    select hotel.id from {Hotels.rows()}, {Accounts.rows()}
+  role = error.found(tx.one<Role>("""
+    select role from {Hotels.rows()}, {Accounts.rows()}
     where hotel.id = {hotel} and account.id = {account_id}
       and (account.hotel_id = hotel.id or account.role = {Role.controller})
     """))
 
-  AtHotel { hotel_id, account_id }
+  AtHotel { hotel_id: hotel, account_id, role }
 }
 
 // ## The pool's tables
@@ -215,11 +220,18 @@ Carts is tables.Shared {
   fixed = ["hotel_id"]
 }
 
+// A cart that was taken back stays on record, but counts for nothing. So these two leave it out.
 pub fn carts(at: AtHotel) -> Writable<Carts, Everyone> {
-  Carts.rows().restrict_to("hotel_id = {at.hotel_id}")
+  Carts.rows().restrict_to("hotel_id = {at.hotel_id}").where("taken_back_at is null")
 }
 
-pub fn all_carts(_: Controller) -> sql.Rows<Carts> { Carts.rows().read_only() }
+pub fn all_carts(_: Controller) -> sql.Rows<Carts> {
+  Carts.rows().where("taken_back_at is null").read_only()
+}
+
+pub fn carts_on_record(at: AtHotel) -> sql.Rows<Carts> {
+  Carts.rows().where("hotel_id = {at.hotel_id}").read_only()
+}
 
 pub type CartLines {}
 

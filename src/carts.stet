@@ -18,7 +18,7 @@ pub fn add_routes(edit router: http.Router<Holder>) {
   router.change("POST /hotels/:hotel/dirty-carts", record_dirty)
   router.change("POST /hotels/:hotel/clean-carts", record_clean)
   router.query("GET /hotels/:hotel/carts", list_carts)
-  router.change("DELETE /hotels/:hotel/carts/:id", remove_cart)
+  router.change("DELETE /hotels/:hotel/carts/:id", take_back_cart)
 }
 
 pub type Kind = dirty | clean
@@ -30,9 +30,11 @@ data Header is Json, Row {
   kind: Kind,
   damp_grams: Int?,
   occupied_rooms: Int?,
-  count_id: Int?,  // the count that came after it. Until there is one, the cart is open.
+  count_id: Int?,  // the count that took it into account. Until then, the cart is open.
   recorded_by: Int,
   recorded_at: Moment,
+  taken_back_by: Int?,
+  taken_back_at: Moment?,
 }
 
 // `first_pieces` is what the cart was recorded with, and `pieces` is what it's now thought to hold.
@@ -100,7 +102,7 @@ fn move_pieces(edit tx: Tx, at: AtHotel, kind: Kind, item_id: Int, pieces: Int) 
 }
 
 fn list_carts(at: AtHotel, edit tx: Tx, paging: owned.Wanted<100>) -> Page<Cart> {
-  page = tx.page<Header>(access.carts(at), "id desc", paging.page())
+  page = tx.page<Header>(access.carts_on_record(at), "id desc", paging.page())
   carts = page.items.map(cart => Cart { header: Flat(cart), lines: lines_of(edit tx, at, cart.id) })
   Page { items: carts, next: page.next }
 }
@@ -109,9 +111,17 @@ fn lines_of(edit tx: Tx, at: AtHotel, cart_id: Int) -> List<Line> {
   tx.all<Line>("select * from {access.cart_lines(at)} where cart_id = {cart_id} order by item_id")
 }
 
-// Takes back a cart that was entered by mistake.
-fn remove_cart(at: AtHotel, edit tx: Tx, id: Int) {
-  cart = error.found(tx.find<Header>(access.carts(at), id))
+// Takes back a cart that was entered by mistake. It stays in the hotel's list, with its lines.
+fn take_back_cart(at: AtHotel, edit tx: Tx, id: Int) {
+  cart = error.found(tx.find<Header>(access.carts_on_record(at), id))
+  if cart.kind == :clean and not at.may_take_back_delivery(cart.recorded_by) {
+    fail error.forbidden()
+  }
+
+  if cart.taken_back_at is not none {
+    fail error.conflict("This cart has been taken back already.", code: "taken_back")
+  }
+
   if cart.count_id is not none {
     fail error.conflict("A count has since taken this cart into account.", code: "counted")
   }
@@ -120,7 +130,10 @@ fn remove_cart(at: AtHotel, edit tx: Tx, id: Int) {
     move_pieces(edit tx, at, cart.kind, line.item_id, -line.pieces)
   }
 
-  tx.delete(access.carts(at), cart)
+  tx.must_change("""
+    update {access.carts(at)} set taken_back_by = {at.account_id}, taken_back_at = now()
+    where id = {id}
+    """)
 }
 
 pub data Use { hotel_id: Int, item_id: Int, used: Int }

@@ -3,7 +3,7 @@ import json
 import keys
 import tasks
 import server/scenarios { Reply }
-import ./scene { Hotel, admin, buy, new_hotel, pieces_of, with_server }
+import ./scene { Hotel, admin, buy, expect_refusal, new_hotel, pieces_of, with_server }
 
 with scenarios, Keys, keys.KeyChecks = scene.fake_keys()
 
@@ -285,5 +285,54 @@ test "a housekeeper can't hide a loss by deleting a delivery that someone else e
     delivery = a.for_controller().deliver(200)
     expect a.take_back(delivery).status() == 403 and a.standing("held") == 600
     expect a.finds(400) == (0, 200)
+  })
+}
+
+test "a housekeeper takes back her own deliveries, a controller any, and each stays listed" {
+  with_hotel(a => {
+    (first, own) = (a.for_controller().deliver(200), a.deliver(30))
+    colleague = Hotel { id: a.id, housekeeper: scene.new_account("Bo", "housekeeper", a.id) }
+    expect colleague.take_back(own).status() == 403
+    expect a.take_back(own).status() == 204 and a.standing("held") == 600
+
+    carts = a.housekeeper.get("/hotels/{a.id}/carts")
+    expect carts.int_at("items.0.lines.0.pieces") == 30
+    expect carts.int_at("items.0.taken_back_by") == own.int_at("recorded_by")
+    expect carts.text_at("items.0.taken_back_at") > own.text_at("recorded_at")
+    expect carts.json_at("items.1") == first.body and not first.contains("taken_back")
+
+    again = a.take_back(own)
+    expect again.status() == 409 and again.text_at("code") == "taken_back"
+    expect a.for_controller().take_back(first).status() == 204
+    expect a.standing("held") == 400 and pool() == (1_800, 1_000)
+  })
+}
+
+test "a dirty cart that's taken back counts for nothing, and stays listed" {
+  with_hotel(a => {
+    cart = a.for_controller().send(1_000_000, 1_000)
+    expect a.take_back(cart).status() == 204
+    expect a.finds(390) == (0, 10) and a.standing("used") == 0
+    expect a.in_first_cart() == 2_000 and a.take_back(cart).text_at("code") == "taken_back"
+  })
+}
+
+test "a cart that two people take back at once is taken back once" {
+  with_hotel(a => {
+    delivery = a.deliver(30)
+    statuses = tasks.map_index(2, i => [a, a.for_controller()][i].take_back(delivery).status())
+    expect statuses.sorted() == [204, 409] and a.standing("held") == 400
+  })
+}
+
+test "the database keeps a cart that was taken back, as it is" {
+  with_hotel(a => {
+    expect a.take_back(a.deliver(30)).status() == 204
+    expect_refusal("taken_back_cart_is_final", "update cart set taken_back_by = 1")
+    expect_refusal("hotel_follows_its_records", "delete from cart_line")
+
+    // This cart is empty, so the sums would still be right without it.
+    expect a.send(1, 0).int_at("lines.0.pieces") == 0
+    expect_refusal("cart_is_kept", "delete from cart where kind = 'dirty'")
   })
 }

@@ -175,7 +175,7 @@ test "the database refuses a hotel's books that its carts and counts don't expla
       rule,
       "update cart_line set pieces = pieces + 1, first_pieces = first_pieces + 1",
     )
-    expect_refusal(rule, "delete from cart where id = 4")
+    expect_refusal(rule, "update cart set taken_back_by = 1, taken_back_at = now() where id = 4")
     expect_refusal(rule, "delete from cart_line where cart_id = 1")
     expect_refusal("cart_keeps_its_kind", "update cart set kind = 'clean', damp_grams = null")
     expect_refusal("count_is_final", "update count_line set in_use = in_closets, in_closets = 0")
@@ -226,10 +226,12 @@ test "carts that arrive or are taken back during a count are wholly before it or
       else => harbor.housekeeper.delete("/hotels/1/carts/2").status()
     })
 
-    is_counted = scene.number("select count(*) from cart where id = 2") == 1
+    is_counted = scene.number("select count(count_id) from cart where id = 2") == 1
     expect statuses == [201, 201, if is_counted { 409 } else { 204 }]
-    rooms_since =
-      scene.number("select coalesce(sum(occupied_rooms), 0)::int from cart where count_id is null")
+    rooms_since = scene.number("""
+      select coalesce(sum(occupied_rooms), 0)::int from cart
+      where count_id is null and taken_back_at is null
+      """)
     expect harbor.held() == (100 - rooms_since, 150 - 2 * rooms_since)
   })
 }

@@ -502,5 +502,34 @@ pub Migrations is db.Schema {
     ),
 
     db_rules.on_delete("cart_is_kept", "cart", "false"),
+
+    // A cart that's taken back leaves `from_carts`. It's open, so it has gained nothing.
+    db.step(
+      "add_cart_taken_back",
+      """
+        alter table cart
+          add taken_back_by bigint references account,
+          add taken_back_at timestamptz,
+          add constraint taking_back_is_signed
+            check ((taken_back_by is null) = (taken_back_at is null)),
+          add constraint taken_back_cart_is_not_counted
+            check (taken_back_at is null or count_id is null);
+
+        create function take_back_cart_lines() returns trigger language plpgsql
+        set search_path from current set enable_seqscan = off set jit = off as $$
+        begin
+          update holding
+          set from_carts = from_carts - case new.kind when 'clean' then pieces else -pieces end
+          from cart_line line
+          where line.hotel_id = new.hotel_id and line.cart_id = new.id
+            and holding.hotel_id = line.hotel_id and holding.item_id = line.item_id;
+          return null;
+        end $$;
+        create trigger subtract_taken_back after update of taken_back_at on cart for each row
+          when (old.taken_back_at is null and new.taken_back_at is not null)
+          execute function take_back_cart_lines()
+        """,
+    ).block_rollback(),
+    db_rules.on_update("taken_back_cart_is_final", "cart", "old.taken_back_at is null"),
   ]
 }
