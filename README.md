@@ -69,7 +69,7 @@ done once, except that each request for a token makes a new one. A list of recor
 | | `POST`, `GET /accounts`; `POST`, `DELETE /accounts/:id/token` | Adds or lists accounts; replaces or withdraws a token |
 | | `DELETE /hotels/:hotel/counts/:id` | Takes back a hotel's latest count, unless a charge rests on it |
 | | `POST`, `GET /purchases`; `PUT`, `DELETE /purchases/:id` | Records or lists replacements; corrects the `pieces` and `cost` of one that isn't settled, or takes it back |
-| | `GET /reports/hotels?days=90` | Says who is `hoarding`, is `losing` or `needs_count` |
+| | `GET /reports/hotels?days=90` | Says who is `hoarding`, is `losing` or `needs_count`. An item's `deliveries_taken_back` is its pieces in the deliveries that were taken back in those days |
 | | `GET /reports/buying?days=30` | Says how many washes each item lasts, and what to buy for the days ahead |
 | | `GET /reports/charges` | Shows what a settlement would charge now |
 | | `POST`, `GET /settlements`, `GET /settlements/:id` | Shares the unsettled purchases for good, or shows past settlements |

@@ -233,6 +233,8 @@ pub fn carts_on_record(at: AtHotel) -> sql.Rows<Carts> {
   Carts.rows().where("hotel_id = {at.hotel_id}").read_only()
 }
 
+pub fn all_carts_on_record(_: Controller) -> sql.Rows<Carts> { Carts.rows().read_only() }
+
 pub type CartLines {}
 
 CartLines is tables.Shared {

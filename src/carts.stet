@@ -149,3 +149,18 @@ pub fn use_over(controller: Controller, period: Duration) -> sql.Rows<Use> {
     group by cart.hotel_id, item_id
     """
 }
+
+pub data TakenBack { hotel_id: Int, item_id: Int, pieces: Int }
+pub TakenBack is Row
+
+// The pieces of each item in each hotel's deliveries that were taken back, in the period that ends
+// now.
+pub fn deliveries_taken_back(controller: Controller, period: Duration) -> sql.Rows<TakenBack> {
+  """
+    select cart.hotel_id, item_id, sum(pieces)::bigint as pieces
+    from {access.all_carts_on_record(controller)} join {access.all_cart_lines(controller)}
+      on cart_line.hotel_id = cart.hotel_id and cart_id = cart.id
+    where kind = {Kind.clean} and taken_back_at > now() - {period}
+    group by cart.hotel_id, item_id
+    """
+}

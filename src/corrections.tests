@@ -305,6 +305,9 @@ test "a housekeeper takes back her own deliveries, a controller any, and each st
     expect again.status() == 409 and again.text_at("code") == "taken_back"
     expect a.for_controller().take_back(first).status() == 204
     expect a.standing("held") == 400 and pool() == (1_800, 1_000)
+
+    expect a.standing("deliveries_taken_back") == 230
+    expect admin().get("/reports/hotels").int_at("hotels.1.items.0.deliveries_taken_back") == 0
   })
 }
 
@@ -312,8 +315,22 @@ test "a dirty cart that's taken back counts for nothing, and stays listed" {
   with_hotel(a => {
     cart = a.for_controller().send(1_000_000, 1_000)
     expect a.take_back(cart).status() == 204
-    expect a.finds(390) == (0, 10) and a.standing("used") == 0
+    expect a.finds(390) == (0, 10)
+    expect a.standing("used") == 0 and a.standing("deliveries_taken_back") == 0
     expect a.in_first_cart() == 2_000 and a.take_back(cart).text_at("code") == "taken_back"
+  })
+}
+
+test "a delivery is reported in the period when it was taken back" {
+  with_hotel(a => {
+    delivery = a.deliver(30)
+    scene.let_days_pass(100)
+    expect a.take_back(delivery).status() == 204 and a.standing("deliveries_taken_back") == 30
+
+    scene.let_days_pass(91)
+    expect a.standing("deliveries_taken_back") == 0
+    longer = admin().get("/reports/hotels?days=92")
+    expect longer.int_at("hotels.0.items.0.deliveries_taken_back") == 30
   })
 }
 

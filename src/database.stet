@@ -531,5 +531,12 @@ pub Migrations is db.Schema {
         """,
     ).block_rollback(),
     db_rules.on_update("taken_back_cart_is_final", "cart", "old.taken_back_at is null"),
+    db.step(
+      "index_carts_taken_back",
+      """
+        create index concurrently if not exists cart_taken_back
+        on cart (taken_back_at) where taken_back_at is not null
+        """,
+    ),
   ]
 }

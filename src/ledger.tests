@@ -33,7 +33,7 @@ data Cart {
 
 fn Cart.is_dirty(self) -> Bool { @grams > 0 }
 
-data TakenBack { cart: Cart, by: Int }
+data TakenBack { cart: Cart, by: Int, day: Int }
 
 data Count {
   id: Int,
@@ -54,7 +54,7 @@ data Ledger {
   day: Int = 0,
   step: Int = 0,
   carts: List<Cart> = [],
-  taken_back: List<TakenBack> = [],  // These are only ever listed, so they count for nothing.
+  taken_back: List<TakenBack> = [],  // These are shown, but count for nothing.
   counts: List<Count> = [],
   purchases: List<Purchase> = [],
   discards: List<Discard> = [],
@@ -136,6 +136,12 @@ fn Ledger.draft(self) -> List<Bill> {
   }
 
   bills
+}
+
+fn Ledger.deliveries_taken_back(self, hotel: Int, item: Int) -> Int {
+  @taken_back
+    .filter(each => each.cart.hotel == hotel and not each.cart.is_dirty() and @day - each.day < 365)
+    .sum(each => each.cart.pieces[item])
 }
 
 // Every cart that was ever entered for a hotel, newest first.
@@ -241,7 +247,7 @@ fn Ledger.take_back_cart(edit self, by: Actor, newer_carts: Int) {
   } else {
     expect reply.status() == 204
     @carts.retain(each => each.id != cart.id)
-    @taken_back.push(TakenBack { cart, by: by.account_id })
+    @taken_back.push(TakenBack { cart, by: by.account_id, day: @day })
   }
 }
 
@@ -380,9 +386,9 @@ fn Ledger.expect_same_books(self) {
       == @discards.filter(discard => discard.item == item).sum(discard => discard.pieces)
     for hotel in both {
       party = @party(hotel, item)
-      expect ["held", "used", "unpaid_loss"].map(
+      expect ["held", "used", "unpaid_loss", "deliveries_taken_back"].map(
         field => standing.int_at("hotels.{hotel}.items.{item}.{field}")
-      ) == [@held(hotel, item), party.used, party.unpaid_loss]
+      ) == [@held(hotel, item), party.used, party.unpaid_loss, @deliveries_taken_back(hotel, item)]
     }
   }
 }

@@ -19,6 +19,7 @@ data Facts is Row {
   used: Int,
   carts_corrected_by: Int,
   unpaid_loss: Int,
+  deliveries_taken_back: Int,
 }
 
 data ItemStanding is Json {
@@ -29,7 +30,8 @@ data ItemStanding is Json {
 
   // If counts keep raising a hotel's carts, it may be losing linen too slowly for them to confirm.
   carts_corrected_by: Int,
-  unpaid_loss: Int,  // however long ago it was confirmed
+  unpaid_loss: Int,            // however long ago it was confirmed
+  deliveries_taken_back: Int,  // in pieces
 }
 
 data Hotel is Json, Row { hotel_id: Int, name: Text, last_counted_at: Moment? }
@@ -60,12 +62,14 @@ fn read_facts(controller: Controller, edit tx: Tx, period: Duration) -> List<Fac
   tx.all<Facts>("""
     select hotel_id, item_id, par, held, greatest(missing - charged_for, 0) as unpaid_loss,
       coalesce(used, 0) as used, coalesce(lost, 0) as lost,
+      coalesce(taken_back.pieces, 0) as deliveries_taken_back,
       coalesce(corrected, 0) as carts_corrected_by, (
         select in_closets + in_use from {access.all_count_lines(controller)}
         where count_line.hotel_id = holding.hotel_id and count_line.item_id = holding.item_id
         order by count_id desc limit 1) as last_counted
     from {access.all_holdings(controller)}
     left join {carts.use_over(controller, period)} sent using (hotel_id, item_id)
+    left join {carts.deliveries_taken_back(controller, period)} taken_back using (hotel_id, item_id)
     left join (
       select count_line.hotel_id, item_id, sum(count_line.missing)::bigint as lost,
         sum(correction)::bigint as corrected
@@ -85,5 +89,6 @@ fn Facts.standing(self) -> ItemStanding {
     used: @used,
     carts_corrected_by: @carts_corrected_by,
     unpaid_loss: @unpaid_loss,
+    deliveries_taken_back: @deliveries_taken_back,
   }
 }
