@@ -321,6 +321,15 @@ test "a dirty cart that's taken back counts for nothing, and stays listed" {
   })
 }
 
+test "taking back a cart leaves what the laundry has counted since" {
+  with_hotel(a => {
+    cart = if each(true, false) { a.deliver(200) } else { a.send(100_000, 100) }
+    _ = record("counts", 1_000)
+    expect a.take_back(cart).status() == 204
+    expect a.standing("held") == 400 and pool() == (1_800, 1_000)
+  })
+}
+
 test "a delivery is reported in the period when it was taken back" {
   with_hotel(a => {
     delivery = a.deliver(30)
