@@ -24,8 +24,10 @@ data Settings { tolerance: Tolerance, usages: List<Usage> }
 data Cart {
   id: Int,
   hotel: Int,
+  step: Int,
   day: Int,
   grams: Int,  // 0 if it's clean
+  first_pieces: List<Int>,
   pieces: List<Int>,
   count_id: Int? = none,
   entered_by: Int,
@@ -45,7 +47,7 @@ data Count {
 
 data Purchase { id: Int, step: Int, item: Int, pieces: Int, cents: Int, is_settled: Bool = false }
 data Discard { id: Int, step: Int, item: Int, pieces: Int }
-data LaundryCount { step: Int = 0, pieces: Int, sent_before: Int = 0 }
+data LaundryCount { step: Int = 0, pieces: Int, corrected_before: Int = 0 }
 data Bill { hotel: Int, item: Int, used: Int, charge: Charge }
 
 data Ledger {
@@ -81,20 +83,20 @@ fn Ledger.held(self, hotel: Int, item: Int) -> Int {
     + @gained_by_counts(hotel, item)
 }
 
-// What the hotels have sent to the laundry, less what they've had back.
-fn Ledger.sent(self, item: Int) -> Int {
-  @carts.sum(cart => if cart.is_dirty() { cart.pieces[item] } else { -cart.pieces[item] })
-}
+// What the hotels' counts have added to their dirty carts.
+fn Ledger.corrected(self, item: Int) -> Int { @counts.sum(count => count.found[item].correction) }
 
 // The laundry has what it last counted, and what has come and gone since.
 fn Ledger.at_laundry(self, item: Int) -> Int {
   last = @last_at_laundry[item]
   bought = @purchases.filter(purchase => purchase.item == item and purchase.step > last.step)
   discarded = @discards.filter(discard => discard.item == item and discard.step > last.step)
+  carts = @carts.filter(cart => cart.step > last.step)
   last.pieces
     + bought.sum(purchase => purchase.pieces)
     - discarded.sum(discard => discard.pieces)
-    + (@sent(item) - last.sent_before)
+    + carts.sum(cart => if cart.is_dirty() { cart.first_pieces[item] } else { -cart.pieces[item] })
+    + (@corrected(item) - last.corrected_before)
 }
 
 fn Ledger.in_pool(self, item: Int) -> Int {
@@ -162,7 +164,16 @@ fn Ledger.draw_actor(self, hotel: Int, edit rng: random.Rng) -> Actor {
 }
 
 fn Ledger.add_cart(edit self, id: Int, by: Actor, grams: Int, pieces: List<Int>) {
-  @carts.push(Cart { id, hotel: by.at.id - 1, day: @day, grams, pieces, entered_by: by.account_id })
+  @carts.push(Cart {
+    id,
+    hotel: by.at.id - 1,
+    step: @step,
+    day: @day,
+    grams,
+    first_pieces: pieces,
+    pieces,
+    entered_by: by.account_id,
+  })
 }
 
 fn Ledger.settings_of(self, hotel: Int) -> Settings {
@@ -296,7 +307,7 @@ fn Ledger.take_back_discard(edit self, at: Int) {
 
 fn Ledger.count_laundry(edit self, item: Int, pieces: Int) {
   expect admin().post("/laundry/counts", pieces_of(item + 1, pieces)).status() == 201
-  @last_at_laundry[item] = LaundryCount { step: @step, pieces, sent_before: @sent(item) }
+  @last_at_laundry[item] = LaundryCount { step: @step, pieces, corrected_before: @corrected(item) }
 }
 
 fn Ledger.buy(edit self, item: Int, pieces: Int, cents: Int) {
