@@ -1,7 +1,11 @@
 # Notes
 
 ## Open questions about the spec
-None.
+- **What if a cart is taken back after the laundry has counted?** We follow rule 9 to the letter: the
+  laundry keeps what it counted, as it would have without the cart. So the pool's total changes with
+  the hotel's books. If the cart is then entered again, that moves its pieces like any new entry,
+  and the laundry has to count again. The alternative is to move the pieces back whatever was
+  counted, which leaves the pool wrong after a cart that never existed.
 
 ## Rules that must always hold
 1. The charges of a settlement add up, to the cent, to the purchases that it shares, and no
@@ -49,6 +53,7 @@ None.
   has turned up, and is set against future losses. Money is never refunded.
 - The laundry's count covers all that isn't at a hotel, and the pool's total takes up the difference.
   It's most accurate just after the hotels have counted, since their counts move the laundry's books.
+  So does taking one of those back.
 
 **Purchases and discards**
 - Correcting or deleting one moves no pieces if the laundry has counted its item since it was first

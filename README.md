@@ -86,7 +86,8 @@ another's: 40 lost sheets can become 60 lost towels.
   moves its pieces, even if a count has already included them.
 - **A cart:** take it back before the hotel's next count, and enter it again. A housekeeper gets 403
   for a delivery that another account entered. The cart stays in the hotel's list, with its lines,
-  `taken_back_by` (an account's id) and `taken_back_at`, and counts for nothing.
+  `taken_back_by` (an account's id) and `taken_back_at`, and counts for nothing. If the laundry has
+  counted since, it keeps what it found, so have it count again if you enter the cart again.
 - **The laundry's count:** count again.
 - **A hotel's count:** count again before its next dirty cart. That recount revises the same carts,
   as far as their weight allows. A controller still has to take back a mistake that the carts can't
@@ -96,8 +97,9 @@ another's: 40 lost sheets can become 60 lost towels.
 Both see the list of items. A housekeeper sees their own hotel's records, and the laundry its own.
 Neither is shown any money, or another hotel's records. They can work out these things, though:
 - **The pool's total of an item,** by trying deliveries or discards until one gets `more_than_pool`.
-  It moves with purchases, discards and every count, so whoever watches it sees the size of each
-  change, but not who made it. With its own count, the laundry can tell what the hotels hold together.
+  It moves with purchases, discards, every count, and a cart that's taken back after the laundry's.
+  So whoever watches it sees the size of each change, but not who made it. With its own count, the
+  laundry can tell what the hotels hold together.
 - **How many carts and counts the other hotels have recorded together,** from the gaps in a hotel's
   ids. An account's id likewise counts the accounts before it.
 - **How many of their hotel's lost pieces have been paid for,** from a count's `already_charged_for`.
@@ -139,14 +141,16 @@ src/access.stet, which is only tested.
 
 **Checked by the database,** at run time before every commit:
 - The pool's total is what the hotels and the laundry hold together. It's also the purchases, less
-  the discards, plus what the counts found, so no change to a cart can move it.
+  the discards, plus what the counts found, so revising a cart can't move it. Correcting or taking
+  back a record from before a laundry count changes what that count is taken to have found. That
+  it's the right count, and that the laundry's books stay as they were, is only tested.
 - A hotel's books are its deliveries, less its dirty carts, plus what its counts found. Its carts
   have gained, in all, what its counts corrected them by, and a new count's correction is what its
   own carts gained, or for a recount, what carts gained over the estimates that it saved. These rest on two totals of the carts' lines, which triggers keep, so they don't
   see pieces that are moved from one cart to another.
 - A cart can't be deleted. One that's taken back leaves those totals, and no count can close it.
-- After a count, at a hotel or the laundry, the books say what was counted. Its numbers can't be
-  updated afterward.
+- After a count, at a hotel or the laundry, the books say what was counted. What was counted can't
+  be updated afterward, nor can any number in a hotel's count, or the date of a laundry record.
 - A settlement's charges for each item add up to its purchases, and neither can be updated
   afterward. Nor can a charge be deleted. Wear is within a cent of each charge's share of the use
   that the charges report, and loss is within a cent of what the pieces cost.
@@ -155,7 +159,8 @@ src/access.stet, which is only tested.
 
 **Only tested:**
 - Reading the calculations' inputs, including each hotel's use, that a draft leaves out no hotel and
-  no purchase that's ready, taking records back, and that fair requests are accepted.
+  no purchase that's ready, which carts a recount revises, correcting records and taking them back,
+  and that fair requests are accepted.
   src/ledger.tests compares the server with a plain ledger over random steps and settings.
 - Who may call each route, and what they can learn. src/privacy.tests plays one scene with two sets
   of prices and of another hotel's records, and compares every route's replies to a housekeeper and

@@ -9,10 +9,11 @@ limits src/main.stet
   only src/access may use server/tables
   nobody may use db.unchecked
 
-  // Only these change how many pieces the pool has. So nothing that's done to a cart can.
+  // Only these change how many pieces the pool has. So entering or revising a cart can't.
   only src/items, src/stock may use src/access.writable_items
   only src/counts may use src/stock.add_at_hotel
   only src/laundry, src/purchases may use src/stock.add_at_laundry, src/stock.correct_at_laundry
+  only src/carts may use src/stock.take_back_move
   only src/stock may use src/access.laundry_counts
 
   // These callers trust the token that a request began with. Those in src/access check it again.

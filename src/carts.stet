@@ -90,14 +90,18 @@ fn save(edit tx: Tx, at: AtHotel, weighed: DirtyCart?, take lines: List<Line>) -
     lines.map(line => StoredLine { hotel_id: at.hotel_id, cart_id: cart.id, line }),
   )
 
-  for line in lines { move_pieces(edit tx, at, kind, line.item_id, line.pieces) }
+  for line in lines {
+    stock.move_to_laundry(edit tx, at, line.item_id, line.sent(kind))
+  }
+
   Cart { header: Flat(cart), lines }
 }
 
-fn move_pieces(edit tx: Tx, at: AtHotel, kind: Kind, item_id: Int, pieces: Int) {
+// The pieces that a cart's line takes to the laundry, which are negative for a delivery.
+fn Line.sent(self, kind: Kind) -> Int {
   match kind {
-    :dirty => stock.move_to_laundry(edit tx, at, item_id, pieces)
-    :clean => stock.move_to_laundry(edit tx, at, item_id, -pieces)
+    :dirty => @pieces
+    :clean => -@pieces
   }
 }
 
@@ -111,9 +115,11 @@ fn lines_of(edit tx: Tx, at: AtHotel, cart_id: Int) -> List<Line> {
   tx.all<Line>("select * from {access.cart_lines(at)} where cart_id = {cart_id} order by item_id")
 }
 
+data Stored is Row { cart: Header, last_laundry_count: Int }
+
 // Takes back a cart that was entered by mistake. It stays in the hotel's list, with its lines.
 fn take_back_cart(at: AtHotel, edit tx: Tx, id: Int) {
-  cart = error.found(tx.find<Header>(access.carts_on_record(at), id))
+  Stored { cart, last_laundry_count } = error.found(tx.find<Stored>(access.carts_on_record(at), id))
   if cart.kind == :clean and not at.may_take_back_delivery(cart.recorded_by) {
     fail error.forbidden()
   }
@@ -127,7 +133,7 @@ fn take_back_cart(at: AtHotel, edit tx: Tx, id: Int) {
   }
 
   for line in lines_of(edit tx, at, id) {
-    move_pieces(edit tx, at, cart.kind, line.item_id, -line.pieces)
+    stock.take_back_move(edit tx, at, line.item_id, last_laundry_count, line.sent(cart.kind))
   }
 
   tx.must_change("""

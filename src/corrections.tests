@@ -330,6 +330,21 @@ test "taking back a cart leaves what the laundry has counted since" {
   })
 }
 
+test "a cart that's entered during the laundry's count is wholly before it or after it" {
+  with_hotel(a => {
+    first = each(0, 1)
+    replies = tasks.map_index(2, i => {
+      if i == first {
+        a.deliver(200)
+      } else {
+        admin().post("/laundry/counts", pieces_of(towel, 900))
+      }
+    })
+
+    expect a.take_back(replies[first]).status() == 204 and pool() == (1_700, 900)
+  })
+}
+
 test "a delivery is reported in the period when it was taken back" {
   with_hotel(a => {
     delivery = a.deliver(30)

@@ -538,5 +538,21 @@ pub Migrations is db.Schema {
         on cart (taken_back_at) where taken_back_at is not null
         """,
     ),
+    // This is as for a purchase. There are many more carts, so they're matched to counts in one
+    // pass.
+    db.step(
+      "add_cart_last_laundry_count",
+      """
+        alter table cart add last_laundry_count bigint not null default last_laundry_count();
+        update cart set last_laundry_count = merged.count_id
+        from (
+          select cart_id, max(count_id) over (order by recorded_at, count_id) as count_id
+          from (
+            select id as cart_id, 0 as count_id, recorded_at from cart where taken_back_at is null
+            union all select null, id, recorded_at from laundry_record where kind = 'count') records
+          ) merged
+        where cart.id = merged.cart_id
+        """,
+    ),
   ]
 }

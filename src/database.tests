@@ -44,7 +44,7 @@ test "books from the first release meet the later rules, and can still be change
       expect admin().delete("/hotels/1/carts/2").status() == 204
       expect admin().delete("/hotels/1/counts/2").status() == 204
       expect Hotel { id: 1, housekeeper: admin() }.count_items([30]).status() == 201
-      expect in_pool() == (619, 0)
+      expect in_pool() == (589, 0)
     },
   )
 }
@@ -95,6 +95,36 @@ test "a saved purchase or discard only moves pieces if the laundry hasn't counte
       ] {
         expect admin().delete(path).status() == 204 and in_pool() == (sheets_left, 0)
       }
+    },
+  )
+}
+
+// A hotel got 10 sheets three days ago and 20 yesterday. The laundry counted 500 sheets four days
+// ago and again two days ago, and has just counted towels.
+const carts_around_counts: Sql = """
+  with items as (
+      insert into item (name, dry_grams, rated_washes, laundry_par, in_pool, at_laundry)
+      values ('Sheet', 800, 150, 0, 510, 480), ('Towel', 400, 100, 0, 0, 0)),
+    records as (
+      insert into laundry_record (kind, item_id, pieces, recorded_by, recorded_at)
+      select 'count', item_id, pieces, 1, now() - days * interval '1 day'
+      from (values (1, 500, 4), (1, 500, 2), (2, 0, 0)) given (item_id, pieces, days)),
+    hotels as (insert into hotel (name, tolerance_percent) values ('Harbor', 5)),
+    holdings as (insert into holding values (1, 1, 1, 25, 50, 30, 0, 0)),
+    carts as (
+      insert into cart (hotel_id, kind, recorded_by, recorded_at)
+      values (1, 'clean', 1, now() - interval '3 days'), (1, 'clean', 1, now() - interval '1 day'))
+  insert into cart_line values (1, 1, 1, 10, 10), (1, 2, 1, 20, 20)
+  """
+
+test "a saved cart only moves the laundry's books if it hasn't counted the item since" {
+  test_db.run(
+    main.main,
+    Migrations.steps[..first_release_steps],
+    inserts: [carts_around_counts],
+    () => {
+      expect admin().delete("/hotels/1/carts/2").status() == 204 and in_pool() == (510, 0)
+      expect admin().delete("/hotels/1/carts/1").status() == 204 and in_pool() == (500, 0)
     },
   )
 }

@@ -54,6 +54,13 @@ pub fn add_at_hotel(edit tx: Tx, at: AtHotel, item_id: Int, brought_in: Int, mis
     """)
 }
 
+// Undoes a move to the laundry that was entered at `since`, as if it never had been. If the laundry
+// has counted since, it keeps what it found, so the pool's total changes with the hotel's books.
+pub fn take_back_move(edit tx: Tx, at: AtHotel, item_id: Int, since: Int, pieces: Int) {
+  add_at_hotel(edit tx, at, item_id, pieces, missing: 0)
+  correct_at_laundry(edit tx, item_id, since, -pieces)
+}
+
 // One place's books rest on estimates, and may be behind what's really there. So the number that
 // someone has counted out is only refused if the whole pool doesn't have that many.
 pub fn check_pool_has(edit tx: Tx, item_id: Int, pieces: Int) {
