@@ -169,5 +169,5 @@ src/access.stet, which is only tested.
   callers who act at once or retry.
 
 One test plays a season in which every piece is known, and another takes the largest pool through
-two copies of the built server. slow/long_uncounted_hotel.py, which the gate doesn't run, counts a
-hotel after 20,000 carts.
+two copies of the built server. slow/long_uncounted_hotel.py, which the gate doesn't run, counts and
+recounts a hotel after 20,000 carts.

@@ -1,6 +1,6 @@
 #!/usr/bin/env python3
-"""Counts a hotel that has sent 20,000 carts of 100 items since its last count, and takes that back.
-It needs psql, and an empty database. After `stet build`, run it from the project's top:
+"""Counts a hotel that has sent 20,000 carts of 100 items since its last count, recounts it, and
+takes both back. It needs psql, and an empty database. After `stet build`, run it from the project's top:
 
     DATA=$(mktemp -d) kit/bin/with-database slow/long_uncounted_hotel.py
 """
@@ -72,6 +72,13 @@ def run():
     # Each cart could have held one more of each item, and 3 are lost.
     counted = timed("POST", "/hotels/1/counts", count(0))
     assert all((line["correction"], line["missing"]) == (CARTS, 3) for line in counted["lines"]), counted
+
+    # The recount finds those 3, and takes two of each item off every cart.
+    carts = call("GET", "/hotels/1/carts")
+    recounted = timed("POST", "/hotels/1/counts", count(2 * CARTS + 3))
+    assert all((line["correction"], line["missing"]) == (-2 * CARTS, -3) for line in recounted["lines"]), recounted
+    timed("DELETE", f"/hotels/1/counts/{recounted['id']}")
+    assert call("GET", "/hotels/1/carts") == carts
 
     timed("DELETE", f"/hotels/1/counts/{counted['id']}")
     assert all(item["held"] == CARTS + 3 for item in call("GET", "/hotels/1/items")["items"])

@@ -468,7 +468,9 @@ pub Migrations is db.Schema {
       "old.kind <> 'count' or new.pieces = old.pieces",
     ),
 
-    // What a cart's line said before a recount revised it. `pieces` is null if it had no such line.
+    // What the carts held of an item before a recount, with a null for one that had no line for it.
+    // With a row for each line, vacuuming a recount that was taken back can use up Postgres's
+    // predicate locks, which fails other requests.
     db.step(
       "create_earlier_estimate",
       """
@@ -476,28 +478,35 @@ pub Migrations is db.Schema {
           hotel_id bigint not null,
           count_id bigint not null,
           item_id bigint not null,
-          cart_id bigint not null,
-          pieces bigint,
-          primary key (hotel_id, count_id, item_id, cart_id),
+          closed_by bigint not null,
+          cart_ids bigint[] not null,
+          pieces bigint[] not null,
+          primary key (hotel_id, count_id, item_id),
           foreign key (hotel_id, count_id) references hotel_count (hotel_id, id) on delete cascade)
         """,
     ),
-    // The second sum is for a recount, which has no dirty carts of its own.
+    // A count's correction is what its own carts gained, and a recount's is what carts gained over
+    // the estimates that it saved. Each mention of cart_line slows every write to it, so there's
+    // one.
     db_rules.drop("count_revises_its_own_carts"),
     db_rules.on_insert(
       "count_can_be_undone",
       "count_line",
       """
-        new.correction = 0 or new.correction = coalesce(
-          (select sum(line.pieces - line.first_pieces)
-            from cart join cart_line line on line.hotel_id = cart.hotel_id and line.cart_id = cart.id
-            where cart.hotel_id = new.hotel_id and cart.count_id = new.count_id
-              and cart.kind = 'dirty' and line.item_id = new.item_id),
-          (select sum(line.pieces - coalesce(earlier.pieces, 0))
-            from earlier_estimate earlier join cart_line line on line.hotel_id = earlier.hotel_id
-              and line.cart_id = earlier.cart_id and line.item_id = earlier.item_id
-            where earlier.hotel_id = new.hotel_id and earlier.count_id = new.count_id
-              and earlier.item_id = new.item_id))
+        new.correction = 0 or new.correction = (
+          select sum(line.pieces) - coalesce(
+            (select sum(coalesce(saved.pieces, 0))
+              from earlier_estimate earlier, unnest(earlier.pieces) saved (pieces)
+              where earlier.hotel_id = new.hotel_id and earlier.count_id = new.count_id
+                and earlier.item_id = new.item_id),
+            sum(line.first_pieces))
+          from cart join cart_line line on line.hotel_id = cart.hotel_id and line.cart_id = cart.id
+          where cart.hotel_id = new.hotel_id and cart.kind = 'dirty' and line.item_id = new.item_id
+            and cart.count_id = coalesce(
+              (select closed_by from earlier_estimate earlier
+                where earlier.hotel_id = new.hotel_id and earlier.count_id = new.count_id
+                  and earlier.item_id = new.item_id),
+              new.count_id))
         """,
     ),
 

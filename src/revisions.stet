@@ -47,7 +47,7 @@ pub fn Revisable.pieces(self, edit tx: Tx, at: AtHotel) -> Map<Int, Size> {
   Map.of(totals, total => (total.item_id, total.pieces))
 }
 
-data LoadedCart is Row { id: Int, load: Load }
+data LoadedCart is Row { id: Int, load: Load, on_line: Int? }
 
 // Adds a count's `correction` pieces of an item to the carts. The pieces move between the hotel and
 // the laundry, and none joins the pool or leaves it.
@@ -66,7 +66,7 @@ pub fn Revisable.revise(
 
   // A cart has no line for an item that the hotel only began to stock afterward.
   loaded = tx.all<LoadedCart>("""
-    select id, damp_grams as cart_grams, coalesce(pieces, 0) as pieces
+    select id, damp_grams as cart_grams, coalesce(pieces, 0) as pieces, pieces as on_line
     from {@rows(at)} left join {access.cart_lines(at)} on cart_id = cart.id and item_id = {item_id}
     where damp_grams is not null order by id
     """)
@@ -75,13 +75,12 @@ pub fn Revisable.revise(
   pieces = reconcile.revised(loaded.map(cart => cart.load), correction)
 
   // A recount doesn't start from the first estimates, so it saves the ones that it replaces.
-  if @closed_by is not none {
+  if @closed_by is some(closed_by) {
     tx.execute("""
-      insert into {access.earlier_estimates(at)} (hotel_id, count_id, item_id, cart_id, pieces)
-      select {at.hotel_id}, {count_id}, {item_id}, revised.id, cart_line.pieces
-      from unnest({cart_ids}::bigint[], {pieces}::bigint[]) revised (id, pieces)
-        left join {access.cart_lines(at)} on cart_id = revised.id and item_id = {item_id}
-      where cart_line.pieces is distinct from revised.pieces
+      insert into {access.earlier_estimates(at)}
+        (hotel_id, count_id, item_id, closed_by, cart_ids, pieces)
+      values ({at.hotel_id}, {count_id}, {item_id}, {closed_by}, {cart_ids}::bigint[],
+        {loaded.map(cart => cart.on_line)}::bigint[])
       """)
   }
 
@@ -99,21 +98,27 @@ pub fn close_carts(edit tx: Tx, at: AtHotel, count_id: Int) {
   tx.execute("update {access.carts(at)} set count_id = {count_id} where count_id is null")
 }
 
+data EarlierLine is Row { item_id: Int, cart_id: Int, pieces: Int? }
+
 // Leaves the carts as they were before the hotel's latest count.
 pub fn restore_carts(edit tx: Tx, at: AtHotel, count_id: Int) {
   claim access.writable_items never called
 
+  // Only a recount has any of these.
+  earlier: sql.Rows<EarlierLine> = """
+    select item_id, unnest(cart_ids) as cart_id, unnest(pieces) as pieces
+    from {access.earlier_estimates(at)} where count_id = {count_id}
+    """
+
   tx.execute("""
     insert into {access.cart_lines(at)} (hotel_id, cart_id, item_id, first_pieces, pieces)
-    select hotel_id, cart_id, item_id, 0, pieces from {access.earlier_estimates(at)}
-    where count_id = {count_id} and pieces is not null
+    select {at.hotel_id}, cart_id, item_id, 0, pieces from {earlier} earlier where pieces is not null
     on conflict (hotel_id, cart_id, item_id) do update set pieces = excluded.pieces
     """)
 
   tx.execute("""
     delete from {access.cart_lines(at)} where (cart_id, item_id) in (
-      select earlier_estimate.cart_id, earlier_estimate.item_id from {access.earlier_estimates(at)}
-      where earlier_estimate.count_id = {count_id} and earlier_estimate.pieces is null)
+      select earlier.cart_id, earlier.item_id from {earlier} earlier where earlier.pieces is null)
     """)
 
   tx.execute("""
