@@ -70,6 +70,22 @@ def buy(item):
     call("POST", "/purchases", {"item_id": item, "pieces": 1_000_000, "cost": 999_999_999.99}, item)
 
 
+def correct_mistakes(_):
+    """Makes the largest mistake of each kind, and undoes it."""
+    most = 1_000_000
+    cart = call("POST", "/hotels/1/clean-carts", {"lines": [{"item_id": item, "pieces": most} for item in ITEMS]})
+    purchase = call("POST", "/purchases", {"item_id": 1, "pieces": 1, "cost": 0.01})
+    discard = call("POST", "/laundry/discards", {"item_id": 1, "pieces": 1})
+    call("PUT", f"/purchases/{purchase['id']}", {"pieces": most, "cost": 1_000_000_000}, 1)
+    call("PUT", f"/laundry/records/{discard['id']}", {"pieces": most}, 1)
+    for path in [f"/hotels/1/carts/{cart['id']}", f"/purchases/{purchase['id']}", f"/laundry/records/{discard['id']}"]:
+        call("DELETE", path)
+
+    recount = call("POST", "/hotels/1/counts", {"lines": [{"item_id": item, "in_closets": most, "in_use": most} for item in ITEMS]})
+    assert all(line["correction"] == -2 for line in recount["lines"]), recount
+    call("DELETE", f"/hotels/1/counts/{recount['id']}", copy=1)
+
+
 def run():
     step("items", add_item, ITEMS, callers=1)
     step("hotels", lambda n: call("POST", "/hotels", {"name": f"{n}", "tolerance_percent": 5}), HOTELS, 1)
@@ -77,6 +93,7 @@ def run():
     step("carts", send_carts, HOTELS)
     step("counts", count, HOTELS)
     step("purchases", buy, ITEMS)
+    step("corrections", correct_mistakes)
 
     [bill] = step("settlement", lambda _: call("POST", "/settlements"))
     assert len(bill["charges"]) == 10_000
@@ -86,6 +103,7 @@ def run():
 
     [standing] = step("hotels report", lambda _: call("GET", "/reports/hotels"))
     assert [hotel["concerns"] for hotel in standing["hotels"]] == [["losing"]] * 100
+    assert [item["deliveries_taken_back"] for item in standing["hotels"][0]["items"]] == [1_000_000] * 100
     [buying] = step("buying report", lambda _: call("GET", "/reports/buying"))
     assert [item["in_pool"] for item in buying["items"]] == [2_000_000 - 300] * 100
 
