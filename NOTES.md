@@ -27,7 +27,7 @@
 **Carts**
 - A dirty cart is taken to hold the hotel's usual mix of items. Its weight sets the amount, and
   occupancy moves that a quarter of the way to its own figure, but not beyond the hotel's tolerance.
-- The hotel records its clean carts, so it only answers for linen that it has acknowledged.
+- A hotel answers for the deliveries that it or a controller has recorded. The laundry records none.
 - A cart can be taken back once, before the hotel's next count. A housekeeper may take back a
   delivery only if their own account entered it, and a controller may take back any.
 - Records take effect in the order that they arrive, and can't be backdated. So enter a hotel's
@@ -83,4 +83,5 @@
 - A hotel's count, or taking one back, may take 10 minutes. Any other request gets 30 s.
 - A hotel needn't count every so many carts, but every hotel's carts wait while one is being
   counted. That took 3 s for 7,300 carts of 20 items, 17 s with 100 items, and 48 s for 16,000 of
-  those. A cart that has waited 30 s gets 503, and has to be sent again.
+  those. A cart that has waited 30 s gets 503, and has to be sent again. A recount takes about as
+  long as the count before it.

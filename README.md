@@ -13,8 +13,10 @@ Build it with `stet release`, which writes the program to out/. It needs these s
 | `ADMIN_TOKEN` | The token of account 1, the first controller, of at least 16 bytes. No route can replace or withdraw it |
 | `HOST`, `PORT`, `HOSTS` | Where it listens, which is 127.0.0.1:8080 by default, and the names that it answers to |
 
-To upgrade from the first release, stop its copies first. It doesn't save all that the database now
-asks of a laundry count, and it won't start again once this one has migrated.
+To upgrade from an earlier release, stop its copies first. It would treat a cart that was taken back
+like any other, and it won't start again once this one has migrated. The migration goes by saved
+times to tell which purchases and carts the laundry has counted since. It redoes no count or
+settlement, so a pool that an earlier deletion left wrong needs a count at the laundry.
 
 With the server running on an empty database:
 
@@ -146,8 +148,9 @@ src/access.stet, which is only tested.
   it's the right count, and that the laundry's books stay as they were, is only tested.
 - A hotel's books are its deliveries, less its dirty carts, plus what its counts found. Its carts
   have gained, in all, what its counts corrected them by, and a new count's correction is what its
-  own carts gained, or for a recount, what carts gained over the estimates that it saved. These rest on two totals of the carts' lines, which triggers keep, so they don't
-  see pieces that are moved from one cart to another.
+  own carts gained, or for a recount, what carts gained over the estimates that it saved. These
+  rest on two totals of the carts' lines, which triggers keep, so they don't see pieces that are
+  moved from one cart to another.
 - A cart can't be deleted. One that's taken back leaves those totals, and no count can close it.
 - After a count, at a hotel or the laundry, the books say what was counted. What was counted can't
   be updated afterward, nor can any number in a hotel's count, or the date of a laundry record.
