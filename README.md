@@ -172,5 +172,6 @@ src/access.stet, which is only tested.
   callers who act at once or retry.
 
 One test plays a season in which every piece is known, and another takes the largest pool through
-two copies of the built server. slow/long_uncounted_hotel.py, which the gate doesn't run, counts and
+two copies of the built server, with 40 of its hotels sending carts and counting. The gate doesn't
+run slow/busiest_pool.sh, in which all 100 do, or slow/long_uncounted_hotel.py, which counts and
 recounts a hotel after 20,000 carts.

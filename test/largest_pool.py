@@ -13,6 +13,9 @@ TOKEN = "the-admin-token-for-this-script"
 PORTS = [int(os.environ["PORT"]), int(os.environ["PORT"]) + 1]
 HOTELS = ITEMS = range(1, 101)
 
+# These hotels send carts and count. slow/busiest_pool.sh has all of them do so.
+BUSY = HOTELS[: int(os.environ.get("BUSY_HOTELS", 40))]
+
 
 def call(method, path, body=None, copy=0):
     connection = http.client.HTTPConnection("127.0.0.1", PORTS[copy % 2], timeout=120)
@@ -90,22 +93,22 @@ def run():
     step("items", add_item, ITEMS, callers=1)
     step("hotels", lambda n: call("POST", "/hotels", {"name": f"{n}", "tolerance_percent": 5}), HOTELS, 1)
     step("standards", stock_hotel, HOTELS)
-    step("carts", send_carts, HOTELS)
-    step("counts", count, HOTELS)
+    step("carts", send_carts, BUSY)
+    step("counts", count, BUSY)
     step("purchases", buy, ITEMS)
     step("corrections", correct_mistakes)
 
     [bill] = step("settlement", lambda _: call("POST", "/settlements"))
     assert len(bill["charges"]) == 10_000
-    assert all(charge["lost_pieces"] == 3 for charge in bill["charges"])
+    assert all(charge["lost_pieces"] == (3 if charge["hotel_id"] in BUSY else 0) for charge in bill["charges"])
     assert sum(hotel["total"] for hotel in bill["hotels"]) == Decimal("999999999.99") * 100
     assert call("GET", f"/settlements/{bill['id']}", copy=1) == bill
 
     [standing] = step("hotels report", lambda _: call("GET", "/reports/hotels"))
-    assert [hotel["concerns"] for hotel in standing["hotels"]] == [["losing"]] * 100
+    assert [hotel["concerns"] for hotel in standing["hotels"]] == [["losing"] if hotel in BUSY else [] for hotel in HOTELS]
     assert [item["deliveries_taken_back"] for item in standing["hotels"][0]["items"]] == [1_000_000] * 100
     [buying] = step("buying report", lambda _: call("GET", "/reports/buying"))
-    assert [item["in_pool"] for item in buying["items"]] == [2_000_000 - 300] * 100
+    assert [item["in_pool"] for item in buying["items"]] == [2_000_000 - 3 * len(BUSY)] * 100
 
 
 servers = []
