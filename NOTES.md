@@ -1,11 +1,7 @@
 # Notes
 
 ## Open questions about the spec
-- **What if a cart is taken back after the laundry has counted?** We follow rule 9 to the letter: the
-  laundry keeps what it counted, as it would have without the cart. So the pool's total changes with
-  the hotel's books. If the cart is then entered again, that moves its pieces like any new entry,
-  and the laundry has to count again. The alternative is to move the pieces back whatever was
-  counted, which leaves the pool wrong after a cart that never existed.
+None.
 
 ## Rules that must always hold
 1. The charges of a settlement add up, to the cent, to the purchases that it shares, and no
@@ -21,32 +17,63 @@
 7. Correcting or deleting a purchase or a discard never undoes what the laundry has counted since.
 8. A recount gets the usual benefit of the doubt, and revising carts never changes the pool's total.
 9. A cart that's taken back stays on record, and leaves every balance and later charge as if it had
-   never been entered.
+   never been entered. So if the laundry has counted since, it keeps what it counted, and the pool's
+   total changes. Entering the cart again moves its pieces like any new entry.
+10. A sorted cart holds exactly what the laundry counted, whatever counts are made or taken back.
+11. Sorting, and taking a sort back, never change the pool's total or confirm a loss.
+12. The laundry is never shown a hotel's occupancy, estimates, books or counts.
 
 ## Other rules
 **Carts**
-- A dirty cart is taken to hold the hotel's usual mix of items. Its weight sets the amount, and
-  occupancy moves that a quarter of the way to its own figure, but not beyond the hotel's tolerance.
+- A dirty cart is taken to hold the hotel's usual mix of items, or its sample's if it has one. Its
+  weight sets the amount, and occupancy moves that a quarter of the way to its own figure, but not
+  beyond the hotel's tolerance.
 - A hotel answers for the deliveries that it or a controller has recorded. The laundry records none.
-- A cart can be taken back once, before the hotel's next count. A housekeeper may take back a
-  delivery only if their own account entered it, and a controller may take back any.
+- A cart can be taken back once, before the hotel's next count, and not while it's sorted. A
+  housekeeper may take back a delivery only if their own account entered it, and a controller may
+  take back any.
 - Records take effect in the order that they arrive, and can't be backdated. So enter a hotel's
   carts before its count.
 - The books of a hotel or of the laundry can be below zero between counts, since they rest on
   estimates. A delivery or a discard is only refused if the whole pool has fewer pieces.
+
+**Sorts**
+- The laundry or a controller can sort a dirty cart, sort it again or take its sort back, until it's
+  taken back or a count closes it. An item that's left out is 0, and isn't in the sort's `lines`.
+- Each of those moves the difference between the hotel's books and the laundry's, even if the
+  laundry has counted since. Taking the cart back later undoes those moves too, by rule 9.
+- A sort is refused, in this order, with 400 for lines that no delivery could have, 404 for an
+  unknown cart or a delivery, `taken_back`, `counted`, `not_sorted` (taking one back), `not_stocked`,
+  and `wrong_weight` if its pieces' usual damp weight is under half or over twice the cart's. The
+  size of the pool is no limit.
+
+**Samples**
+- A hotel's sample is the 20 most recently entered of its sorted carts, open or closed, that were
+  entered in the last 90 days. With fewer than 5 it has none. A report's `days` doesn't change that.
+- With a sample, an estimate ignores `per_room`. A room's linen weighs the sample's grams divided by
+  its rooms, and occupancy is ignored if it has no rooms. An item's estimate is the cart's weight,
+  as occupancy has moved it, times the sample's pieces, divided by its grams. Only that is rounded,
+  to the nearest piece, and in a tie to an even number.
+- A count or a recount first multiplies the weight of the carts that it revises by the usual damp
+  weight of the sample's pieces, divides by the sample's grams, and rounds up to a gram. Tolerance
+  applies to the result.
+- Both use the sample and the settings of that moment. A change of sample alters nothing that's saved.
 
 **Counts**
 - A hotel's count covers every item that it stocks. To retire one, set its use and par to 0.
 - A hotel gets the benefit of the doubt. A shortfall goes into its dirty carts as far as their
   weight allows, within a tolerance that a controller sets for each hotel, and only the rest is a
   loss. So a hotel that loses less than its tolerance is never charged for it.
-- A count revises the dirty carts since the last one, using the weights and the tolerance that are
-  set now. Loss that those carts can't explain is spread over the items that are short, and is
-  rounded in the hotel's favor. Pieces are added to the carts by weight, and taken off by estimate.
+- A count revises the unsorted dirty carts since the last one, using the weights and the tolerance
+  that are set now. Loss that those carts can't explain is spread over the items that are short, and
+  is rounded in the hotel's favor. Pieces are added to the carts by weight, and taken off by estimate.
+- A count closes sorted carts too, but their weight earns no tolerance. A count after nothing but
+  sorted carts isn't a recount: it has no carts to revise, and nor has a recount of it.
 - A count with no dirty cart since the hotel's last one is a recount. It revises the carts that the
   last one could revise, from their present estimates, by the usual rules and within the usual
   limits of their weight. So does each further recount. Past counts and settlements aren't redone.
-- Taking a recount back leaves everything as it was just before it.
+- Taking a recount back leaves everything as it was just before it. Taking any count back leaves
+  sorts in place.
 - A surplus at an item's first count lowers the carts as far as their weight allows. The rest is the
   hotel's own linen, which joins the pool and earns nothing. So count a hotel before its first cart.
 - A later surplus first cancels loss that hasn't been charged, and then lowers the carts. The rest
@@ -62,7 +89,8 @@
 
 **Charges**
 - The cost being shared is what the pool paid for replacements.
-- Use is the pieces that a hotel sent away dirty, as corrected by counts, in the last 365 days.
+- Use is the pieces that a hotel sent away dirty, as sorted or as corrected by counts, in the last
+  365 days.
 - Linen that vanishes at the laundry is ordinary wear.
 - Each item is settled by itself. Pieces that were bought replace confirmed losses first, at their
   average price, and the rest is wear. Loss beyond the purchase waits for the next one.
