@@ -8,7 +8,7 @@ import sql { Everyone, Row, Writable }
 import server/auth
 import server/db { Tx }
 import server/http { SignedIn, Staff }
-import server/row_ids
+import server/row_ids { Id }
 import server/tables
 import server/verbs
 
@@ -284,3 +284,25 @@ pub fn count_lines(at: AtHotel) -> Writable<CountLines, Everyone> {
 }
 
 pub fn all_count_lines(_: Controller) -> sql.Rows<CountLines> { CountLines.rows().read_only() }
+
+// ## What the laundry is shown of the hotels' tables
+
+pub data CartToSort {
+  id: Int,
+  hotel_id: Id<Hotels>,
+  hotel_name: Text,
+  damp_grams: Int?,  // Only a delivery has none.
+  recorded_at: Moment,
+}
+
+pub CartToSort is Json
+pub CartToSort is Row
+
+// The dirty carts that are neither taken back nor closed by a count.
+pub fn carts_to_sort(_: Launderer) -> sql.Rows<CartToSort> {
+  """
+    select cart.id, hotel_id, name as hotel_name, damp_grams, recorded_at
+    from {Carts.rows()} join {Hotels.rows()} on hotel.id = hotel_id
+    where kind = 'dirty' and count_id is null and taken_back_at is null
+    """
+}

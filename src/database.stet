@@ -563,5 +563,12 @@ pub Migrations is db.Schema {
         where cart.id = merged.cart_id
         """,
     ),
+    db.step(
+      "index_carts_to_sort",
+      """
+        create index concurrently if not exists cart_to_sort
+        on cart (id) where kind = 'dirty' and count_id is null and taken_back_at is null
+        """,
+    ),
   ]
 }

@@ -20,6 +20,7 @@ import ./items
 import ./laundry
 import ./purchases
 import ./settlements
+import ./sorts
 import ./standing
 
 fn add_routes(edit router: http.Router<Holder>) {
@@ -29,6 +30,7 @@ fn add_routes(edit router: http.Router<Holder>) {
   holdings.add_routes(edit router)
   laundry.add_routes(edit router)
   carts.add_routes(edit router)
+  sorts.add_routes(edit router)
   counts.add_routes(edit router)
   purchases.add_routes(edit router)
   settlements.add_routes(edit router)

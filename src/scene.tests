@@ -100,11 +100,18 @@ pub fn Hotel.receive(self, sheet_count: Int, towel_count: Int) -> Reply {
   @housekeeper.post("/hotels/{@id}/clean-carts", "\{\"lines\":{lines}}")
 }
 
-// Sends a cart that weighs just what the linen of that many rooms usually does.
-pub fn Hotel.send_rooms(self, rooms: Int) -> Reply {
-  body = json.object().put("damp_grams", rooms * 2_000).put("occupied_rooms", rooms).finish()
+pub fn Hotel.set_use(self, item: Int, per_room: Int, damp_percent: Int) {
+  body = json.object().put("per_room", per_room).put("damp_percent", damp_percent).put("par", 0)
+  expect admin().put("/hotels/{@id}/items/{item}", body.finish()).status() == 200
+}
+
+pub fn Hotel.send_cart(self, damp_grams: Int, rooms: Int) -> Reply {
+  body = json.object().put("damp_grams", damp_grams).put("occupied_rooms", rooms).finish()
   @housekeeper.post("/hotels/{@id}/dirty-carts", body)
 }
+
+// Sends a cart that weighs just what the linen of that many rooms usually does.
+pub fn Hotel.send_rooms(self, rooms: Int) -> Reply { @send_cart(rooms * 2_000, rooms) }
 
 // The sheets and towels that the books say it has.
 pub fn Hotel.held(self) -> (Int, Int) {
