@@ -16,6 +16,9 @@ limits src/main.stet
   only src/carts may use src/stock.take_back_move
   only src/stock may use src/access.laundry_counts
 
+  // The laundry reaches a hotel's tables only to sort a cart.
+  only src/sorts may use src/access.launderer_at_cart
+
   // These callers trust the token that a request began with. Those in src/access check it again.
   nobody may use http.SignedIn.admit, http.IfSignedIn.admit, verbs.HasRole.admit
   nobody may use http.Staff.admit, http.MaybeStaff.admit

@@ -95,7 +95,8 @@ pub Controller is verbs.Caller<Holder> {
   }
 }
 
-// Someone who may act for the hotel in the path: one of its housekeepers, or a controller.
+// Someone who may act for the hotel in the path: one of its housekeepers, or a controller. The
+// laundry is only let in to sort a cart.
 pub check AtHotel { pub readonly hotel_id: Int, pub readonly account_id: Int, role: Role }
 
 // A delivery is the evidence of what a hotel answers for, so it can't deny someone else's.
@@ -117,6 +118,16 @@ pub AtHotel is verbs.Caller<Holder> {
 // For a hotel's routes that only a controller may call.
 pub fn controller_at(controller: Controller, edit tx: Tx, hotel: Int) -> AtHotel {
   enter_hotel(edit tx, controller.account_id, hotel)
+}
+
+// Lets the laundry in to the hotel that sent a dirty cart. It may be shown little of what that
+// reaches, so package.stet says which module may call this.
+pub fn launderer_at_cart(by: Launderer, edit tx: Tx, cart_id: Int) -> AtHotel {
+  hotel_id = error.found(
+    tx.one<Int>("select hotel_id from {Carts.rows()} where id = {cart_id} and kind = 'dirty'")
+  )
+
+  AtHotel { hotel_id, account_id: by.account_id, role: :laundry }
 }
 
 // Another hotel gets 404, as if it didn't exist.
@@ -293,6 +304,8 @@ pub data CartToSort {
   hotel_name: Text,
   damp_grams: Int?,  // Only a delivery has none.
   recorded_at: Moment,
+  sorted_by: Int?,
+  sorted_at: Moment?,
 }
 
 pub CartToSort is Json
@@ -301,8 +314,15 @@ pub CartToSort is Row
 // The dirty carts that are neither taken back nor closed by a count.
 pub fn carts_to_sort(_: Launderer) -> sql.Rows<CartToSort> {
   """
-    select cart.id, hotel_id, name as hotel_name, damp_grams, recorded_at
+    select cart.id, hotel_id, name as hotel_name, damp_grams, recorded_at, sorted_by, sorted_at
     from {Carts.rows()} join {Hotels.rows()} on hotel.id = hotel_id
     where kind = 'dirty' and count_id is null and taken_back_at is null
     """
+}
+
+pub data SortedLine { hotel_id: Int, cart_id: Int, item_id: Int, pieces: Int }
+pub SortedLine is Row
+
+pub fn sorted_lines(_: Launderer) -> sql.Rows<SortedLine> {
+  "select hotel_id, cart_id, item_id, pieces from {CartLines.rows()} where sorted_pieces > 0"
 }

@@ -9,7 +9,7 @@ import server/owned
 import server/row
 import server/verbs { Verbs }
 import ./access { AtHotel, Controller, Holder }
-import ./holdings
+import ./holdings { Stocked }
 import ./rules/estimate { DirtyCart }
 import ./stock
 import ./units { SomePieces }
@@ -25,7 +25,7 @@ pub type Kind = dirty | clean
 pub Kind is Json
 pub Kind is Row
 
-data Header is Json, Row {
+pub data Header {
   id: Int,
   kind: Kind,
   damp_grams: Int?,
@@ -35,10 +35,28 @@ data Header is Json, Row {
   recorded_at: Moment,
   taken_back_by: Int?,
   taken_back_at: Moment?,
+  sorted_by: Int?,
+  sorted_at: Moment?,
+}
+
+pub Header is Json
+pub Header is Row
+
+pub fn Header.check_open(self) {
+  if @taken_back_at is not none {
+    fail error.conflict("This cart has been taken back already.", code: "taken_back")
+  }
+
+  if @count_id is not none {
+    fail error.conflict("A count has since taken this cart into account.", code: "counted")
+  }
 }
 
 // `first_pieces` is what the cart was recorded with, and `pieces` is what it's now thought to hold.
-data Line is Json, Row { item_id: Int, first_pieces: Int, pieces: Int }
+pub data Line { item_id: Int, first_pieces: Int, pieces: Int }
+pub Line is Json
+pub Line is Row
+
 data Cart is Json { header: Flat<Header>, lines: List<Line> }
 
 fn record_dirty(at: AtHotel, edit tx: Tx, new: DirtyCart) -> Created<Cart> {
@@ -54,19 +72,32 @@ fn record_dirty(at: AtHotel, edit tx: Tx, new: DirtyCart) -> Created<Cart> {
   Created(save(edit tx, at, new, lines))
 }
 
-data CleanLine is Json { item_id: Int, pieces: SomePieces }
-data CleanCart is Json { lines: List<CleanLine> }
+pub data CountedLine { item_id: Int, pieces: SomePieces }
+pub CountedLine is Json
+pub CountedLine is Row
 
-fn record_clean(at: AtHotel, edit tx: Tx, new: CleanCart) -> Created<Cart> {
-  item_ids = Set.of(new.lines.map(line => line.item_id))
-  if new.lines.is_empty() or item_ids.size < new.lines.size {
+// What was counted by hand in a cart: a delivery, or a dirty one that the laundry has sorted.
+pub data Contents { lines: List<CountedLine> }
+pub Contents is Json
+
+fn Contents.item_ids(self) -> Set<Int> { Set.of(@lines.map(line => line.item_id)) }
+
+pub fn Contents.has_a_line_each(self) -> Bool {
+  not @lines.is_empty() and @item_ids().size == @lines.size
+}
+
+pub fn Contents.check_stocked(self, stocked: [Stocked]) {
+  if not Set.of(stocked.map(item => item.item_id)).has_all(@item_ids()) {
+    fail error.conflict("This hotel doesn't stock one of those items.", code: "not_stocked")
+  }
+}
+
+fn record_clean(at: AtHotel, edit tx: Tx, new: Contents) -> Created<Cart> {
+  if not new.has_a_line_each() {
     fail error.bad_request("A clean cart needs one line for each item that's in it.")
   }
 
-  if not Set.of(holdings.stocked(edit tx, at).map(item => item.item_id)).has_all(item_ids) {
-    fail error.conflict("This hotel doesn't stock one of those items.", code: "not_stocked")
-  }
-
+  new.check_stocked(holdings.stocked(edit tx, at))
   lines = new.lines.map(line => new_line(line.item_id, line.pieces)).sorted_by(line => line.item_id)
   for line in lines { stock.check_pool_has(edit tx, line.item_id, line.pieces) }
   Created(save(edit tx, at, none, lines))
@@ -111,7 +142,7 @@ fn list_carts(at: AtHotel, edit tx: Tx, paging: owned.Wanted<100>) -> Page<Cart>
   Page { items: carts, next: page.next }
 }
 
-fn lines_of(edit tx: Tx, at: AtHotel, cart_id: Int) -> List<Line> {
+pub fn lines_of(edit tx: Tx, at: AtHotel, cart_id: Int) -> List<Line> {
   tx.all<Line>("select * from {access.cart_lines(at)} where cart_id = {cart_id} order by item_id")
 }
 
@@ -124,12 +155,9 @@ fn take_back_cart(at: AtHotel, edit tx: Tx, id: Int) {
     fail error.forbidden()
   }
 
-  if cart.taken_back_at is not none {
-    fail error.conflict("This cart has been taken back already.", code: "taken_back")
-  }
-
-  if cart.count_id is not none {
-    fail error.conflict("A count has since taken this cart into account.", code: "counted")
+  cart.check_open()
+  if cart.sorted_at is not none {
+    fail error.conflict("The laundry has sorted this cart.", code: "sorted")
   }
 
   for line in lines_of(edit tx, at, id) {

@@ -570,5 +570,63 @@ pub Migrations is db.Schema {
         on cart (id) where kind = 'dirty' and count_id is null and taken_back_at is null
         """,
     ),
+
+    // Each line of a sorted cart has `sorted_pieces`. What a sort changes is no count's doing, so
+    // it isn't in `carts_gained`. An older build would revise those carts, so it mustn't start.
+    db.step(
+      "add_cart_sorts",
+      """
+        alter table cart
+          add sorted_by bigint references account,
+          add sorted_at timestamptz,
+          add constraint sort_is_signed check ((sorted_by is null) = (sorted_at is null)),
+          add constraint sorted_cart_is_dirty_and_stands
+            check (sorted_at is null or (kind = 'dirty' and taken_back_at is null));
+        alter table cart_line
+          add sorted_pieces bigint,
+          add is_added_by_sort boolean not null default false,
+          add constraint sorted_line_holds_its_sort
+            check (sorted_pieces is null or pieces = sorted_pieces);
+
+        create or replace function total_cart_lines() returns trigger language plpgsql
+        set search_path from current set enable_seqscan = off set jit = off as $$
+        begin
+          update holding set
+            from_carts = from_carts + tg_argv[0]::int * total.delivered,
+            carts_gained = carts_gained + tg_argv[0]::int * total.gained
+          from (
+            select hotel_id, item_id, sum(pieces - coalesce(sorted_pieces, first_pieces)) as gained,
+              sum(pieces * (
+                select case kind when 'clean' then 1 else -1 end from cart where id = cart_id))
+                as delivered
+            from lines group by hotel_id, item_id) total
+          where holding.hotel_id = total.hotel_id and holding.item_id = total.item_id;
+          return null;
+        end $$
+        """,
+    ).block_rollback(),
+    // This is the same rule, except that all of the correction has to be in unsorted carts.
+    db_rules.drop("count_can_be_undone"),
+    db_rules.on_insert(
+      "count_can_be_undone_and_spares_sorts",
+      "count_line",
+      """
+        new.correction = 0 or new.correction = (
+          select sum(line.pieces) - coalesce(
+            (select sum(coalesce(saved.pieces, 0))
+              from earlier_estimate earlier, unnest(earlier.pieces) saved (pieces)
+              where earlier.hotel_id = new.hotel_id and earlier.count_id = new.count_id
+                and earlier.item_id = new.item_id),
+            sum(line.first_pieces))
+          from cart join cart_line line on line.hotel_id = cart.hotel_id and line.cart_id = cart.id
+          where cart.hotel_id = new.hotel_id and cart.kind = 'dirty' and cart.sorted_at is null
+            and line.item_id = new.item_id
+            and cart.count_id = coalesce(
+              (select closed_by from earlier_estimate earlier
+                where earlier.hotel_id = new.hotel_id and earlier.count_id = new.count_id
+                  and earlier.item_id = new.item_id),
+              new.count_id))
+        """,
+    ),
   ]
 }

@@ -7,8 +7,9 @@ import ./carts { Kind }
 import ./rules/reconcile { Load }
 import ./stock
 
-// The carts that a count can revise are the dirty ones since the hotel's last count. If there are
-// none, it's a recount, and they're those that the last one could revise.
+// The carts that a count can revise are the dirty ones since the hotel's last count, apart from any
+// that are sorted. If no dirty cart has come since, sorted or not, it's a recount, and they're
+// those that the last one could revise.
 pub type Revisable { closed_by: Int? }  // For a recount, this is the count that closed them.
 
 pub fn revisable(edit tx: Tx, at: AtHotel) -> Revisable {
@@ -23,7 +24,7 @@ pub fn revisable(edit tx: Tx, at: AtHotel) -> Revisable {
 data Closing is Row { count_id: Int? }
 
 fn Revisable.rows(self, at: AtHotel) -> sql.Rows<Carts> {
-  dirty = access.carts(at).read_only().where("kind = {Kind.dirty}")
+  dirty = access.carts(at).read_only().where("kind = {Kind.dirty} and sorted_at is null")
   match @closed_by {
     some(count_id) => dirty.where("count_id = {count_id}")
     none => dirty.where("count_id is null")
@@ -123,7 +124,7 @@ pub fn restore_carts(edit tx: Tx, at: AtHotel, count_id: Int) {
 
   tx.execute("""
     update {access.cart_lines(at)} set pieces = first_pieces
-    where pieces <> first_pieces
+    where pieces <> first_pieces and sorted_pieces is null
       and cart_id in (select cart.id from {access.carts(at)} where cart.count_id = {count_id})
     """)
 

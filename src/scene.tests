@@ -74,11 +74,12 @@ pub fn number(query: Sql) -> Int {
   test_db.rows(query)[0][0]?.to_int() else panic("the query should find a number")
 }
 
-// Sends a statement past the server, and expects the database to name the rule that it breaks.
+// Sends a statement past the server, and expects the database to name the rule or the constraint
+// that it breaks.
 pub fn expect_refusal(rule: Str, take statement: sql.Statement) {
   with db.Pool = db.new_pool(), db.Db = test_db.of_scene() {
     db.transaction(tx => tx.execute(statement)) catch e {
-      expect "{e}".contains(rule)
+      if e.cause is :constraint(name) { expect name == rule } else { expect "{e}".contains(rule) }
       return
     }
   }

@@ -1,6 +1,6 @@
 // Helpers for the tests of sorts and samples.
-import server/scenarios { TestClient }
-import ./scene { Hotel, in_pool, new_hotel, pieces_of, sheets, towels, with_server }
+import server/scenarios { Reply, TestClient }
+import ./scene { Hotel, admin, in_pool, new_hotel, pieces_of, sheets, towels, with_server }
 
 pub data Pool { laundry: TestClient, a: Hotel, b: Hotel }
 
@@ -24,3 +24,37 @@ pub fn with_pool(then: fn(Pool)) {
 
 // Returns the id of a cart of A's that its settings estimate at 100 sheets and 200 towels.
 pub fn Pool.send_usual(self) -> Int { @a.send_cart(180_000, 100).int_at("id") }
+
+// The pieces of the first item, the second and so on, as a sort's lines. Any 0 is left out.
+pub fn lines_json(pieces: [Int]) -> Text {
+  var lines = List<Text>()
+  for i, count in pieces {
+    if count > 0 { lines.push(pieces_of(i + 1, count)) }
+  }
+
+  "[{lines.join(",")}]"
+}
+
+pub fn sort_as(by: TestClient, cart: Int, pieces: [Int]) -> Reply {
+  by.put("/laundry/carts/{cart}/sort", "\{\"lines\":{lines_json(pieces)}}")
+}
+
+pub fn Pool.sort(self, cart: Int, pieces: [Int]) -> Reply { sort_as(@laundry, cart, pieces) }
+
+// A field of the first two entries of a list in a reply, which are the sheets' and the towels'.
+pub fn pair(reply: Reply, list: Str, field: Str) -> (Int, Int) {
+  (reply.int_at("{list}.0.{field}"), reply.int_at("{list}.1.{field}"))
+}
+
+// A field of A's items in the report on hotels.
+pub fn reported(field: Str) -> (Int, Int) {
+  pair(admin().get("/reports/hotels"), "hotels.0.items", field)
+}
+
+// Counts A, and returns the corrections and then the pieces that are missing.
+pub fn Pool.finds(self, sheet_count: Int, towel_count: Int) -> ((Int, Int), (Int, Int)) {
+  count = @a.count(sheet_count, towel_count)
+  (pair(count, "lines", "correction"), pair(count, "lines", "missing"))
+}
+
+pub fn Pool.own_list(self) -> Reply { @a.housekeeper.get("/hotels/{@a.id}/carts") }

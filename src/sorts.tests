@@ -1,7 +1,7 @@
 import keys
 import server/scenarios { Reply }
-import ./scene { Hotel, admin }
-import ./sort_scene { Pool, with_pool }
+import ./scene { Hotel, admin, buy, expect_refusal, in_pool, pieces_of, towels }
+import ./sort_scene { Pool, lines_json, pair, reported, sort_as, with_pool }
 
 with scenarios, Keys, keys.KeyChecks = scene.fake_keys()
 
@@ -39,5 +39,159 @@ test "the laundry's list has the open dirty carts, newest first, by page and by 
     query = "?hotel_id={a.id}&limit=1"
     next = pool.laundry.get("/laundry/carts{query}").text_at("next")
     expect pool.listed(query) == [third] and pool.listed("{query}&after={next}") == [first]
+  })
+}
+
+// ## Sorting
+
+fn at_laundry() -> (Int, Int) { pair(admin().get("/reports/buying"), "items", "at_laundry") }
+
+fn conflict_of(reply: Reply) -> Text {
+  expect reply.status() == 409
+  reply.text_at("code")
+}
+
+test "a sort replaces the estimate or an earlier sort, and moves the difference" {
+  with_pool(pool => {
+    cart = pool.send_usual()
+    unsorted = pool.laundry.get("/laundry/carts").json_at("items.0")
+    sorted = pool.sort(cart, [110, 170])
+    expect sorted.status() == 200
+    expect sorted.body
+      == unsorted.trim_suffix("}")
+        + `,"sorted_by":4,"sorted_at":`
+        + "{sorted.json_at("sorted_at")},\"lines\":{lines_json([110, 170])}}"
+    expect pool.laundry.get("/laundry/carts").json_at("items.0") == sorted.body
+    expect pool.a.held() == (890, 1_830) and in_pool() == (2_000, 3_000)
+    expect reported("used") == (110, 170)
+
+    again = sort_as(admin(), cart, [200, 0])
+    expect again.json_at("lines") == `[{"item_id":1,"pieces":200}]`
+    expect pool.a.held() == (800, 2_000) and in_pool() == (2_000, 3_000)
+
+    own = pool.own_list()
+    expect pair(own, "items.0.lines", "first_pieces") == (100, 200)
+    expect pair(own, "items.0.lines", "pieces") == (200, 0)
+    expect own.int_at("items.0.sorted_by") == 1
+    expect own.text_at("items.0.sorted_at") == again.text_at("sorted_at")
+  })
+}
+
+test "a sort moves the laundry's books even if it has counted since" {
+  with_pool(pool => {
+    cart = pool.send_usual()
+    expect pool.laundry.post("/laundry/counts", pieces_of(towels, 1_200)).status() == 201
+    expect pool.sort(cart, [100, 190]).status() == 200
+    expect pool.a.held() == (900, 1_810) and at_laundry() == (1_100, 1_190)
+    expect in_pool() == (2_000, 3_000) and reported("unpaid_loss") == (0, 0)
+  })
+}
+
+test "a sort is refused if it can't be right, or the cart isn't open" {
+  with_pool(pool => {
+    cart = pool.send_usual()
+    expect sort_as(pool.a.housekeeper, cart, [100, 200]).status() == 403
+    for pieces in [179, 721] {
+      expect conflict_of(pool.sort(cart, [0, pieces])) == "wrong_weight"
+    }
+
+    expect pool.a.held() == (900, 1_800)
+    for pieces in [180, 720] { expect pool.sort(cart, [0, pieces]).status() == 200 }
+    expect conflict_of(pool.a.take_back_cart(cart)) == "sorted"
+
+    // Each of these has the faults that come later in the order too.
+    expect pool.a.count(1_000, 1_280).status() == 201
+    expect conflict_of(pool.sort(cart, [0, 0, 1])) == "counted"
+    expect conflict_of(pool.a.take_back_cart(cart)) == "counted"
+
+    other = pool.b.send_cart(100_000, 100).int_at("id")
+    expect conflict_of(pool.sort(other, [1, 0])) == "not_stocked"
+    expect pool.b.take_back_cart(other).status() == 204
+    expect conflict_of(pool.sort(other, [1, 0])) == "taken_back"
+
+    delivery = pool.a.receive(100, 200).int_at("id")
+    expect pool.sort(delivery, [100, 200]).status() == 404
+    expect pool.a.take_back_cart(delivery).status() == 204
+    for id in [delivery, 99] { expect pool.sort(id, [100, 200]).status() == 404 }
+  })
+}
+
+test "a sort's lines are checked as a delivery's are, and may come in any order" {
+  with_pool(pool => {
+    path = "/laundry/carts/{pool.send_usual()}/sort"
+    (sheet_line, towel_line) = (pieces_of(1, 100), pieces_of(2, 200))
+    for lines in ["", "{sheet_line},{sheet_line}", "{sheet_line},{pieces_of(2, 0)}"] {
+      expect pool.laundry.put(path, "\{\"lines\":[{lines}]}").status() == 400
+    }
+
+    sorted = pool.laundry.put(path, "\{\"lines\":[{towel_line},{sheet_line}]}")
+    expect sorted.json_at("lines") == lines_json([100, 200])
+  })
+}
+
+// ## Counts
+
+// What each of A's carts holds, oldest first.
+fn Pool.in_carts(self) -> List<(Int, Int)> {
+  own = @own_list()
+  List.filled_by(own.int_at("items.size"), i => pair(own, "items.{i}.lines", "pieces")).reversed()
+}
+
+test "a count after nothing but sorted carts has none to revise, and nor has its recount" {
+  with_pool(pool => {
+    _ = pool.send_usual()
+    expect pool.finds(900, 1_800) == ((0, 0), (0, 0))
+    cart = pool.send_usual()
+    sorted = pool.sort(cart, [100, 192]).body
+    expect pool.finds(800, 1_600) == ((0, 0), (0, 8))
+    expect pool.finds(800, 1_595) == ((0, 0), (0, 5)) and pool.listed().is_empty()
+
+    _ = buy(towels, 20, "80.00")
+    draft = admin().get("/reports/charges")
+    expect draft.json_at("hotels.0.loss") == "52.00" and draft.json_at("hotels.0.wear") == "28.00"
+
+    for count in [4, 3] {
+      expect admin().delete("/hotels/1/counts/{count}").status() == 204
+    }
+
+    expect pool.a.held() == (800, 1_608) and pool.listed() == [cart]
+    expect pool.laundry.get("/laundry/carts").json_at("items.0") == sorted
+    expect pair(pool.own_list(), "items.0.lines", "pieces") == (100, 192)
+  })
+}
+
+test "a count and its recount revise only the unsorted cart, whose weight alone earns tolerance" {
+  with_pool(pool => {
+    (first, _) = (pool.send_usual(), pool.send_usual())
+    expect pool.sort(first, [100, 200]).status() == 200
+    expect pool.finds(800, 1_560) == ((0, 18), (0, 22))
+    expect pool.in_carts() == [(100, 200), (100, 218)] and reported("used") == (200, 418)
+
+    expect pool.finds(800, 1_650) == ((0, -36), (0, -54))
+    expect pool.in_carts() == [(100, 200), (100, 182)]
+  })
+}
+
+test "the database refuses to revise a sorted cart, or to take it back" {
+  with_pool(pool => {
+    expect pool.sort(pool.send_usual(), [100, 200]).status() == 200
+    expect_refusal("sorted_line_holds_its_sort", "update cart_line set pieces = pieces + 1")
+    expect_refusal(
+      "sorted_cart_is_dirty_and_stands",
+      "update cart set taken_back_by = 1, taken_back_at = now()",
+    )
+
+    // Everything adds up here, but the count has put its correction in the sorted cart.
+    expect_refusal(
+      "count_can_be_undone_and_spares_sorts",
+      """
+        with c as (insert into hotel_count (id, hotel_id, recorded_by) values (9, 1, 1)),
+          l as (insert into count_line values (1, 9, 1, 900, 899, 0, 1, 0, 0, 0)),
+          k as (update cart set count_id = 9),
+          r as (update cart_line set pieces = 101, sorted_pieces = null where item_id = 1),
+          i as (update item set at_laundry = at_laundry + 1 where id = 1)
+        update holding set held = 899 where item_id = 1
+        """,
+    )
   })
 }

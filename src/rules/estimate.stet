@@ -10,6 +10,25 @@ pub Usage is Row
 // What a piece usually weighs in a dirty cart, in hundredths of a gram.
 pub fn Usage.damp_centigrams(self) -> Int { @dry_grams * (100 + @damp_percent) }
 
+// Some dirty pieces of one item.
+pub data Batch { usage: Usage, pieces: Size }
+
+// Whether pieces that were counted by hand are near enough to their cart's weight to be believed.
+pub fn could_weigh(batches: [Batch], cart_grams: CartGrams) -> Bool {
+  claim result == (cart_grams * 100 <= 2 * usual_weight(batches) <= 4 * cart_grams * 100)
+
+  cart_grams * 50 <= damp_centigrams_of(batches) <= cart_grams * 200
+}
+
+fn damp_centigrams_of(batches: [Batch]) -> Int {
+  batches.sum(batch => batch.pieces * batch.usage.damp_centigrams())
+}
+
+// In hundredths of a gram.
+spec fn usual_weight(batches: [Batch]) -> Int {
+  batches.sum(batch => batch.pieces * (batch.usage.dry_grams * (100 + batch.usage.damp_percent)))
+}
+
 pub data DirtyCart { damp_grams: CartGrams, occupied_rooms: Rooms }
 pub DirtyCart is Json
 
