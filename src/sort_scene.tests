@@ -41,6 +41,10 @@ pub fn sort_as(by: TestClient, cart: Int, pieces: [Int]) -> Reply {
 
 pub fn Pool.sort(self, cart: Int, pieces: [Int]) -> Reply { sort_as(@laundry, cart, pieces) }
 
+pub fn Pool.take_back_sort(self, cart: Int) -> Reply {
+  @laundry.delete("/laundry/carts/{cart}/sort")
+}
+
 // A field of the first two entries of a list in a reply, which are the sheets' and the towels'.
 pub fn pair(reply: Reply, list: Str, field: Str) -> (Int, Int) {
   (reply.int_at("{list}.0.{field}"), reply.int_at("{list}.1.{field}"))

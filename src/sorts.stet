@@ -17,6 +17,7 @@ import ./units { CartGrams }
 pub fn add_routes(edit router: http.Router<Holder>) {
   router.query("GET /laundry/carts", list_carts)
   router.change("PUT /laundry/carts/:id/sort", sort_cart)
+  router.change("DELETE /laundry/carts/:id/sort", take_back_sort)
 }
 
 // `lines` is what the laundry counted, and never an estimate.
@@ -66,6 +67,21 @@ fn sort_cart(by: Launderer, edit tx: Tx, id: Int, sort: Contents) -> Cart {
   with_sort(by, edit tx, row.required(tx.find<CartToSort>(access.carts_to_sort(by), id)))
 }
 
+fn take_back_sort(by: Launderer, edit tx: Tx, id: Int) {
+  claim stock.add_at_hotel never called and stock.add_at_laundry never called
+  claim never uses access.writable_items except [stock.move_to_laundry]
+
+  at = access.launderer_at_cart(by, edit tx, id)
+  if open_cart(edit tx, at, id).sorted_at is none {
+    fail error.conflict("This cart hasn't been sorted.", code: "not_sorted")
+  }
+
+  before = carts.lines_of(edit tx, at, id)
+  restore_estimate(edit tx, at, id)
+  move_difference(edit tx, at, id, before)
+  tx.must_change("update {access.carts(at)} set sorted_by = null, sorted_at = null where id = {id}")
+}
+
 fn open_cart(edit tx: Tx, at: AtHotel, id: Int) -> Header {
   cart = row.required(tx.find<Header>(access.carts_on_record(at), id))
   cart.check_open()
@@ -85,7 +101,7 @@ fn check_weight(sort: Contents, stocked: [Stocked], cart_grams: CartGrams) {
 }
 
 fn save_lines(edit tx: Tx, at: AtHotel, id: Int, sort: Contents) {
-  tx.execute("delete from {access.cart_lines(at)} where cart_id = {id} and is_added_by_sort")
+  remove_added_lines(edit tx, at, id)
   tx.execute(
     "update {access.cart_lines(at)} set pieces = 0, sorted_pieces = 0 where cart_id = {id}"
   )
@@ -100,6 +116,18 @@ fn save_lines(edit tx: Tx, at: AtHotel, id: Int, sort: Contents) {
     on conflict (hotel_id, cart_id, item_id)
       do update set pieces = excluded.pieces, sorted_pieces = excluded.sorted_pieces
     """)
+}
+
+fn restore_estimate(edit tx: Tx, at: AtHotel, id: Int) {
+  remove_added_lines(edit tx, at, id)
+  tx.execute("""
+    update {access.cart_lines(at)} set pieces = first_pieces, sorted_pieces = null
+    where cart_id = {id}
+    """)
+}
+
+fn remove_added_lines(edit tx: Tx, at: AtHotel, id: Int) {
+  tx.execute("delete from {access.cart_lines(at)} where cart_id = {id} and is_added_by_sort")
 }
 
 // Moves what the cart has gained over its lines of `before` from the hotel to the laundry.

@@ -1,4 +1,5 @@
 import keys
+import tasks
 import server/scenarios { Reply }
 import ./scene { Hotel, admin, buy, expect_refusal, in_pool, pieces_of, towels }
 import ./sort_scene { Pool, lines_json, pair, reported, sort_as, with_pool }
@@ -129,6 +130,59 @@ test "a sort's lines are checked as a delivery's are, and may come in any order"
   })
 }
 
+// ## Taking a sort back
+
+test "taking a sort back restores the first estimate" {
+  with_pool(pool => {
+    cart = pool.send_usual()
+    (own, listed) = (pool.own_list().body, pool.laundry.get("/laundry/carts").body)
+    for pieces in [[110, 170], [200, 0]] { expect pool.sort(cart, pieces).status() == 200 }
+
+    expect pool.a.housekeeper.delete("/laundry/carts/{cart}/sort").status() == 403
+    expect pool.take_back_sort(cart).status() == 204
+    expect pool.a.held() == (900, 1_800) and in_pool() == (2_000, 3_000)
+    expect pool.own_list().body == own and pool.laundry.get("/laundry/carts").body == listed
+    expect conflict_of(pool.take_back_sort(cart)) == "not_sorted"
+  })
+}
+
+test "a sort can only be taken back while its cart is open" {
+  with_pool(pool => {
+    (sorted, unsorted, taken_back) = (pool.send_usual(), pool.send_usual(), pool.send_usual())
+    expect pool.sort(sorted, [100, 200]).status() == 200
+    expect pool.a.take_back_cart(taken_back).status() == 204
+    expect pool.a.count(800, 1_600).status() == 201
+
+    expect [sorted, unsorted, taken_back].map(cart => conflict_of(pool.take_back_sort(cart)))
+      == ["counted", "counted", "taken_back"]
+    for id in [pool.a.receive(1, 1).int_at("id"), 99] {
+      expect pool.take_back_sort(id).status() == 404
+    }
+  })
+}
+
+test "a sort can have an item that's newer than its cart, which leaves no line behind" {
+  with_pool(pool => {
+    cart = pool.send_usual()
+    own = pool.own_list().body
+    _ = admin().post("/items", `{"name":"Mat","dry_grams":500,"rated_washes":90,"laundry_par":0}`)
+    pool.a.set_use(3, per_room: 0, damp_percent: 0)
+
+    expect pool.sort(cart, [100, 190, 10]).json_at("lines") == lines_json([100, 190, 10])
+    expect pool.own_list().json_at("items.0.lines.2")
+      == `{"item_id":3,"first_pieces":0,"pieces":10}`
+    expect scene.number("select held from holding where item_id = 3") == -10
+
+    if each(true, false) {
+      expect pool.sort(cart, [100, 200]).status() == 200
+      expect pool.own_list().int_at("items.0.lines.size") == 2
+    }
+
+    expect pool.take_back_sort(cart).status() == 204 and pool.own_list().body == own
+    expect scene.number("select held from holding where item_id = 3") == 0
+  })
+}
+
 // ## Counts
 
 // What each of A's carts holds, oldest first.
@@ -193,5 +247,52 @@ test "the database refuses to revise a sorted cart, or to take it back" {
         update holding set held = 899 where item_id = 1
         """,
     )
+  })
+}
+
+// ## Callers who act at once
+
+test "a sort that's sent or taken back during a count is wholly before it or after it" {
+  with_pool(pool => {
+    (first, second) = (pool.send_usual(), pool.send_usual())
+    expect pool.sort(second, [100, 190]).status() == 200
+    counter = each(0, 1, 2)
+    statuses = tasks.map_index(3, i => match (i + 3 - counter) % 3 {
+      0 => pool.a.count(800, 1_500).status()
+      1 => pool.sort(first, [100, 180]).status()
+      else => pool.take_back_sort(second).status()
+    })
+
+    (counted, sorted, taken_back) =
+      (statuses[counter], statuses[(counter + 1) % 3], statuses[(counter + 2) % 3])
+    expect counted == 201 and sorted is 200 | 409 and taken_back is 204 | 409
+
+    // An unsorted cart is raised to the 218 towels that it could have held.
+    in_first = if sorted == 200 { 180 } else { 218 }
+    in_second = if taken_back == 204 { 218 } else { 190 }
+    expect pool.in_carts() == [(100, in_first), (100, in_second)]
+    expect pool.a.held() == (800, 1_500) and in_pool() == (2_000, 2_500 + in_first + in_second)
+  })
+}
+
+test "of two sorts and a taking back of the cart at once, one is left in force" {
+  with_pool(pool => {
+    cart = pool.send_usual()
+    taker = each(0, 1, 2)
+    statuses = tasks.map_index(3, i => {
+      if i == taker { return pool.a.take_back_cart(cart).status() }
+      pool.sort(cart, [110 + i, 170 + i]).status()
+    })
+
+    if statuses[taker] == 204 {
+      expect statuses.sorted() == [204, 409, 409] and pool.a.held() == (1_000, 2_000)
+    } else {
+      expect statuses.sorted() == [200, 200, 409]
+      (sheet_count, towel_count) = pool.in_carts()[0]
+      expect towel_count == sheet_count + 60
+      expect pool.a.held() == (1_000 - sheet_count, 2_000 - towel_count)
+    }
+
+    expect in_pool() == (2_000, 3_000)
   })
 }
