@@ -259,6 +259,17 @@ pub fn cart_lines(at: AtHotel) -> Writable<CartLines, Everyone> {
 
 pub fn all_cart_lines(_: Controller) -> sql.Rows<CartLines> { CartLines.rows().read_only() }
 
+pub type SortMoves {}
+
+SortMoves is tables.Shared {
+  name = "sort_move"
+  fixed = ["hotel_id"]
+}
+
+pub fn sort_moves(at: AtHotel) -> Writable<SortMoves, Everyone> {
+  SortMoves.rows().restrict_to("hotel_id = {at.hotel_id}")
+}
+
 pub type EarlierEstimates {}
 
 EarlierEstimates is tables.Shared {

@@ -147,6 +147,7 @@ pub fn lines_of(edit tx: Tx, at: AtHotel, cart_id: Int) -> List<Line> {
 }
 
 data Stored is Row { cart: Header, last_laundry_count: Int }
+data SortMove is Row { item_id: Int, last_laundry_count: Int, pieces: Int }
 
 // Takes back a cart that was entered by mistake. It stays in the hotel's list, with its lines.
 fn take_back_cart(at: AtHotel, edit tx: Tx, id: Int) {
@@ -162,6 +163,14 @@ fn take_back_cart(at: AtHotel, edit tx: Tx, id: Int) {
 
   for line in lines_of(edit tx, at, id) {
     stock.take_back_move(edit tx, at, line.item_id, last_laundry_count, line.sent(cart.kind))
+  }
+
+  // The moves of a sort that was taken back cancel out, but the laundry may have counted between
+  // them.
+  moves =
+    tx.all<SortMove>("select * from {access.sort_moves(at)} where cart_id = {id} and pieces <> 0")
+  for move in moves {
+    stock.take_back_move(edit tx, at, move.item_id, move.last_laundry_count, move.pieces)
   }
 
   tx.must_change("""

@@ -628,5 +628,19 @@ pub Migrations is db.Schema {
               new.count_id))
         """,
     ),
+    // What a cart's sorts have moved to the laundry between one of its counts and the next.
+    db.step(
+      "create_sort_move",
+      """
+        create table sort_move (
+          hotel_id bigint not null,
+          cart_id bigint not null,
+          item_id bigint not null,
+          last_laundry_count bigint not null default last_laundry_count(),
+          pieces bigint not null,
+          primary key (hotel_id, cart_id, item_id, last_laundry_count),
+          foreign key (hotel_id, cart_id) references cart (hotel_id, id))
+        """,
+    ),
   ]
 }

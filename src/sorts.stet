@@ -130,11 +130,19 @@ fn remove_added_lines(edit tx: Tx, at: AtHotel, id: Int) {
   tx.execute("delete from {access.cart_lines(at)} where cart_id = {id} and is_added_by_sort")
 }
 
-// Moves what the cart has gained over its lines of `before` from the hotel to the laundry.
+// Moves what the cart has gained over its lines of `before` from the hotel to the laundry. Each
+// move is saved, so that it can be undone if the cart is taken back.
 fn move_difference(edit tx: Tx, at: AtHotel, id: Int, before: [Line]) {
   var gained = Map.of(carts.lines_of(edit tx, at, id), line => (line.item_id, line.pieces))
   for line in before { gained.get_or_insert(line.item_id, 0) -= line.pieces }
   for item_id, pieces in gained {
-    if pieces != 0 { stock.move_to_laundry(edit tx, at, item_id, pieces) }
+    if pieces == 0 { continue }
+    stock.move_to_laundry(edit tx, at, item_id, pieces)
+    tx.execute("""
+      insert into {access.sort_moves(at)} (hotel_id, cart_id, item_id, pieces)
+      values ({at.hotel_id}, {id}, {item_id}, {pieces})
+      on conflict (hotel_id, cart_id, item_id, last_laundry_count)
+        do update set pieces = sort_move.pieces + excluded.pieces
+      """)
   }
 }

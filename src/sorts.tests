@@ -183,6 +183,19 @@ test "a sort can have an item that's newer than its cart, which leaves no line b
   })
 }
 
+test "a cart that's taken back leaves what the laundry counted while it was sorted" {
+  with_pool(pool => {
+    cart = pool.send_usual()
+    expect pool.sort(cart, [110, 190]).status() == 200
+    expect pool.laundry.post("/laundry/counts", pieces_of(towels, 1_190)).status() == 201
+    expect pool.sort(cart, [120, 150]).status() == 200 and pool.take_back_sort(cart).status() == 204
+    expect at_laundry() == (1_100, 1_200) and in_pool() == (2_000, 3_000)
+
+    expect pool.a.take_back_cart(cart).status() == 204
+    expect pool.a.held() == (1_000, 2_000) and at_laundry() == (1_000, 1_190)
+  })
+}
+
 // ## Counts
 
 // What each of A's carts holds, oldest first.
