@@ -179,13 +179,15 @@ fn take_back_cart(at: AtHotel, edit tx: Tx, id: Int) {
     """)
 }
 
-pub data Use { hotel_id: Int, item_id: Int, used: Int }
+pub data Use { hotel_id: Int, item_id: Int, used: Int, sorted: Int }
 pub Use is Row
 
-// How many pieces of each item each hotel has sent away dirty, in the period that ends now.
+// How many pieces of each item each hotel has sent away dirty, in the period that ends now, and
+// how many of those were in sorted carts.
 pub fn use_over(controller: Controller, period: Duration) -> sql.Rows<Use> {
   """
-    select cart.hotel_id, item_id, sum(pieces)::bigint as used
+    select cart.hotel_id, item_id, sum(pieces)::bigint as used,
+      coalesce(sum(sorted_pieces), 0)::bigint as sorted
     from {access.all_carts(controller)} join {access.all_cart_lines(controller)}
       on cart_line.hotel_id = cart.hotel_id and cart_id = cart.id
     where kind = {Kind.dirty} and recorded_at > now() - {period}

@@ -64,7 +64,7 @@ test "a sort replaces the estimate or an earlier sort, and moves the difference"
         + "{sorted.json_at("sorted_at")},\"lines\":{lines_json([110, 170])}}"
     expect pool.laundry.get("/laundry/carts").json_at("items.0") == sorted.body
     expect pool.a.held() == (890, 1_830) and in_pool() == (2_000, 3_000)
-    expect reported("used") == (110, 170)
+    expect reported("used") == (110, 170) and reported("sorted") == (110, 170)
 
     again = sort_as(admin(), cart, [200, 0])
     expect again.json_at("lines") == `[{"item_id":1,"pieces":200}]`
@@ -142,6 +142,7 @@ test "taking a sort back restores the first estimate" {
     expect pool.take_back_sort(cart).status() == 204
     expect pool.a.held() == (900, 1_800) and in_pool() == (2_000, 3_000)
     expect pool.own_list().body == own and pool.laundry.get("/laundry/carts").body == listed
+    expect reported("used") == (100, 200) and reported("sorted") == (0, 0)
     expect conflict_of(pool.take_back_sort(cart)) == "not_sorted"
   })
 }
@@ -232,7 +233,8 @@ test "a count and its recount revise only the unsorted cart, whose weight alone 
     (first, _) = (pool.send_usual(), pool.send_usual())
     expect pool.sort(first, [100, 200]).status() == 200
     expect pool.finds(800, 1_560) == ((0, 18), (0, 22))
-    expect pool.in_carts() == [(100, 200), (100, 218)] and reported("used") == (200, 418)
+    expect pool.in_carts() == [(100, 200), (100, 218)]
+    expect reported("used") == (200, 418) and reported("sorted") == (100, 200)
 
     expect pool.finds(800, 1_650) == ((0, -36), (0, -54))
     expect pool.in_carts() == [(100, 200), (100, 182)]

@@ -17,6 +17,7 @@ data Facts is Row {
   item_id: Int,
   position: Position,
   used: Int,
+  sorted: Int,
   carts_corrected_by: Int,
   unpaid_loss: Int,
   deliveries_taken_back: Int,
@@ -27,6 +28,7 @@ data ItemStanding is Json {
   concerns: List<Concern>,
   position: Flat<Position>,
   used: Int,
+  sorted: Int,  // the part of `used` that was in sorted carts
 
   // If counts keep raising a hotel's carts, it may be losing linen too slowly for them to confirm.
   carts_corrected_by: Int,
@@ -61,7 +63,7 @@ fn report(controller: Controller, edit tx: Tx, back: Back) -> Report {
 fn read_facts(controller: Controller, edit tx: Tx, period: Duration) -> List<Facts> {
   tx.all<Facts>("""
     select hotel_id, item_id, par, held, greatest(missing - charged_for, 0) as unpaid_loss,
-      coalesce(used, 0) as used, coalesce(lost, 0) as lost,
+      coalesce(used, 0) as used, coalesce(sorted, 0) as sorted, coalesce(lost, 0) as lost,
       coalesce(taken_back.pieces, 0) as deliveries_taken_back,
       coalesce(corrected, 0) as carts_corrected_by, (
         select in_closets + in_use from {access.all_count_lines(controller)}
@@ -87,6 +89,7 @@ fn Facts.standing(self) -> ItemStanding {
     concerns: Concern.all.filter(concern => @position.has(concern)),
     position: Flat(@position),
     used: @used,
+    sorted: @sorted,
     carts_corrected_by: @carts_corrected_by,
     unpaid_loss: @unpaid_loss,
     deliveries_taken_back: @deliveries_taken_back,

@@ -26,7 +26,8 @@ test "a count tells a hotel that hoards from one that loses" {
     expect concerns_of_hotels() == [`["hoarding"]`, `["losing"]`, "[]"]
     expect admin().get("/reports/hotels").json_at("hotels.1.items.1")
       == `{"item_id":2,"concerns":["losing"],"par":400,"held":400,"last_counted":400,"lost":180,`
-        + `"used":220,"carts_corrected_by":20,"unpaid_loss":180,"deliveries_taken_back":0}`
+        + `"used":220,"sorted":0,"carts_corrected_by":20,"unpaid_loss":180,`
+        + `"deliveries_taken_back":0}`
 
     // An old loss stops being a concern, but it's still owed.
     let_days_pass(91)
