@@ -11,6 +11,7 @@ import server/verbs { Verbs }
 import ./access { AtHotel, Controller, Holder }
 import ./holdings { Stocked }
 import ./rules/estimate { DirtyCart }
+import ./samples
 import ./stock
 import ./units { SomePieces }
 
@@ -61,12 +62,15 @@ data Cart is Json { header: Flat<Header>, lines: List<Line> }
 
 fn record_dirty(at: AtHotel, edit tx: Tx, new: DirtyCart) -> Created<Cart> {
   stocked = holdings.stocked(edit tx, at)
-  usages = stocked.map(item => item.usage)
-  estimates = estimate.pieces_in(new, usages, holdings.tolerance(edit tx, at))
-    else fail error.conflict(
-      "A controller has to set what this hotel's rooms use.",
-      code: "no_usage",
-    )
+  tolerance = holdings.tolerance(edit tx, at)
+  estimates = match samples.of_hotel(edit tx, at) {
+    some(sample) => sample.pieces_in(new, tolerance)
+    none => estimate.pieces_in(new, stocked.map(item => item.usage), tolerance)
+      else fail error.conflict(
+        "A controller has to set what this hotel's rooms use.",
+        code: "no_usage",
+      )
+  }
 
   lines = List.filled_by(stocked.size, i => new_line(stocked[i].item_id, estimates[i]))
   Created(save(edit tx, at, new, lines))

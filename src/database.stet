@@ -642,5 +642,12 @@ pub Migrations is db.Schema {
           foreign key (hotel_id, cart_id) references cart (hotel_id, id))
         """,
     ),
+    db.step(
+      "index_sorted_carts",
+      """
+        create index concurrently if not exists cart_sorted
+        on cart (hotel_id, recorded_at, id) where sorted_at is not null
+        """,
+    ),
   ]
 }

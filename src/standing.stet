@@ -8,6 +8,7 @@ import server/verbs { Verbs }
 import ./access { Controller, Holder }
 import ./carts
 import ./rules/concerns { Concern, Position }
+import ./samples
 import ./units { Days }
 
 pub fn add_routes(edit router: http.Router<Holder>) { router.query("GET /reports/hotels", report) }
@@ -37,7 +38,13 @@ data ItemStanding is Json {
 }
 
 data Hotel is Json, Row { hotel_id: Int, name: Text, last_counted_at: Moment? }
-data Standing is Json { hotel: Flat<Hotel>, concerns: List<Concern>, items: List<ItemStanding> }
+
+data Standing is Json {
+  hotel: Flat<Hotel>,
+  sample_carts: Int,
+  concerns: List<Concern>,
+  items: List<ItemStanding>,
+}
 
 data Back is http.Query { days: Days = 90 }
 data Report is Json { days: Int, hotels: List<Standing> }
@@ -54,7 +61,8 @@ fn report(controller: Controller, edit tx: Tx, back: Back) -> Report {
   standings = hotels.map(hotel => {
     items = by_hotel.get(hotel.hotel_id).map(own => own.map(facts => facts.standing())) else []
     found = Concern.all.filter(concern => items.any(item => item.concerns.has(concern)))
-    Standing { hotel: Flat(hotel), concerns: found, items }
+    sample_carts = samples.cart_count(controller, edit tx, hotel.hotel_id)
+    Standing { hotel: Flat(hotel), sample_carts, concerns: found, items }
   })
 
   Report { days: back.days, hotels: standings }

@@ -12,6 +12,7 @@ pub fn Usage.damp_centigrams(self) -> Int { @dry_grams * (100 + @damp_percent) }
 
 // Some dirty pieces of one item.
 pub data Batch { usage: Usage, pieces: Size }
+pub Batch is Row
 
 // Whether pieces that were counted by hand are near enough to their cart's weight to be believed.
 pub fn could_weigh(batches: [Batch], cart_grams: CartGrams) -> Bool {
@@ -48,6 +49,42 @@ pub fn pieces_in(cart: DirtyCart, usages: [Usage], tolerance: Tolerance) -> List
     weight.mul_div(usage.per_room.units, 100 * room_weight, :half_even)
       else panic("a cart has fewer pieces than an Int can count")
   })
+}
+
+// What some sorted carts of one hotel add up to.
+pub data Sample { grams: Size, rooms: Size, batches: List<Batch> } where grams >= 1
+
+// Returns the pieces of each batch's item. The cart is taken to have the sample's mix and dampness.
+pub fn Sample.pieces_in(self, cart: DirtyCart, tolerance: Tolerance) -> List<Int> {
+  claim result.size == @batches.size
+  claim every i in 0..result.size {
+    is_near_share(result[i], @batches[i].pieces, cart.damp_grams, @grams, tolerance)
+  }
+
+  // In these units, a room's weight, a quarter of it and the tolerance are all whole, so nothing is
+  // rounded until the end.
+  gram = 100 * max(@rooms, 1)
+  weighed = cart.damp_grams * gram
+  by_occupancy = if @rooms == 0 { weighed } else { cart.occupied_rooms * @grams * 100 }
+  weight = likely_weight(weighed, by_occupancy, tolerance)
+
+  @batches.map(batch => {
+    weight.mul_div(batch.pieces, @grams * gram, :half_even)
+      else panic("a cart has fewer pieces than an Int can count")
+  })
+}
+
+// Whether an estimate is within the tolerance, and half a piece, of the cart's share of the sampled
+// pieces by weight.
+spec fn is_near_share(
+  estimate: Int,
+  sampled: Int,
+  cart_grams: Int,
+  sample_grams: Int,
+  tolerance: Int,
+) -> Bool {
+  100 * (estimate * sample_grams - sampled * cart_grams).abs()
+    <= tolerance * sampled * cart_grams + 50 * sample_grams
 }
 
 // The scale is the better witness, since occupancy knows nothing of guests who keep a towel, or

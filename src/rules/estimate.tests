@@ -46,3 +46,39 @@ test "the pieces weigh what the cart did, give or take the tolerance and roundin
 
   expect (centigrams - cart.damp_grams * 100).abs() <= cart.damp_grams * tolerance + rounding / 2
 }
+
+// ## Samples
+
+fn sample_of(grams: Size, rooms: Size, sheet_count: Size, towel_count: Size) -> Sample {
+  batches = [
+    Batch { usage: sheet, pieces: sheet_count },
+    Batch { usage: towel, pieces: towel_count },
+  ]
+  Sample { grams, rooms, batches }
+}
+
+fn Sample.estimated(self, damp_grams: CartGrams, occupied_rooms: Rooms) -> List<Int> {
+  @pieces_in(DirtyCart { damp_grams, occupied_rooms }, 5)
+}
+
+test "occupancy pulls by the weight of the sample's rooms, if it has any" {
+  sample = sample_of(750_000, 500, 500, 800)
+  expect sample.estimated(150_000, 100) == [100, 160]
+  expect sample.estimated(150_000, 108) == [102, 163]
+  expect sample.estimated(150_000, 10_000) == [105, 168]
+  expect sample.estimated(150_000, 0) == [95, 152]
+  expect sample_of(750_000, 0, 500, 800).estimated(150_000, each(0, 10_000)) == [100, 160]
+}
+
+test "an estimate from a sample is rounded once, and in a tie to an even number" {
+  expect sample_of(10_000, 0, 5, 7).estimated(5_000, 0) == [2, 4]
+
+  // A room weighs 3,333 1/3 g, which pulls this cart to 3,083 1/3 g. That's 18.5 and 55.5 pieces.
+  expect sample_of(10_000, 3, 60, 180).estimated(3_000, 1) == [18, 56]
+}
+
+test "the largest and the smallest samples don't overflow" {
+  expect sample_of(20_000_000, 200_000, 20_000_000, 0).estimated(1_000_000, 10_000)
+    == [1_000_000, 0]
+  expect sample_of(5, 1, 10, 0).estimated(1_000_000, 10_000) == [1_900_000, 0]
+}
