@@ -13,6 +13,7 @@ import ./holdings
 import ./revisions { Revisable }
 import ./rules/estimate { Usage }
 import ./rules/reconcile { Tally }
+import ./samples
 import ./stock
 import ./units { Pieces }
 
@@ -107,7 +108,9 @@ fn explain(edit tx: Tx, at: AtHotel, carts: Revisable, counted: [Counted]) -> Li
     is_first_count: books[i].is_first_count,
   })
 
-  findings = reconcile.findings(tallies, carts.grams(edit tx, at), holdings.tolerance(edit tx, at))
+  weighed = carts.grams(edit tx, at)
+  cart_grams = samples.of_hotel(edit tx, at).map(sample => sample.usual_grams(weighed)) else weighed
+  findings = reconcile.findings(tallies, cart_grams, holdings.tolerance(edit tx, at))
 
   List.filled_by(books.size, i => Line {
     item_id: books[i].item_id,

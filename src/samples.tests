@@ -76,3 +76,46 @@ test "with a sample, an estimate ignores per_room, and has none of an item that'
     expect pool.a.send_cart(75_000, 50).int_at("lines.2.pieces") == 0
   })
 }
+
+// ## Counts
+
+test "a count scales its carts' weight by the sample, before the tolerance" {
+  with_pool(pool => {
+    pool.sort_each(pool.send(5, 150_000, 100), [100, 160])
+    expect pool.estimate(75_000, 54) == (51, 82)
+    expect pool.finds(449, 1_100) == ((0, 5), (0, 13))
+  })
+}
+
+test "a recount uses the sample and the settings of its own moment" {
+  with_pool(pool => {
+    pool.sort_each(pool.send(5, 150_000, 100), [100, 160])
+    expect pool.estimate(75_000, 50) == (50, 80)
+    expect pool.finds(450, 1_120) == ((0, 0), (0, 0))
+
+    // The cart is scaled to 88,000 g, so it has room for 4,400 g more.
+    pool.a.set_use(towels, per_room: 2, damp_percent: 50)
+    expect pool.finds(450, 1_100) == ((0, 8), (0, 12))
+    expect admin().delete("/hotels/1/counts/3").status() == 204
+
+    // Without the sample, its 75,000 g have no room.
+    let_days_pass(91)
+    expect pool.finds(450, 1_100) == ((0, 0), (0, 20))
+  })
+}
+
+type InCart = Int where 100 <= it <= 150
+type PercentOfUsual = Int where 60 <= it <= 100
+
+test "linen that's always drier than its setting isn't taken for loss, even with no tolerance" (
+  sheet_count: InCart,
+  towel_count: InCart,
+  percent: PercentOfUsual,
+) {
+  with_pool(pool => {
+    expect admin().put("/hotels/1", `{"name":"A","tolerance_percent":0}`).status() == 200
+    pool.sort_each(pool.send(5, 1_600 * percent, 100), [100, 160])
+    _ = pool.send(1, (sheet_count * 8 + towel_count * 5) * percent, 100)
+    expect pool.finds(500 - sheet_count, 1_200 - towel_count).1 == (0, 0)
+  })
+}

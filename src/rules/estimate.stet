@@ -74,6 +74,15 @@ pub fn Sample.pieces_in(self, cart: DirtyCart, tolerance: Tolerance) -> List<Int
   })
 }
 
+// What the linen in some carts would weigh at its usual dampness, if it's as damp as the sample's.
+pub fn Sample.usual_grams(self, weighed: Size) -> Size {
+  // It's rounded up, so linen that's just as dry as the sample's is never too heavy for its carts.
+  claim (result - 1) * @grams * 100 < weighed * usual_weight(@batches) <= result * @grams * 100
+
+  weighed.mul_div(damp_centigrams_of(@batches), @grams * 100, :ceiling)
+    else panic("carts weigh fewer grams than an Int can count")
+}
+
 // Whether an estimate is within the tolerance, and half a piece, of the cart's share of the sampled
 // pieces by weight.
 spec fn is_near_share(

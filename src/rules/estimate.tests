@@ -82,3 +82,14 @@ test "the largest and the smallest samples don't overflow" {
     == [1_000_000, 0]
   expect sample_of(5, 1, 10, 0).estimated(1_000_000, 10_000) == [1_900_000, 0]
 }
+
+test "a sample scales the carts' weight by how dry its linen was, and rounds up" {
+  drier = sample_of(750_000, 0, 400, 800)
+  expect [0, 1, 75_000, 75_001].map(grams => drier.usual_grams(grams)) == [0, 2, 80_000, 80_002]
+  expect sample_of(1_000_000, 0, 400, 800).usual_grams(100_000) == 80_000
+
+  // Its pieces weighed half a gram each, and have since been set to the most that any can.
+  heaviest = Usage { per_room: 0, dry_grams: 20_000, damp_percent: 300 }
+  extreme = Sample { grams: 5, rooms: 0, batches: [Batch { usage: heaviest, pieces: 10 }] }
+  expect extreme.usual_grams(20_000 * 1_000_000) == 160_000 * 20_000 * 1_000_000
+}

@@ -39,7 +39,8 @@ fn Tally.full_correction(self) -> Int {
   max(@shortfall() + turned_up, -@in_carts)
 }
 
-// `cart_grams` is what the dirty carts that the count can revise weighed together.
+// `cart_grams` is what the dirty carts that the count can revise weighed together, scaled by the
+// hotel's sample if it has one.
 pub fn findings(tallies: [Tally], cart_grams: Size, tolerance: Tolerance) -> List<Finding> {
   claim result.size == tallies.size
   claim every i in 0..tallies.size { is_sound(tallies[i], result[i]) }
