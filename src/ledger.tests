@@ -1,6 +1,7 @@
 // Takes random steps on the server and in a plain ledger, and compares them after each. The ledger
 // keeps no totals, and works out each from its records. It calls the proved calculations, so what's
 // tested is the SQL that feeds them and saves their results, and that no fair request is refused.
+// It has its own arithmetic for sorts and samples.
 import json
 import keys
 import random
@@ -10,6 +11,7 @@ import ./rules/charges { Charge, Party }
 import ./rules/estimate { DirtyCart, Usage }
 import ./rules/reconcile { Finding, Load, Tally }
 import ./scene { Hotel, admin, open_pool, pieces_of, stocked_hotel, with_server }
+import ./sort_scene { sort_as }
 import ./units { Money, Rate, Tolerance }
 
 with scenarios, Keys, keys.KeyChecks = scene.fake_keys()
@@ -27,13 +29,18 @@ data Cart {
   step: Int,
   day: Int,
   grams: Int,  // 0 if it's clean
+  rooms: Int,
   first_pieces: List<Int>,
   pieces: List<Int>,
   count_id: Int? = none,
   entered_by: Int,
+  is_sorted: Bool = false,
 }
 
 fn Cart.is_dirty(self) -> Bool { @grams > 0 }
+
+// What a cart gained when it was sorted, or its sort was taken back.
+data SortChange { cart_id: Int, step: Int, gained: List<Int> }
 
 data TakenBack { cart: Cart, by: Int, day: Int }
 
@@ -57,6 +64,7 @@ data Ledger {
   step: Int = 0,
   carts: List<Cart> = [],
   taken_back: List<TakenBack> = [],  // These are shown, but count for nothing.
+  sort_changes: List<SortChange> = [],
   counts: List<Count> = [],
   purchases: List<Purchase> = [],
   discards: List<Discard> = [],
@@ -92,7 +100,12 @@ fn Ledger.at_laundry(self, item: Int) -> Int {
   bought = @purchases.filter(purchase => purchase.item == item and purchase.step > last.step)
   discarded = @discards.filter(discard => discard.item == item and discard.step > last.step)
   carts = @carts.filter(cart => cart.step > last.step)
+  sort_changes = @sort_changes.filter(change => {
+    change.step > last.step and @carts.any(cart => cart.id == change.cart_id)
+  })
+
   last.pieces
+    + sort_changes.sum(change => change.gained[item])
     + bought.sum(purchase => purchase.pieces)
     - discarded.sum(discard => discard.pieces)
     + carts.sum(cart => if cart.is_dirty() { cart.first_pieces[item] } else { -cart.pieces[item] })
@@ -113,10 +126,13 @@ fn Ledger.lost(self, hotel: Int, item: Int) -> Int {
   @findings(hotel, item).sum(found => found.missing)
 }
 
+fn Ledger.sent_in_year(self, hotel: Int) -> List<Cart> {
+  @carts.filter(cart => cart.hotel == hotel and cart.is_dirty() and @day - cart.day < 365)
+}
+
 fn Ledger.party(self, hotel: Int, item: Int) -> Party {
-  sent = @carts.filter(cart => cart.hotel == hotel and cart.is_dirty() and @day - cart.day < 365)
   Party {
-    used: sent.sum(cart => cart.pieces[item]),
+    used: @sent_in_year(hotel).sum(cart => cart.pieces[item]),
     unpaid_loss: max(@lost(hotel, item) - @paid_for(hotel, item), 0),
   }
 }
@@ -152,6 +168,50 @@ fn Ledger.listed(self, hotel: Int) -> List<Cart> {
   entered.filter(cart => cart.hotel == hotel).sorted_by(cart => -cart.id)
 }
 
+// ## Samples
+
+fn Ledger.sample(self, hotel: Int) -> List<Cart> {
+  sorted = @carts.filter(cart => cart.hotel == hotel and cart.is_sorted and @day - cart.day < 90)
+  if sorted.size < 5 { [] } else { sorted.last_items(20) }
+}
+
+fn Ledger.usual_centigrams(self, hotel: Int, pieces: [Int]) -> Int {
+  usages = @settings_of(hotel).usages
+  both.sum(item => pieces[item] * dry_grams[item] * (100 + usages[item].damp_percent))
+}
+
+fn Ledger.estimate_of(self, hotel: Int, cart: DirtyCart) -> List<Int> {
+  (sample, settings) = (@sample(hotel), @settings_of(hotel))
+  if sample.is_empty() {
+    return estimate.pieces_in(cart, settings.usages, settings.tolerance)
+      else panic("these rooms use linen")
+  }
+
+  // The cart's weight is `top / bottom` grams.
+  (grams, rooms) = (sample.sum(each => each.grams), sample.sum(each => each.rooms))
+  var top = cart.damp_grams, bottom = 1
+  if rooms > 0 {
+    (top, bottom) = (3 * cart.damp_grams * rooms + cart.occupied_rooms * grams, 4 * rooms)
+    most = cart.damp_grams * (100 + settings.tolerance)
+    least = cart.damp_grams * (100 - settings.tolerance)
+    if top * 100 > most * bottom { (top, bottom) = (most, 100) }
+    if top * 100 < least * bottom { (top, bottom) = (least, 100) }
+  }
+
+  both.map(item => {
+    top.mul_div(sample.sum(each => each.pieces[item]), bottom * grams, :half_even)
+      else panic("these numbers are small")
+  })
+}
+
+fn Ledger.scaled(self, hotel: Int, grams: Int) -> Int {
+  sample = @sample(hotel)
+  if sample.is_empty() { return grams }
+  (grams * sample.sum(cart => @usual_centigrams(hotel, cart.pieces))).ceil_div(
+    100 * sample.sum(cart => cart.grams)
+  )
+}
+
 // ## Steps
 
 // Someone who acts for a hotel.
@@ -163,13 +223,14 @@ fn Ledger.draw_actor(self, hotel: Int, edit rng: random.Rng) -> Actor {
   Actor { account_id: admin_id, at: Hotel { id: hotel + 1, housekeeper: admin() } }
 }
 
-fn Ledger.add_cart(edit self, id: Int, by: Actor, grams: Int, pieces: List<Int>) {
+fn Ledger.add_cart(edit self, id: Int, by: Actor, weighed: DirtyCart?, pieces: List<Int>) {
   @carts.push(Cart {
     id,
     hotel: by.at.id - 1,
     step: @step,
     day: @day,
-    grams,
+    grams: weighed?.damp_grams else 0,
+    rooms: weighed?.occupied_rooms else 0,
     first_pieces: pieces,
     pieces,
     entered_by: by.account_id,
@@ -196,24 +257,66 @@ fn Ledger.change_settings(edit self, hotel: Int, edit rng: random.Rng) {
   @settings[hotel] = Settings { tolerance, usages }
 }
 
-fn Ledger.send(edit self, by: Actor, cart: DirtyCart) {
+fn Ledger.send(edit self, by: Actor, edit rng: random.Rng) {
+  cart = DirtyCart { damp_grams: 1 + rng.below(120_000), occupied_rooms: rng.below(60) }
   reply = by.at.housekeeper.post("/hotels/{by.at.id}/dirty-carts", json.encode(cart))
-  settings = @settings_of(by.at.id - 1)
-  pieces = estimate.pieces_in(cart, settings.usages, settings.tolerance)
-    else panic("these rooms use linen")
-  @add_cart(reply.int_at("id"), by, cart.damp_grams, pieces)
+  @add_cart(reply.int_at("id"), by, cart, @estimate_of(by.at.id - 1, cart))
+}
+
+// Sorts one of a hotel's carts as up to twice its estimate, or else takes its sort back.
+fn Ledger.change_sort(
+  edit self,
+  hotel: Int,
+  newer_carts: Int,
+  is_taken_back: Bool,
+  edit rng: random.Rng,
+) {
+  cart = copy (@listed(hotel).get(newer_carts) else return)
+  var pieces = cart.first_pieces
+  if not is_taken_back {
+    for item in both { pieces[item] = rng.below(2 * pieces[item] + 1) }
+    pieces[rng.below(2)] += 1
+  }
+
+  reply = if is_taken_back {
+    admin().delete("/laundry/carts/{cart.id}/sort")
+  } else {
+    sort_as(admin(), cart.id, pieces)
+  }
+
+  centigrams = @usual_centigrams(hotel, pieces)
+  if not cart.is_dirty() {
+    expect reply.status() == 404
+  } else if @taken_back.any(each => each.cart.id == cart.id) {
+    expect reply.status() == 409 and reply.text_at("code") == "taken_back"
+  } else if cart.count_id is not none {
+    expect reply.status() == 409 and reply.text_at("code") == "counted"
+  } else if is_taken_back and not cart.is_sorted {
+    expect reply.status() == 409 and reply.text_at("code") == "not_sorted"
+  } else if not is_taken_back
+      and (2 * centigrams < 100 * cart.grams or centigrams > 200 * cart.grams) {
+    expect reply.status() == 409 and reply.text_at("code") == "wrong_weight"
+  } else {
+    expect reply.status() == if is_taken_back { 204 } else { 200 }
+    gained = both.map(item => pieces[item] - cart.pieces[item])
+    @sort_changes.push(SortChange { cart_id: cart.id, step: @step, gained })
+    for edit each in @carts {
+      if each.id == cart.id { each = Cart { ..each, pieces, is_sorted: not is_taken_back } }
+    }
+  }
 }
 
 fn Ledger.receive(edit self, by: Actor, pieces: List<Int>) {
   reply = by.at.receive(pieces[0], pieces[1])
   expect reply.status() == if both.all(item => pieces[item] <= @in_pool(item)) { 201 } else { 409 }
-  if reply.status() == 201 { @add_cart(reply.int_at("id"), by, 0, pieces) }
+  if reply.status() == 201 { @add_cart(reply.int_at("id"), by, none, pieces) }
 }
 
-// The dirty carts since the hotel's last count, or if there are none, those that it could revise.
+// The unsorted dirty carts since the hotel's last count, or if it has sent none of either kind,
+// those that it could revise.
 fn Ledger.revisable(self, hotel: Int) -> List<Cart> {
   new = @carts.filter(cart => cart.hotel == hotel and cart.is_dirty() and cart.count_id is none)
-  if not new.is_empty() { return new }
+  if not new.is_empty() { return new.filter(cart => not cart.is_sorted) }
   last = @counts.last_where(count => count.hotel == hotel) else return []
   @carts.filter(cart => last.could_revise.any(earlier => earlier.id == cart.id))
 }
@@ -231,7 +334,8 @@ fn Ledger.count(edit self, hotel: Int, counted: List<Int>) {
     is_first_count: @findings(hotel, item).is_empty(),
   })
 
-  found = reconcile.findings(tallies, revisable.sum(cart => cart.grams), settings.tolerance)
+  grams = @scaled(hotel, revisable.sum(cart => cart.grams))
+  found = reconcile.findings(tallies, grams, settings.tolerance)
   for edit cart in @carts {
     if cart.hotel == hotel and cart.count_id is none { cart.count_id = id }
     position = revisable.find_where(each => each.id == cart.id) else continue
@@ -255,6 +359,8 @@ fn Ledger.take_back_cart(edit self, by: Actor, newer_carts: Int) {
     expect reply.status() == 409 and reply.text_at("code") == "taken_back"
   } else if cart.count_id is not none {
     expect reply.status() == 409 and reply.text_at("code") == "counted"
+  } else if cart.is_sorted {
+    expect reply.status() == 409 and reply.text_at("code") == "sorted"
   } else {
     expect reply.status() == 204
     @carts.retain(each => each.id != cart.id)
@@ -348,9 +454,8 @@ fn Ledger.take_step(edit self, edit rng: random.Rng) {
   (hotel, item) = (rng.below(2), rng.below(2))
   actor = @draw_actor(hotel, edit rng)
   @step += 1
-  match rng.below(29) {
-    0..=3 =>
-      @send(actor, DirtyCart { damp_grams: 1 + rng.below(120_000), occupied_rooms: rng.below(60) })
+  match rng.below(37) {
+    0..=3 => @send(actor, edit rng)
     4..=6 => @receive(actor, [1 + rng.below(90), 1 + rng.below(180)])
     7..=10 => @count(hotel, both.map(each => max(@held(hotel, each) - 30 + rng.below(45), 0)))
     11 | 26 | 27 => @take_back_cart(actor, rng.below(2))
@@ -367,6 +472,12 @@ fn Ledger.take_step(edit self, edit rng: random.Rng) {
     }
     25 => if not @purchases.is_empty() {
       @correct_purchase(rng.below(@purchases.size), 1 + rng.below(60), 1 + rng.below(50_000))
+    }
+    28..=30 => @change_sort(hotel, rng.below(3), false, edit rng)
+    31..=33 => @change_sort(hotel, rng.below(2), true, edit rng)
+    34 | 35 => for _ in 0..1 + rng.below(8) {
+      @send(actor, edit rng)
+      @change_sort(hotel, 0, false, edit rng)
     }
     else => {
       scene.let_days_pass(183)
@@ -400,14 +511,20 @@ fn Ledger.expect_same_books(self) {
       expect ["held", "used", "unpaid_loss", "deliveries_taken_back"].map(
         field => standing.int_at("hotels.{hotel}.items.{item}.{field}")
       ) == [@held(hotel, item), party.used, party.unpaid_loss, @deliveries_taken_back(hotel, item)]
+      expect standing.int_at("hotels.{hotel}.items.{item}.sorted")
+        == @sent_in_year(hotel).filter(cart => cart.is_sorted).sum(cart => cart.pieces[item])
     }
+  }
+
+  for hotel in both {
+    expect standing.int_at("hotels.{hotel}.sample_carts") == @sample(hotel).size
   }
 }
 
 fn Ledger.expect_same_carts(self) {
   for hotel in both {
     listed = admin().get("/hotels/{hotel + 1}/carts")
-    own = @listed(hotel)
+    own = copy @listed(hotel).first_items(100)  // That's a page.
     expect listed.int_at("items.size") == own.size
     for i, cart in own {
       expect both.map(item => listed.int_at("items.{i}.lines.{item}.pieces")) == cart.pieces
@@ -415,7 +532,13 @@ fn Ledger.expect_same_carts(self) {
       shown = json.parse(listed.json_at("items.{i}"))
       expect shown.at("taken_back_by").opt_int() == taken_back?.by
       expect (shown.at("taken_back_at").opt_text() is none) == (taken_back is none)
+      expect (shown.at("sorted_at").opt_text() is not none) == cart.is_sorted
     }
+
+    to_sort = admin().get("/laundry/carts?hotel_id={hotel + 1}")
+    open = @carts.filter(cart => cart.hotel == hotel and cart.is_dirty() and cart.count_id is none)
+    expect List.filled_by(to_sort.int_at("items.size"), i => to_sort.int_at("items.{i}.id"))
+      == open.reversed().first_items(100).map(cart => cart.id)
   }
 }
 
@@ -426,7 +549,7 @@ test "the server agrees with a plain ledger" (seed: u64) {
     var ledger = Ledger { hotels: [stocked_hotel("Harbor"), stocked_hotel("Summit")] }
     var rng = random.new(seed)
     for hotel in both { ledger.change_settings(hotel, edit rng) }
-    for _ in 0..80 {
+    for _ in 0..100 {
       ledger.take_step(edit rng)
       ledger.expect_same_books()
     }
