@@ -6,6 +6,7 @@ import server/scenarios { anonymous }
 import ./scene {
   admin, buy, expect_refusal, new_account, open_pool, stocked_hotel, towels, with_server,
 }
+import ./sort_scene { sort_as }
 
 with scenarios, Keys, keys.KeyChecks = scene.fake_keys()
 
@@ -20,10 +21,11 @@ fn with_pool(then: fn()) {
   })
 }
 
-// A hotel that has paid for a loss, and has a count, carts and a purchase that can be taken back.
+// A hotel that has paid for a loss, and has a count, carts, a sort and a purchase that can be taken
+// back.
 fn set_up_hotel(name: Str) -> Customer {
   hotel = stocked_hotel(name)
-  _ = new_account("{name}'s driver", "laundry")
+  driver = new_account("{name}'s driver", "laundry")
   for reply in [
     hotel.receive(200, 400),
     hotel.send_rooms(25),
@@ -37,6 +39,11 @@ fn set_up_hotel(name: Str) -> Customer {
   ] {
     expect reply.status() == 201
   }
+
+  cart = hotel.send_rooms(3).int_at("id")
+  expect sort_as(admin(), cart, [2, 7]).status() == 200
+  expect admin().delete("/laundry/carts/{cart}/sort").status() == 204
+  expect sort_as(driver, cart, [3, 5]).status() == 200
 
   Customer {
     people: [hotel.housekeeper],
@@ -61,7 +68,7 @@ test "each route keeps hotels apart" {
   access_test.run(with_pool, set_up_hotel, [:shared("GET /items")])
 }
 
-test "the laundry's staff reach only the laundry's records and the list of items" {
+test "the laundry's staff reach only the laundry's routes and the list of items" {
   with_pool(() => {
     _ = set_up_hotel("Harbor")
     laundry = new_account("lou", "laundry")

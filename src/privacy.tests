@@ -5,6 +5,7 @@ import server/two_worlds
 import ./scene {
   Hotel, admin, buy, open_pool, pieces_of, sheets, stocked_hotel, towels, with_server,
 }
+import ./sort_scene { sort_as }
 
 with scenarios, Keys, keys.KeyChecks = scene.fake_keys()
 
@@ -40,14 +41,23 @@ fn Pool.carry_on(self) {
     expect reply.status() == 201
   }
 
+  // Summit's open cart is as heavy in both worlds, but its occupancy and estimate differ.
+  cart = @laundry.get("/laundry/carts?hotel_id={@summit.id}").int_at("items.0.id")
+  expect sort_as(@laundry, cart, [10, 20]).status() == 200
+  expect @laundry.delete("/laundry/carts/{cart}/sort").status() == 204
+  expect @laundry.get("/laundry/carts").int_at("items.size") == 1
+  expect sort_as(@laundry, cart, [0, 30]).status() == 200
+  expect sort_as(@harbor.housekeeper, cart, [10, 20]).status() == 403
+  expect @harbor.housekeeper.delete("/laundry/carts/{cart}/sort").status() == 403
+
   // A correction's reply has the purchase, so neither may send one.
   for outsider in [@harbor.housekeeper, @laundry] {
     expect outsider.put("/purchases/2", `{"pieces":1,"cost":1}`).status() == 403
   }
 }
 
-// Summit's settings, a delivery, a dirty cart and a count all depend on `scale`. Then enough towels
-// are bought to replace all that are lost, and the hotels are charged.
+// Summit's settings, a delivery, two dirty carts and a count all depend on `scale`. Then enough
+// towels are bought to replace all that are lost, and the hotels are charged.
 fn Pool.keep_secrets(self, scale: Int, cost: Str) -> Reply {
   standard = "\{\"per_room\":{scale},\"damp_percent\":25,\"par\":{scale}}"
   expect admin().put("/hotels/{@summit.id}/items/{towels}", standard).status() == 200
@@ -55,6 +65,7 @@ fn Pool.keep_secrets(self, scale: Int, cost: Str) -> Reply {
     @summit.receive(10 * scale, 20 * scale),
     @summit.send_rooms(10 * scale),
     @summit.count(200 - 10 * scale, 400 - 70 * scale),
+    @summit.send_cart(20_000, 10 * scale),
     buy(towels, 500 * scale, cost),
     admin().post("/settlements", ""),
   ] {
@@ -83,7 +94,7 @@ test "a housekeeper and the laundry get the same replies whatever linen cost and
   })
 }
 
-// That test stays clear of the three things that they can learn, which follow.
+// That test stays clear of the things that they can learn, which follow.
 
 test "a refusal gives away the pool's total, but not who changed it" {
   with_server(() => {
@@ -114,5 +125,14 @@ test "a count shows the lost pieces that were paid for, which other hotels' loss
     _ = buy(towels, 30, "120")
     _ = admin().post("/settlements", "")
     expect pool.harbor.count(170, 315).int_at("lines.1.already_charged_for") == 15
+  })
+}
+
+test "the laundry's list gives away when a hotel has counted" {
+  with_server(() => {
+    pool = busy_pool()
+    expect pool.summit.count(170, 215).status() == 201
+    listed = pool.laundry.get("/laundry/carts")
+    expect listed.int_at("items.size") == 1 and listed.text_at("items.0.hotel_name") == "Harbor"
   })
 }
