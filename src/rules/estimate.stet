@@ -69,8 +69,12 @@ pub fn Sample.pieces_in(self, cart: DirtyCart, tolerance: Tolerance) -> List<Int
   weight = likely_weight(weighed, by_occupancy, tolerance)
 
   @batches.map(batch => {
-    weight.mul_div(batch.pieces, @grams * gram, :half_even)
+    pieces = weight.mul_div(batch.pieces, @grams * gram, :half_even)
       else panic("a cart has fewer pieces than an Int can count")
+    proof rounded_share_is_near(
+      pieces, batch.pieces, cart.damp_grams, @grams, tolerance, weight, gram,
+    )
+    pieces
   })
 }
 
@@ -94,6 +98,29 @@ spec fn is_near_share(
 ) -> Bool {
   100 * (estimate * sample_grams - sampled * cart_grams).abs()
     <= tolerance * sampled * cart_grams + 50 * sample_grams
+}
+
+// `weight` is in units of which `gram` make a gram.
+proof fn rounded_share_is_near(
+  estimate: Int,
+  sampled: Size,
+  cart_grams: Size,
+  sample_grams: Size,
+  tolerance: Tolerance,
+  weight: Int,
+  gram: Int,
+) {
+  require gram >= 1
+  require (weight - cart_grams * gram).abs() * 100 <= cart_grams * gram * tolerance
+  require 2 * (estimate * (sample_grams * gram) - weight * sampled).abs() <= sample_grams * gram
+  claim is_near_share(estimate, sampled, cart_grams, sample_grams, tolerance)
+
+  spec off_by = estimate * sample_grams - sampled * cart_grams
+  spec allowed = tolerance * sampled * cart_grams + 50 * sample_grams
+  prove 100 * (weight - cart_grams * gram) * sampled <= cart_grams * gram * tolerance * sampled
+  prove 100 * (cart_grams * gram - weight) * sampled <= cart_grams * gram * tolerance * sampled
+  prove 100 * off_by * gram <= allowed * gram
+  prove -100 * off_by * gram <= allowed * gram
 }
 
 // The scale is the better witness, since occupancy knows nothing of guests who keep a towel, or
