@@ -115,12 +115,7 @@ proof fn rounded_share_is_near(
   require 2 * (estimate * (sample_grams * gram) - weight * sampled).abs() <= sample_grams * gram
   claim is_near_share(estimate, sampled, cart_grams, sample_grams, tolerance)
 
-  spec off_by = estimate * sample_grams - sampled * cart_grams
-  spec allowed = tolerance * sampled * cart_grams + 50 * sample_grams
   prove 100 * (weight - cart_grams * gram) * sampled <= cart_grams * gram * tolerance * sampled
-  prove 100 * (cart_grams * gram - weight) * sampled <= cart_grams * gram * tolerance * sampled
-  prove 100 * off_by * gram <= allowed * gram
-  prove -100 * off_by * gram <= allowed * gram
 }
 
 // The scale is the better witness, since occupancy knows nothing of guests who keep a towel, or
