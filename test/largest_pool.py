@@ -89,6 +89,33 @@ def correct_mistakes(_):
     call("DELETE", f"/hotels/1/counts/{recount['id']}", copy=1)
 
 
+def send_and_sort(n):
+    """Sorts one of the last hotel's carts as twice its weight, takes that back, and sorts it again."""
+    cart = call("POST", "/hotels/100/dirty-carts", {"damp_grams": 1_000_000, "occupied_rooms": 10_000}, n)
+    path = f"/laundry/carts/{cart['id']}/sort"
+    if n == 0:
+        call("PUT", path, {"lines": [{"item_id": item, "pieces": 40} for item in ITEMS]})
+        call("DELETE", path, copy=1)
+    call("PUT", path, {"lines": [{"item_id": item, "pieces": 30} for item in ITEMS]}, n)
+
+
+def use_sample(_):
+    listed = call("GET", "/laundry/carts")["items"]
+    assert [len(cart["lines"]) for cart in listed] == [100] * 20
+    cart = call("POST", "/hotels/100/dirty-carts", {"damp_grams": 1_000_000, "occupied_rooms": 10_000})
+    assert [line["pieces"] for line in cart["lines"]] == [30] * 100
+
+    # The cart is scaled to 1,500 kg, so it can have held one more of each item.
+    call("POST", "/hotels/100/clean-carts", {"lines": [{"item_id": item, "pieces": 1_000} for item in ITEMS]})
+    held = call("GET", "/hotels/100/items")["items"]
+    lines = [{"item_id": item["item_id"], "in_closets": item["held"] - 1, "in_use": 0} for item in held]
+    counted = call("POST", "/hotels/100/counts", {"lines": lines}, 1)
+    assert all((line["correction"], line["missing"]) == (1, 0) for line in counted["lines"]), counted
+
+    hotel = call("GET", "/reports/hotels")["hotels"][-1]
+    assert hotel["sample_carts"] == 20 and [item["sorted"] for item in hotel["items"]] == [600] * 100
+
+
 def run():
     step("items", add_item, ITEMS, callers=1)
     step("hotels", lambda n: call("POST", "/hotels", {"name": f"{n}", "tolerance_percent": 5}), HOTELS, 1)
@@ -109,6 +136,9 @@ def run():
     assert [item["deliveries_taken_back"] for item in standing["hotels"][0]["items"]] == [1_000_000] * 100
     [buying] = step("buying report", lambda _: call("GET", "/reports/buying"))
     assert [item["in_pool"] for item in buying["items"]] == [2_000_000 - 3 * len(BUSY)] * 100
+
+    step("sorts", send_and_sort, range(20), callers=2)
+    step("sample", use_sample)
 
 
 servers = []
