@@ -1,7 +1,10 @@
 # Notes
 
 ## Open questions about the spec
-None.
+- **May the laundry work out what it isn't shown?** We read rule 12 as being about replies. A hotel's
+  carts leave the laundry's list when it counts, and `more_than_pool` gives away the pool's total. So
+  a laundry that probes for both can tell a hotel's net loss at a count, and README.md lists the rest.
+  The alternative is to stop refusing a discard that's larger than the pool, which closes that leak.
 
 ## Rules that must always hold
 1. The charges of a settlement add up, to the cent, to the purchases that it shares, and no
@@ -111,5 +114,5 @@ None.
 - A hotel's count, or taking one back, may take 10 minutes. Any other request gets 30 s.
 - A hotel needn't count every so many carts, but every hotel's carts wait while one is being
   counted. That took 3 s for 7,300 carts of 20 items, 17 s with 100 items, and 48 s for 16,000 of
-  those. A cart that has waited 30 s gets 503, and has to be sent again. A recount takes about as
-  long as the count before it.
+  those. A cart or a sort that has waited 30 s gets 503, and has to be sent again. A recount takes
+  about as long as the count before it.

@@ -1,8 +1,9 @@
 # Sheets Shared Among Hotels
 
 An HTTP service, on Postgres, that follows untagged linen between hotels and their shared laundry.
-It estimates the pieces in each dirty cart, corrects those estimates at each physical count, and
-tells controllers who is hoarding or losing linen, what to buy and who should pay.
+It estimates the pieces in each dirty cart that the laundry doesn't count by hand, corrects those
+estimates at each physical count, and tells controllers who is hoarding or losing linen, what to buy
+and who should pay.
 
 ## Running it
 Build it with `stet release`, which writes the program to out/. It needs these settings:
@@ -13,9 +14,9 @@ Build it with `stet release`, which writes the program to out/. It needs these s
 | `ADMIN_TOKEN` | The token of account 1, the first controller, of at least 16 bytes. No route can replace or withdraw it |
 | `HOST`, `PORT`, `HOSTS` | Where it listens, which is 127.0.0.1:8080 by default, and the names that it answers to |
 
-To upgrade from an earlier release, stop its copies first. It would treat a cart that was taken back
-like any other, and it won't start again once this one has migrated. The migration goes by saved
-times to tell which purchases and carts the laundry has counted since. It redoes no count or
+To upgrade from an earlier release, stop its copies first. It would treat a cart that was sorted or
+taken back like any other, and it won't start again once this one has migrated. The migration goes by
+saved times to tell which purchases and carts the laundry has counted since. It redoes no count or
 settlement, so a pool that an earlier deletion left wrong needs a count at the laundry.
 
 With the server running on an empty database:
@@ -45,6 +46,12 @@ api GET /reports/buying
 api POST /purchases '{"item_id": 1, "pieces": 100, "cost": 400.00}'
 api POST /settlements
 
+# Another cart of about 200 goes out. The laundry sorts it and finds 190, so the hotel holds 185.
+api POST /hotels/1/dirty-carts '{"damp_grams": 100000, "occupied_rooms": 100}'
+api GET /laundry/carts
+api PUT /laundry/carts/3/sort '{"lines": [{"item_id": 1, "pieces": 190}]}'
+api GET /hotels/1/items
+
 # Give the hotel's housekeeper a token of their own.
 api POST /accounts '{"name": "Ann", "role": "housekeeper", "hotel_id": 1}'
 api POST /accounts/2/token
@@ -61,17 +68,19 @@ done once, except that each request for a token makes a new one. A list of recor
 | The hotel's `housekeeper` | `GET /hotels/:hotel`, `GET /hotels/:hotel/items` | Shows the hotel, and what the books say it holds |
 | | `POST /hotels/:hotel/dirty-carts` | Records a cart by its linen's weight, and the occupied rooms that it came from |
 | | `POST /hotels/:hotel/clean-carts` | Records a delivery by count |
-| | `GET /hotels/:hotel/carts`, `DELETE /hotels/:hotel/carts/:id` | Lists carts, or takes back one that came after the last count |
+| | `GET /hotels/:hotel/carts`, `DELETE /hotels/:hotel/carts/:id` | Lists carts, or takes back one that came after the last count and isn't sorted |
 | | `POST`, `GET /hotels/:hotel/counts` | Records or lists counts. `in_use` is all that isn't in a closet |
 | The `laundry` | `POST /laundry/washes`, `/laundry/discards`, `/laundry/counts` | Records pieces of one item |
 | | `GET /laundry/records`; `PUT`, `DELETE /laundry/records/:id` | Lists those; corrects the `pieces` of a wash or a discard, or takes it back |
+| | `GET /laundry/carts?hotel_id=` | Lists the dirty carts that are neither taken back nor closed by a count, of all hotels or one |
+| | `PUT`, `DELETE /laundry/carts/:id/sort` | Records the `lines` that were counted in one, replacing any earlier sort; restores its first estimate |
 | A `controller` | `POST /items`, `PUT /items/:id` | Adds or changes an item |
 | | `POST`, `GET /hotels`, `PUT /hotels/:hotel` | Adds, lists or changes hotels |
 | | `PUT /hotels/:hotel/items/:item` | Sets the pieces that a room uses a day, how damp they come, and how many the hotel should hold in all |
 | | `POST`, `GET /accounts`; `POST`, `DELETE /accounts/:id/token` | Adds or lists accounts; replaces or withdraws a token |
 | | `DELETE /hotels/:hotel/counts/:id` | Takes back a hotel's latest count, unless a charge rests on it |
 | | `POST`, `GET /purchases`; `PUT`, `DELETE /purchases/:id` | Records or lists replacements; corrects the `pieces` and `cost` of one that isn't settled, or takes it back |
-| | `GET /reports/hotels?days=90` | Says who is `hoarding`, is `losing` or `needs_count`. An item's `deliveries_taken_back` is its pieces in the deliveries that were taken back in those days |
+| | `GET /reports/hotels?days=90` | Says who is `hoarding`, is `losing` or `needs_count`. An item's `deliveries_taken_back` is its pieces in the deliveries that were taken back in those days, and its `sorted` is the part of `used` that was in sorted carts. `sample_carts` is the size of the hotel's sample now, or 0 |
 | | `GET /reports/buying?days=30` | Says how many washes each item lasts, and what to buy for the days ahead |
 | | `GET /reports/charges` | Shows what a settlement would charge now |
 | | `POST`, `GET /settlements`, `GET /settlements/:id` | Shares the unsettled purchases for good, or shows past settlements |
@@ -82,6 +91,22 @@ A count's surplus cancels the hotel's unpaid loss first, so an overlooked shelf 
 limit of that is that an unusual cart can cancel a real loss, or turn one item's loss into
 another's: 40 lost sheets can become 60 lost towels.
 
+## Sorting
+A scale can't say which item is gone, so the laundry can count a dirty cart by hand, at any time
+before the hotel's next count. The sort replaces the estimate, and no count revises it. A sorted cart
+earns no tolerance, so after nothing but sorted carts, every piece that's short is confirmed lost.
+In the hotel's list it has `sorted_by`, `sorted_at` and the sort as its `pieces`, and keeps its
+`first_pieces`.
+
+A sort gets 409 `wrong_weight` if its pieces would usually weigh under half or over twice what the
+cart did. **Smaller miscounts get through,** and a sort that's too low shows up as the hotel's loss.
+
+A hotel that has sent at least 5 sorted carts in the last 90 days has a *sample*, of the latest 20 at
+most. Its new carts are then estimated from the sample's mix, and its counts allow for how damp the
+sample's linen really was. So linen that's always drier than its setting no longer looks like loss,
+and **a sample lets a controller lower the hotel's tolerance,** which brings smaller losses to light.
+Raise it again if `sample_carts` falls to 0.
+
 ## Correcting a mistake
 - **A purchase, a wash or a discard: correct it in place,** with `PUT`. That leaves alone whatever
   the laundry has counted since. Don't delete it and enter it again, because a new entry always
@@ -90,6 +115,8 @@ another's: 40 lost sheets can become 60 lost towels.
   for a delivery that another account entered. The cart stays in the hotel's list, with its lines,
   `taken_back_by` (an account's id) and `taken_back_at`, and counts for nothing. If the laundry has
   counted since, it keeps what it found, so have it count again if you enter the cart again.
+- **A sort:** sort the cart again, or take the sort back. A sorted cart can't be taken back until its
+  sort is. Once the hotel has counted, a controller has to take that count back first.
 - **The laundry's count:** count again.
 - **A hotel's count:** count again before its next dirty cart. That recount revises the same carts,
   as far as their weight allows. A controller still has to take back a mistake that the carts can't
@@ -97,15 +124,24 @@ another's: 40 lost sheets can become 60 lost towels.
 
 ## What a housekeeper and the laundry can learn
 Both see the list of items. A housekeeper sees their own hotel's records, and the laundry its own.
-Neither is shown any money, or another hotel's records. They can work out these things, though:
+The laundry also sees each open dirty cart's hotel, weight, time and sort, but never a hotel's
+occupancy, estimates, books or counts. Neither is shown any money, or any other record of another
+hotel. They can work out these things, though:
 - **The pool's total of an item,** by trying deliveries or discards until one gets `more_than_pool`.
   It moves with purchases, discards, every count, and a cart that's taken back after the laundry's.
-  So whoever watches it sees the size of each change, but not who made it. With its own count, the
-  laundry can tell what the hotels hold together.
+  So whoever watches it sees the size of each change, though a housekeeper can't see who made it.
+  With its own count, the laundry can tell what the hotels hold together.
 - **How many carts and counts the other hotels have recorded together,** from the gaps in a hotel's
   ids. An account's id likewise counts the accounts before it.
 - **How many of their hotel's lost pieces have been paid for,** from a count's `already_charged_for`.
   If fewer pieces were bought than lost, that depends on how many were bought and what others lost.
+
+Sorting lets the laundry work out two more:
+- **When a hotel counts or takes a dirty cart back,** since carts then leave its list. If it's also
+  watching the pool's total, it can tell whose change that was: the net loss that the count found,
+  or the estimate of a cart from before the laundry's last count.
+- **Which items a hotel stocks, and how damp they're set to be,** from `not_stocked` and
+  `wrong_weight`.
 
 ## What's proved, checked and tested
 **Proved,** about the calculations, for every call that returns. The proofs stop at the database:
@@ -128,29 +164,39 @@ they don't cover reading a calculation's inputs or saving its results.
   no linen is brought in or credit earned until they're as light, or have none of the item left.
   Rounding can leave them heavier by one piece of each item that differs from the books. What a damp
   piece weighs, and how the loss and the correction are spread over the items, are only tested.
+- For a hotel with a sample, the carts' weight in those rules is the scaled one. That's their weight
+  times the usual weight of the sample's pieces, over the sample's grams, rounded up to a gram.
+- An estimate from a sample is within the tolerance, and half a piece, of the cart's share of the
+  sample's pieces by weight. Which carts are in the sample, and how far occupancy moves the estimate
+  within that range, are only tested.
+- A sort passes the test of weight exactly when its pieces would usually weigh from half to twice
+  what the cart did.
 - Revised carts gain or lose exactly the count's correction, and none gains a whole piece more than
   its weight's share. Which carts pieces are taken off is only tested.
-- The code that revises carts, or gives them their earlier estimates again, writes an item's row only
-  through the function that moves pieces between a hotel and the laundry. That this leaves the total
-  alone is checked by the database.
+- The code that revises carts, gives them their earlier estimates again, sorts them or takes a sort
+  back writes an item's row only through the function that moves pieces between a hotel and the
+  laundry. That this leaves the total alone, and confirms no loss, is checked by the database.
 - The advised order is the smallest that keeps the pool at par after the expected wear.
 
 **Checked by the compiler:** only src/stock and src/items can write an item's row. A statement can
 reach the tables of money only with a controller in hand, and a hotel's only with a controller or
-a caller who was let in to that hotel. No route can take one of the library's signed-in callers in
-place of ours, which check the token again in the request's transaction. The last two rest on
+a caller who was let in to that hotel, apart from the columns that the laundry is shown. Only
+src/sorts can let the laundry in to a hotel. No route can take one of the library's signed-in callers
+in place of ours, which check the token again in the request's transaction. All but the first rest on
 src/access.stet, which is only tested.
 
 **Checked by the database,** at run time before every commit:
 - The pool's total is what the hotels and the laundry hold together. It's also the purchases, less
-  the discards, plus what the counts found, so revising a cart can't move it. Correcting or taking
-  back a record from before a laundry count changes what that count is taken to have found. That
-  it's the right count, and that the laundry's books stay as they were, is only tested.
+  the discards, plus what the counts found, so revising or sorting a cart can't move it. Correcting
+  or taking back a record from before a laundry count changes what that count is taken to have found.
+  That it's the right count, and that the laundry's books stay as they were, is only tested.
 - A hotel's books are its deliveries, less its dirty carts, plus what its counts found. Its carts
-  have gained, in all, what its counts corrected them by, and a new count's correction is what its
-  own carts gained, or for a recount, what carts gained over the estimates that it saved. These
-  rest on two totals of the carts' lines, which triggers keep, so they don't see pieces that are
-  moved from one cart to another.
+  have gained, apart from sorts, what its counts corrected them by, and a new count's correction is
+  what its own unsorted carts gained, or for a recount, what such carts gained over the estimates that
+  it saved. These rest on two totals of the carts' lines, which triggers keep, so they don't see
+  pieces that are moved from one cart to another.
+- A sorted line holds the pieces that were saved as its sort, and a sorted cart can't be taken back.
+  That the saved sort is what the laundry sent is only tested.
 - A cart can't be deleted. One that's taken back leaves those totals, and no count can close it.
 - After a count, at a hotel or the laundry, the books say what was counted. What was counted can't
   be updated afterward, nor can any number in a hotel's count, or the date of a laundry record.
@@ -163,15 +209,15 @@ src/access.stet, which is only tested.
 **Only tested:**
 - Reading the calculations' inputs, including each hotel's use, that a draft leaves out no hotel and
   no purchase that's ready, which carts a recount revises, correcting records and taking them back,
-  and that fair requests are accepted.
+  what a sort moves, and that fair requests are accepted.
   src/ledger.tests compares the server with a plain ledger over random steps and settings.
 - Who may call each route, and what they can learn. src/privacy.tests plays one scene with two sets
   of prices and of another hotel's records, and compares every route's replies to a housekeeper and
-  the laundry. It keeps the three things above the same in both, and doesn't compare timing.
-- The pieces estimated in a cart, the forecast of wear, the report on hoarding and losing, and
+  the laundry. It keeps the five things above the same in both, and doesn't compare timing.
+- The pieces estimated without a sample, the forecast of wear, the report on hoarding and losing, and
   callers who act at once or retry.
 
 One test plays a season in which every piece is known, and another takes the largest pool through
-two copies of the built server, with 40 of its hotels sending carts and counting. The gate doesn't
-run slow/busiest_pool.sh, in which all 100 do, or slow/long_uncounted_hotel.py, which counts and
-recounts a hotel after 20,000 carts.
+two copies of the built server, with 40 of its hotels sending carts and counting, and one with a full
+sample. The gate doesn't run slow/busiest_pool.sh, in which all 100 send and count, or
+slow/long_uncounted_hotel.py, which counts and recounts a hotel after 20,000 carts.
