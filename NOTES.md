@@ -1,10 +1,12 @@
 # Notes
 
 ## Open questions about the spec
-- **May the laundry work out what it isn't shown?** We read rule 12 as being about replies. A hotel's
-  carts leave the laundry's list when it counts, and `more_than_pool` gives away the pool's total. So
-  a laundry that probes for both can tell a hotel's net loss at a count, and README.md lists the rest.
-  The alternative is to stop refusing a discard that's larger than the pool, which closes that leak.
+- **What if a cart is corrected after the laundry has counted?** The ticket has the books stand as if
+  the cart had had its new estimate from the start. The laundry would then keep what it counted, and
+  the pool's total would change, which SPEC.md and rule 4 forbid. We keep rule 4: the hotel's books
+  and use are as the ticket says, and the laundry's books move by the difference, as for a sort. They
+  and the total can then be off by that much until it counts again. The alternative is to exempt
+  corrections from rule 4, as rule 9 does for a cart that's taken back.
 
 ## Rules that must always hold
 1. The charges of a settlement add up, to the cent, to the purchases that it shares, and no
@@ -24,7 +26,10 @@
    total changes. Entering the cart again moves its pieces like any new entry.
 10. A sorted cart holds exactly what the laundry counted, whatever counts are made or taken back.
 11. Sorting, and taking a sort back, never change the pool's total or confirm a loss.
-12. The laundry is never shown a hotel's occupancy, estimates, books or counts.
+12. The laundry is never shown a hotel's occupancy, estimates, books or counts. It may work out what
+    README.md lists, and a discard that's larger than the pool is still refused.
+13. The figures that a cart was first entered with stay on record, however often it's corrected.
+14. Correcting a cart never confirms a loss, and changes no other cart.
 
 ## Other rules
 **Carts**
@@ -39,6 +44,17 @@
   carts before its count.
 - The books of a hotel or of the laundry can be below zero between counts, since they rest on
   estimates. A delivery or a discard is only refused if the whole pool has fewer pieces.
+
+**Correcting a dirty cart**
+- Its hotel's housekeepers or a controller can correct its weight and rooms, any number of times,
+  whoever entered it. It's estimated as a new cart would be now, even if its figures are the same.
+- That estimate replaces its first one for sorts, samples, counts and use. The cart keeps its date,
+  so its use stays in the period when it was entered. Past settlements aren't redone.
+- The difference moves between the hotel's books and the laundry's, even if the laundry has counted
+  since, by rule 4. Taking the cart back later undoes those moves too, by rule 9.
+- A correction is refused, in this order, with 400 for figures that no new cart could have, 404 for
+  an unknown cart, a delivery or another hotel's cart, `taken_back`, `counted`, `sorted` and
+  `no_usage`.
 
 **Sorts**
 - The laundry or a controller can sort a dirty cart, sort it again or take its sort back, until it's
@@ -114,5 +130,5 @@
 - A hotel's count, or taking one back, may take 10 minutes. Any other request gets 30 s.
 - A hotel needn't count every so many carts, but every hotel's carts wait while one is being
   counted. That took 3 s for 7,300 carts of 20 items, 17 s with 100 items, and 48 s for 16,000 of
-  those. A cart or a sort that has waited 30 s gets 503, and has to be sent again. A recount takes
-  about as long as the count before it.
+  those. A cart, its correction or a sort that has waited 30 s gets 503, and has to be sent again.
+  A recount takes about as long as the count before it.
