@@ -259,15 +259,16 @@ pub fn cart_lines(at: AtHotel) -> Writable<CartLines, Everyone> {
 
 pub fn all_cart_lines(_: Controller) -> sql.Rows<CartLines> { CartLines.rows().read_only() }
 
-pub type SortMoves {}
+// What changes to a cart have moved since it was entered. Sorts came first, and named the table.
+pub type CartMoves {}
 
-SortMoves is tables.Shared {
+CartMoves is tables.Shared {
   name = "sort_move"
   fixed = ["hotel_id"]
 }
 
-pub fn sort_moves(at: AtHotel) -> Writable<SortMoves, Everyone> {
-  SortMoves.rows().restrict_to("hotel_id = {at.hotel_id}")
+pub fn cart_moves(at: AtHotel) -> Writable<CartMoves, Everyone> {
+  CartMoves.rows().restrict_to("hotel_id = {at.hotel_id}")
 }
 
 pub type EarlierEstimates {}

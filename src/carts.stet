@@ -150,8 +150,25 @@ pub fn lines_of(edit tx: Tx, at: AtHotel, cart_id: Int) -> List<Line> {
   tx.all<Line>("select * from {access.cart_lines(at)} where cart_id = {cart_id} order by item_id")
 }
 
+// Moves what the cart has gained over its lines of `before` from the hotel to the laundry. Each
+// move is saved, so that it can be undone if the cart is taken back.
+pub fn move_difference(edit tx: Tx, at: AtHotel, id: Int, before: [Line]) {
+  var gained = Map.of(lines_of(edit tx, at, id), line => (line.item_id, line.pieces))
+  for line in before { gained.get_or_insert(line.item_id, 0) -= line.pieces }
+  for item_id, pieces in gained {
+    if pieces == 0 { continue }
+    stock.move_to_laundry(edit tx, at, item_id, pieces)
+    tx.execute("""
+      insert into {access.cart_moves(at)} (hotel_id, cart_id, item_id, pieces)
+      values ({at.hotel_id}, {id}, {item_id}, {pieces})
+      on conflict (hotel_id, cart_id, item_id, last_laundry_count)
+        do update set pieces = sort_move.pieces + excluded.pieces
+      """)
+  }
+}
+
 data Stored is Row { cart: Header, last_laundry_count: Int }
-data SortMove is Row { item_id: Int, last_laundry_count: Int, pieces: Int }
+data Move is Row { item_id: Int, last_laundry_count: Int, pieces: Int }
 
 // Takes back a cart that was entered by mistake. It stays in the hotel's list, with its lines.
 fn take_back_cart(at: AtHotel, edit tx: Tx, id: Int) {
@@ -171,8 +188,7 @@ fn take_back_cart(at: AtHotel, edit tx: Tx, id: Int) {
 
   // The moves of a sort that was taken back cancel out, but the laundry may have counted between
   // them.
-  moves =
-    tx.all<SortMove>("select * from {access.sort_moves(at)} where cart_id = {id} and pieces <> 0")
+  moves = tx.all<Move>("select * from {access.cart_moves(at)} where cart_id = {id} and pieces <> 0")
   for move in moves {
     stock.take_back_move(edit tx, at, move.item_id, move.last_laundry_count, move.pieces)
   }

@@ -8,7 +8,7 @@ import server/owned
 import server/row
 import server/verbs { Verbs }
 import ./access { AtHotel, CartToSort, Holder, Launderer }
-import ./carts { Contents, CountedLine, Header, Line }
+import ./carts { Contents, CountedLine, Header }
 import ./holdings { Stocked }
 import ./rules/estimate { Batch }
 import ./stock
@@ -59,7 +59,7 @@ fn sort_cart(by: Launderer, edit tx: Tx, id: Int, sort: Contents) -> Cart {
 
   before = carts.lines_of(edit tx, at, id)
   save_lines(edit tx, at, id, sort)
-  move_difference(edit tx, at, id, before)
+  carts.move_difference(edit tx, at, id, before)
   tx.must_change("""
     update {access.carts(at)} set sorted_by = {by.account_id}, sorted_at = now() where id = {id}
     """)
@@ -78,7 +78,7 @@ fn take_back_sort(by: Launderer, edit tx: Tx, id: Int) {
 
   before = carts.lines_of(edit tx, at, id)
   restore_estimate(edit tx, at, id)
-  move_difference(edit tx, at, id, before)
+  carts.move_difference(edit tx, at, id, before)
   tx.must_change("update {access.carts(at)} set sorted_by = null, sorted_at = null where id = {id}")
 }
 
@@ -128,21 +128,4 @@ fn restore_estimate(edit tx: Tx, at: AtHotel, id: Int) {
 
 fn remove_added_lines(edit tx: Tx, at: AtHotel, id: Int) {
   tx.execute("delete from {access.cart_lines(at)} where cart_id = {id} and is_added_by_sort")
-}
-
-// Moves what the cart has gained over its lines of `before` from the hotel to the laundry. Each
-// move is saved, so that it can be undone if the cart is taken back.
-fn move_difference(edit tx: Tx, at: AtHotel, id: Int, before: [Line]) {
-  var gained = Map.of(carts.lines_of(edit tx, at, id), line => (line.item_id, line.pieces))
-  for line in before { gained.get_or_insert(line.item_id, 0) -= line.pieces }
-  for item_id, pieces in gained {
-    if pieces == 0 { continue }
-    stock.move_to_laundry(edit tx, at, item_id, pieces)
-    tx.execute("""
-      insert into {access.sort_moves(at)} (hotel_id, cart_id, item_id, pieces)
-      values ({at.hotel_id}, {id}, {item_id}, {pieces})
-      on conflict (hotel_id, cart_id, item_id, last_laundry_count)
-        do update set pieces = sort_move.pieces + excluded.pieces
-      """)
-  }
 }
