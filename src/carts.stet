@@ -17,6 +17,7 @@ import ./units { SomePieces }
 
 pub fn add_routes(edit router: http.Router<Holder>) {
   router.change("POST /hotels/:hotel/dirty-carts", record_dirty)
+  router.change("PUT /hotels/:hotel/dirty-carts/:id", correct_dirty)
   router.change("POST /hotels/:hotel/clean-carts", record_clean)
   router.query("GET /hotels/:hotel/carts", list_carts)
   router.change("DELETE /hotels/:hotel/carts/:id", take_back_cart)
@@ -38,6 +39,10 @@ pub data Header {
   taken_back_at: Moment?,
   sorted_by: Int?,
   sorted_at: Moment?,
+  corrected_by: Int?,
+  corrected_at: Moment?,
+  entered_damp_grams: Int?,  // A corrected cart keeps the figures that it was first entered with.
+  entered_occupied_rooms: Int?,
 }
 
 pub Header is Json
@@ -53,7 +58,15 @@ pub fn Header.check_open(self) {
   }
 }
 
-// `first_pieces` is what the cart was recorded with, and `pieces` is what it's now thought to hold.
+fn Header.check_hotel_may_change(self) {
+  @check_open()
+  if @sorted_at is not none {
+    fail error.conflict("The laundry has sorted this cart.", code: "sorted")
+  }
+}
+
+// `first_pieces` is what the cart was recorded with, or last corrected to, and `pieces` is what
+// it's now thought to hold.
 pub data Line { item_id: Int, first_pieces: Int, pieces: Int }
 pub Line is Json
 pub Line is Row
@@ -61,6 +74,10 @@ pub Line is Row
 data Cart is Json { header: Flat<Header>, lines: List<Line> }
 
 fn record_dirty(at: AtHotel, edit tx: Tx, new: DirtyCart) -> Created<Cart> {
+  Created(save(edit tx, at, new, estimated_lines(edit tx, at, new)))
+}
+
+fn estimated_lines(edit tx: Tx, at: AtHotel, new: DirtyCart) -> List<Line> {
   stocked = holdings.stocked(edit tx, at)
   tolerance = holdings.tolerance(edit tx, at)
   estimates = match samples.of_hotel(edit tx, at) {
@@ -72,8 +89,34 @@ fn record_dirty(at: AtHotel, edit tx: Tx, new: DirtyCart) -> Created<Cart> {
       )
   }
 
-  lines = List.filled_by(stocked.size, i => new_line(stocked[i].item_id, estimates[i]))
-  Created(save(edit tx, at, new, lines))
+  List.filled_by(stocked.size, i => new_line(stocked[i].item_id, estimates[i]))
+}
+
+fn correct_dirty(at: AtHotel, edit tx: Tx, id: Int, new: DirtyCart) -> Cart {
+  // A revised estimate never changes the pool's total, even if the laundry has counted since. So
+  // pieces only move between the hotel and the laundry, and none is lost.
+  claim stock.add_at_hotel never called and stock.add_at_laundry never called
+  claim never uses access.writable_items except [stock.move_to_laundry]
+
+  dirty = access.carts_on_record(at).where("kind = {Kind.dirty}")
+  error.found(tx.find<Header>(dirty, id)).check_hotel_may_change()
+  lines = estimated_lines(edit tx, at, new)
+
+  before = lines_of(edit tx, at, id)
+  tx.execute("delete from {access.cart_lines(at)} where cart_id = {id}")
+  insert_lines(edit tx, at, id, lines)
+  move_difference(edit tx, at, id, before)
+
+  cart = row.required(tx.execute_one<Header>("""
+    update {access.carts(at)}
+    set damp_grams = {new.damp_grams}, occupied_rooms = {new.occupied_rooms},
+      corrected_by = {at.account_id}, corrected_at = now(),
+      entered_damp_grams = coalesce(entered_damp_grams, damp_grams),
+      entered_occupied_rooms = coalesce(entered_occupied_rooms, occupied_rooms)
+    where id = {id} returning *
+    """))
+
+  Cart { header: Flat(cart), lines }
 }
 
 pub data CountedLine { item_id: Int, pieces: SomePieces }
@@ -120,16 +163,19 @@ fn save(edit tx: Tx, at: AtHotel, weighed: DirtyCart?, take lines: List<Line>) -
     returning *
     """))
 
-  _ = tx.insert_all(
-    access.cart_lines(at),
-    lines.map(line => StoredLine { hotel_id: at.hotel_id, cart_id: cart.id, line }),
-  )
-
+  insert_lines(edit tx, at, cart.id, lines)
   for line in lines {
     stock.move_to_laundry(edit tx, at, line.item_id, line.sent(kind))
   }
 
   Cart { header: Flat(cart), lines }
+}
+
+fn insert_lines(edit tx: Tx, at: AtHotel, cart_id: Int, lines: [Line]) {
+  _ = tx.insert_all(
+    access.cart_lines(at),
+    lines.map(line => StoredLine { hotel_id: at.hotel_id, cart_id, line }),
+  )
 }
 
 // The pieces that a cart's line takes to the laundry, which are negative for a delivery.
@@ -177,18 +223,16 @@ fn take_back_cart(at: AtHotel, edit tx: Tx, id: Int) {
     fail error.forbidden()
   }
 
-  cart.check_open()
-  if cart.sorted_at is not none {
-    fail error.conflict("The laundry has sorted this cart.", code: "sorted")
-  }
+  cart.check_hotel_may_change()
 
-  for line in lines_of(edit tx, at, id) {
-    stock.take_back_move(edit tx, at, line.item_id, last_laundry_count, line.sent(cart.kind))
-  }
-
-  // The moves of a sort that was taken back cancel out, but the laundry may have counted between
-  // them.
+  // The laundry may have counted between any two of the cart's moves, so each is undone by itself.
   moves = tx.all<Move>("select * from {access.cart_moves(at)} where cart_id = {id} and pieces <> 0")
+  for line in lines_of(edit tx, at, id) {
+    moved_later = moves.filter(move => move.item_id == line.item_id).sum(move => move.pieces)
+    moved_first = line.sent(cart.kind) - moved_later
+    stock.take_back_move(edit tx, at, line.item_id, last_laundry_count, moved_first)
+  }
+
   for move in moves {
     stock.take_back_move(edit tx, at, move.item_id, move.last_laundry_count, move.pieces)
   }

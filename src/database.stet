@@ -649,5 +649,21 @@ pub Migrations is db.Schema {
         on cart (hotel_id, recorded_at, id) where sorted_at is not null
         """,
     ),
+
+    // A correction's moves are saved in sort_move too. An older build would undo them twice if the
+    // cart were taken back, so it mustn't start.
+    db.step(
+      "add_cart_corrections",
+      """
+        alter table cart
+          add corrected_by bigint references account,
+          add corrected_at timestamptz,
+          add entered_damp_grams bigint,
+          add entered_occupied_rooms bigint,
+          add constraint correction_is_complete check (
+            num_nulls(corrected_by, corrected_at, entered_damp_grams, entered_occupied_rooms)
+              in (0, 4))
+        """,
+    ).block_rollback(),
   ]
 }

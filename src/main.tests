@@ -56,7 +56,8 @@ fn set_up_hotel(name: Str) -> Customer {
       "/settlements/*",
       "POST PUT /items/*",
       "GET POST /hotels",
-      "PUT /hotels/*",
+      "PUT /hotels/:hotel",
+      "PUT /hotels/:hotel/items/:item",
       "DELETE /hotels/:hotel/counts/:id",
     ],
   }

@@ -111,6 +111,15 @@ pub fn Hotel.send_cart(self, damp_grams: Int, rooms: Int) -> Reply {
   @housekeeper.post("/hotels/{@id}/dirty-carts", body)
 }
 
+pub fn Hotel.correct_cart(self, id: Int, damp_grams: Int, rooms: Int) -> Reply {
+  body = json.object().put("damp_grams", damp_grams).put("occupied_rooms", rooms).finish()
+  @housekeeper.put("/hotels/{@id}/dirty-carts/{id}", body)
+}
+
+pub fn Hotel.take_back_cart(self, id: Int) -> Reply {
+  @housekeeper.delete("/hotels/{@id}/carts/{id}")
+}
+
 // Sends a cart that weighs just what the linen of that many rooms usually does.
 pub fn Hotel.send_rooms(self, rooms: Int) -> Reply { @send_cart(rooms * 2_000, rooms) }
 

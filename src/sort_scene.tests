@@ -1,4 +1,4 @@
-// Helpers for the tests of sorts and samples.
+// Helpers for the tests of sorts, samples and corrected carts.
 import server/scenarios { Reply, TestClient }
 import ./scene { Hotel, admin, in_pool, new_hotel, pieces_of, sheets, towels, with_server }
 
@@ -62,3 +62,16 @@ pub fn Pool.finds(self, sheet_count: Int, towel_count: Int) -> ((Int, Int), (Int
 }
 
 pub fn Pool.own_list(self) -> Reply { @a.housekeeper.get("/hotels/{@a.id}/carts") }
+
+// What each of A's carts holds, oldest first.
+pub fn Pool.in_carts(self) -> List<(Int, Int)> {
+  own = @own_list()
+  List.filled_by(own.int_at("items.size"), i => pair(own, "items.{i}.lines", "pieces")).reversed()
+}
+
+pub fn at_laundry() -> (Int, Int) { pair(admin().get("/reports/buying"), "items", "at_laundry") }
+
+pub fn conflict_of(reply: Reply) -> Text {
+  expect reply.status() == 409
+  reply.text_at("code")
+}

@@ -1,12 +1,12 @@
 import keys
 import tasks
-import server/scenarios { Reply }
-import ./scene { Hotel, admin, buy, expect_refusal, in_pool, pieces_of, towels }
-import ./sort_scene { Pool, lines_json, pair, reported, sort_as, with_pool }
+import server/scenarios
+import ./scene { admin, buy, expect_refusal, in_pool, pieces_of, towels }
+import ./sort_scene {
+  Pool, at_laundry, conflict_of, lines_json, pair, reported, sort_as, with_pool,
+}
 
 with scenarios, Keys, keys.KeyChecks = scene.fake_keys()
-
-fn Hotel.take_back_cart(self, id: Int) -> Reply { @housekeeper.delete("/hotels/{@id}/carts/{id}") }
 
 fn Pool.listed(self, query: Str = "") -> List<Int> {
   reply = @laundry.get("/laundry/carts{query}")
@@ -44,13 +44,6 @@ test "the laundry's list has the open dirty carts, newest first, by page and by 
 }
 
 // ## Sorting
-
-fn at_laundry() -> (Int, Int) { pair(admin().get("/reports/buying"), "items", "at_laundry") }
-
-fn conflict_of(reply: Reply) -> Text {
-  expect reply.status() == 409
-  reply.text_at("code")
-}
 
 test "a sort replaces the estimate or an earlier sort, and moves the difference" {
   with_pool(pool => {
@@ -198,12 +191,6 @@ test "a cart that's taken back leaves what the laundry counted while it was sort
 }
 
 // ## Counts
-
-// What each of A's carts holds, oldest first.
-fn Pool.in_carts(self) -> List<(Int, Int)> {
-  own = @own_list()
-  List.filled_by(own.int_at("items.size"), i => pair(own, "items.{i}.lines", "pieces")).reversed()
-}
 
 test "a count after nothing but sorted carts has none to revise, and nor has its recount" {
   with_pool(pool => {
