@@ -1,7 +1,7 @@
 // Dirty carts whose weight and rooms are corrected in place.
 import keys
 import server/scenarios { Reply }
-import ./scene { Hotel, admin, in_pool, sheets, towels }
+import ./scene { Hotel, admin, expect_refusal, in_pool, sheets, towels }
 import ./sort_scene { Pool, at_laundry, conflict_of, pair, reported, with_pool }
 
 with scenarios, Keys, keys.KeyChecks = scene.fake_keys()
@@ -166,6 +166,24 @@ test "a correction that has several faults is refused for the first" {
     for (grams, rooms) in [(1_000_001, 0), (1, -1), (1, 10_001)] {
       expect a.correct_cart(99, grams, rooms).status() == 400
     }
+  })
+}
+
+test "the database keeps the figures that a cart was first entered with" {
+  with_pool(pool => {
+    cart = pool.send_mistyped()
+    rule = "cart_keeps_its_entered_figures"
+    expect_refusal(rule, "update cart set damp_grams = 180000")
+    expect_refusal(rule, "update cart set occupied_rooms = 50")
+
+    expect pool.a.correct_cart(cart, 90_000, 50).status() == 200
+    expect_refusal(rule, "update cart set entered_damp_grams = damp_grams")
+    expect_refusal(rule, "update cart set entered_occupied_rooms = occupied_rooms")
+    expect_refusal("correction_is_complete", "update cart set corrected_by = null")
+    expect_refusal(rule, """
+      update cart set corrected_by = null, corrected_at = null,
+        entered_damp_grams = null, entered_occupied_rooms = null
+      """)
   })
 }
 

@@ -665,5 +665,15 @@ pub Migrations is db.Schema {
               in (0, 4))
         """,
     ).block_rollback(),
+    db_rules.on_update(
+      "cart_keeps_its_entered_figures",
+      "cart",
+      """
+        coalesce(new.entered_damp_grams, new.damp_grams)
+          is not distinct from coalesce(old.entered_damp_grams, old.damp_grams)
+        and coalesce(new.entered_occupied_rooms, new.occupied_rooms)
+          is not distinct from coalesce(old.entered_occupied_rooms, old.occupied_rooms)
+        """,
+    ),
   ]
 }

@@ -43,7 +43,13 @@ test "books from the first release meet the later rules, and can still be change
       expect admin().post("/laundry/counts", pieces_of(sheets, 560)).status() == 201
       expect admin().delete("/hotels/1/carts/2").status() == 204
       expect admin().delete("/hotels/1/counts/2").status() == 204
-      expect Hotel { id: 1, housekeeper: admin() }.count_items([30]).status() == 201
+
+      hotel = Hotel { id: 1, housekeeper: admin() }
+      corrected = hotel.correct_cart(1, 21_000, 21)
+      expect corrected.int_at("lines.0.pieces") == 21
+      expect corrected.int_at("entered_damp_grams") == 20_000
+      expect hotel.correct_cart(1, 20_000, 20).status() == 200
+      expect hotel.count_items([30]).status() == 201
       expect in_pool() == (589, 0)
     },
   )
