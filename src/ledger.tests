@@ -35,12 +35,14 @@ data Cart {
   count_id: Int? = none,
   entered_by: Int,
   is_sorted: Bool = false,
+  entered_as: DirtyCart?,
+  corrected_by: Int? = none,
 }
 
 fn Cart.is_dirty(self) -> Bool { @grams > 0 }
 
-// What a cart gained when it was sorted, or its sort was taken back.
-data SortChange { cart_id: Int, step: Int, gained: List<Int> }
+// What a cart gained when it was corrected or sorted, or its sort was taken back.
+data CartChange { cart_id: Int, step: Int, gained: List<Int> }
 
 data TakenBack { cart: Cart, by: Int, day: Int }
 
@@ -64,7 +66,8 @@ data Ledger {
   step: Int = 0,
   carts: List<Cart> = [],
   taken_back: List<TakenBack> = [],  // These are shown, but count for nothing.
-  sort_changes: List<SortChange> = [],
+  sort_changes: List<CartChange> = [],
+  cart_corrections: List<CartChange> = [],
   counts: List<Count> = [],
   purchases: List<Purchase> = [],
   discards: List<Discard> = [],
@@ -104,8 +107,15 @@ fn Ledger.at_laundry(self, item: Int) -> Int {
     change.step > last.step and @carts.any(cart => cart.id == change.cart_id)
   })
 
+  // A newer cart is as if it had had its corrected estimate from the start. For one that the
+  // laundry has counted, that would change the pool's total.
+  late_corrections = @cart_corrections.filter(change => {
+    change.step > last.step
+      and @carts.any(cart => cart.id == change.cart_id and cart.step < last.step)
+  })
+
   last.pieces
-    + sort_changes.sum(change => change.gained[item])
+    + (sort_changes + late_corrections).sum(change => change.gained[item])
     + bought.sum(purchase => purchase.pieces)
     - discarded.sum(discard => discard.pieces)
     + carts.sum(cart => if cart.is_dirty() { cart.first_pieces[item] } else { -cart.pieces[item] })
@@ -234,6 +244,7 @@ fn Ledger.add_cart(edit self, id: Int, by: Actor, weighed: DirtyCart?, pieces: L
     first_pieces: pieces,
     pieces,
     entered_by: by.account_id,
+    entered_as: weighed,
   })
 }
 
@@ -257,10 +268,46 @@ fn Ledger.change_settings(edit self, hotel: Int, edit rng: random.Rng) {
   @settings[hotel] = Settings { tolerance, usages }
 }
 
+fn draw_figures(edit rng: random.Rng) -> DirtyCart {
+  DirtyCart { damp_grams: 1 + rng.below(120_000), occupied_rooms: rng.below(60) }
+}
+
 fn Ledger.send(edit self, by: Actor, edit rng: random.Rng) {
-  cart = DirtyCart { damp_grams: 1 + rng.below(120_000), occupied_rooms: rng.below(60) }
+  cart = draw_figures(edit rng)
   reply = by.at.housekeeper.post("/hotels/{by.at.id}/dirty-carts", json.encode(cart))
   @add_cart(reply.int_at("id"), by, cart, @estimate_of(by.at.id - 1, cart))
+}
+
+fn Ledger.correct_cart(edit self, by: Actor, newer_carts: Int, new: DirtyCart) {
+  cart = copy (@listed(by.at.id - 1).get(newer_carts) else return)
+  reply = by.at.correct_cart(cart.id, new.damp_grams, new.occupied_rooms)
+  if not cart.is_dirty() {
+    expect reply.status() == 404
+  } else if @taken_back.any(each => each.cart.id == cart.id) {
+    expect reply.status() == 409 and reply.text_at("code") == "taken_back"
+  } else if cart.count_id is not none {
+    expect reply.status() == 409 and reply.text_at("code") == "counted"
+  } else if cart.is_sorted {
+    expect reply.status() == 409 and reply.text_at("code") == "sorted"
+  } else {
+    expect reply.status() == 200
+    (pieces, in_pool) = (@estimate_of(cart.hotel, new), both.map(item => @in_pool(item)))
+    gained = both.map(item => pieces[item] - cart.pieces[item])
+    @cart_corrections.push(CartChange { cart_id: cart.id, step: @step, gained })
+    for edit each in @carts {
+      if each.id != cart.id { continue }
+      each = Cart {
+        ..each,
+        grams: new.damp_grams,
+        rooms: new.occupied_rooms,
+        first_pieces: pieces,
+        pieces,
+        corrected_by: by.account_id,
+      }
+    }
+
+    expect both.map(item => @in_pool(item)) == in_pool
+  }
 }
 
 // Sorts one of a hotel's carts as up to twice its estimate, or else takes its sort back.
@@ -299,7 +346,7 @@ fn Ledger.change_sort(
   } else {
     expect reply.status() == if is_taken_back { 204 } else { 200 }
     gained = both.map(item => pieces[item] - cart.pieces[item])
-    @sort_changes.push(SortChange { cart_id: cart.id, step: @step, gained })
+    @sort_changes.push(CartChange { cart_id: cart.id, step: @step, gained })
     for edit each in @carts {
       if each.id == cart.id { each = Cart { ..each, pieces, is_sorted: not is_taken_back } }
     }
@@ -454,7 +501,7 @@ fn Ledger.take_step(edit self, edit rng: random.Rng) {
   (hotel, item) = (rng.below(2), rng.below(2))
   actor = @draw_actor(hotel, edit rng)
   @step += 1
-  match rng.below(37) {
+  match rng.below(42) {
     0..=3 => @send(actor, edit rng)
     4..=6 => @receive(actor, [1 + rng.below(90), 1 + rng.below(180)])
     7..=10 => @count(hotel, both.map(each => max(@held(hotel, each) - 30 + rng.below(45), 0)))
@@ -478,6 +525,14 @@ fn Ledger.take_step(edit self, edit rng: random.Rng) {
     34 | 35 => for _ in 0..1 + rng.below(8) {
       @send(actor, edit rng)
       @change_sort(hotel, 0, false, edit rng)
+    }
+    36..=39 => @correct_cart(actor, rng.below(3), draw_figures(edit rng))
+    40 => {  // A mistake comes to light after the laundry has counted the cart.
+      @send(actor, edit rng)
+      @step += 1
+      @count_laundry(item, rng.below(2_000))
+      @step += 1
+      @correct_cart(actor, 0, draw_figures(edit rng))
     }
     else => {
       scene.let_days_pass(183)
@@ -533,6 +588,13 @@ fn Ledger.expect_same_carts(self) {
       expect shown.at("taken_back_by").opt_int() == taken_back?.by
       expect (shown.at("taken_back_at").opt_text() is none) == (taken_back is none)
       expect (shown.at("sorted_at").opt_text() is not none) == cart.is_sorted
+      expect both.map(item => listed.int_at("items.{i}.lines.{item}.first_pieces"))
+        == cart.first_pieces
+
+      entered_as = if cart.corrected_by is none { none } else { cart.entered_as }
+      expect shown.at("corrected_by").opt_int() == cart.corrected_by
+      expect shown.at("entered_damp_grams").opt_int() == entered_as?.damp_grams
+      expect shown.at("entered_occupied_rooms").opt_int() == entered_as?.occupied_rooms
     }
 
     to_sort = admin().get("/laundry/carts?hotel_id={hotel + 1}")
