@@ -1,5 +1,6 @@
 // Dirty carts whose weight and rooms are corrected in place.
 import keys
+import tasks
 import server/scenarios { Reply }
 import ./scene { Hotel, admin, expect_refusal, in_pool, sheets, towels }
 import ./sort_scene { Pool, at_laundry, conflict_of, pair, reported, with_pool }
@@ -225,5 +226,69 @@ test "a corrected cart that's taken back leaves what the laundry counted, whenev
 
     expect pool.a.take_back_cart(cart).status() == 204
     expect pool.a.held() == (1_000, 2_000) and at_laundry() == (1_000, 1_234)
+  })
+}
+
+// ## Callers who act at once
+
+test "of several corrections at once, one is left in force, and the entered figures stay" {
+  with_pool(pool => {
+    cart = pool.send_mistyped()
+    statuses = tasks.map_index(3, i => {
+      pool.a.correct_cart(cart, 90_000 * (i + 1), 50 * (i + 1)).status()
+    })
+
+    own = pool.own_list()
+    rooms = own.int_at("items.0.occupied_rooms")
+    expect statuses == [200, 200, 200] and own.int_at("items.0.damp_grams") == 1_800 * rooms
+    expect pool.in_carts() == [(rooms, 2 * rooms)] and in_pool() == (2_000, 3_000)
+    expect pool.a.held() == (1_000 - rooms, 2_000 - 2 * rooms)
+    expect own.int_at("items.0.entered_damp_grams") == 18_000
+  })
+}
+
+// Corrects a cart to the usual figures during another call, and returns both replies.
+fn Pool.correct_during(self, cart: Int, position: Int, call: fn() -> Reply) -> (Reply, Reply) {
+  replies = tasks.map_index(2, i => {
+    if i == position { @a.correct_cart(cart, 180_000, 100) } else { call() }
+  })
+
+  (replies[position], replies[1 - position])
+}
+
+test "a correction that's sent during a count is wholly before it or after it" {
+  with_pool(pool => {
+    cart = pool.a.send_cart(90_000, 50).int_at("id")
+    (correction, count) = pool.correct_during(cart, each(0, 1), () => pool.a.count(950, 1_860))
+    expect count.status() == 201 and pool.a.held() == (950, 1_860)
+    if correction.status() == 200 {
+      expect pair(count, "lines", "on_books") == (900, 1_800)
+    } else {
+      expect conflict_of(correction) == "counted"
+      expect pair(count, "lines", "on_books") == (950, 1_900)
+    }
+  })
+}
+
+test "a correction that's sent during a sort is wholly before it or after it" {
+  with_pool(pool => {
+    // This sort fits the cart's weight, but is under half of the corrected one.
+    cart = pool.a.send_cart(90_000, 50).int_at("id")
+    (correction, sort) = pool.correct_during(cart, each(0, 1), () => pool.sort(cart, [40, 80]))
+    if correction.status() == 200 {
+      expect conflict_of(sort) == "wrong_weight" and pool.a.held() == (900, 1_800)
+    } else {
+      expect conflict_of(correction) == "sorted" and pool.a.held() == (960, 1_920)
+    }
+  })
+}
+
+test "a cart that's taken back during its correction counts for nothing" {
+  with_pool(pool => {
+    cart = pool.send_mistyped()
+    (correction, taken) = pool.correct_during(cart, each(0, 1), () => pool.a.take_back_cart(cart))
+    expect correction.status() == 200 or conflict_of(correction) == "taken_back"
+    expect taken.status() == 204
+    expect pool.a.held() == (1_000, 2_000) and at_laundry() == (1_000, 1_000)
   })
 }

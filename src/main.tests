@@ -21,8 +21,8 @@ fn with_pool(then: fn()) {
   })
 }
 
-// A hotel that has paid for a loss, and has a count, carts, a sort and a purchase that can be taken
-// back.
+// A hotel that has paid for a loss and corrected a cart, and has a count, carts, a sort and a
+// purchase that can be taken back.
 fn set_up_hotel(name: Str) -> Customer {
   hotel = stocked_hotel(name)
   driver = new_account("{name}'s driver", "laundry")
@@ -40,7 +40,12 @@ fn set_up_hotel(name: Str) -> Customer {
     expect reply.status() == 201
   }
 
-  cart = hotel.send_rooms(3).int_at("id")
+  mistaken = hotel.send_rooms(1).int_at("id")
+  expect hotel.correct_cart(mistaken, 4_000, 2).status() == 200
+  expect hotel.take_back_cart(mistaken).status() == 204
+
+  cart = hotel.send_rooms(1).int_at("id")
+  expect hotel.correct_cart(cart, 6_000, 3).status() == 200
   expect sort_as(admin(), cart, [2, 7]).status() == 200
   expect admin().delete("/laundry/carts/{cart}/sort").status() == 204
   expect sort_as(driver, cart, [3, 5]).status() == 200

@@ -31,9 +31,10 @@ fn busy_pool() -> Pool {
 
 // Harbor and the laundry go on with their work, so that those replies are compared too.
 fn Pool.carry_on(self) {
+  mistyped = @harbor.send_rooms(1).int_at("id")
+  expect @harbor.correct_cart(mistyped, 20_000, 10).status() == 200
   for reply in [
     @harbor.receive(10, 20),
-    @harbor.send_rooms(10),
     @harbor.count(170, 290),
     @laundry.post("/laundry/washes", pieces_of(towels, 50)),
     @laundry.post("/laundry/discards", pieces_of(towels, 5)),
@@ -43,6 +44,7 @@ fn Pool.carry_on(self) {
 
   // Summit's open cart is as heavy in both worlds, but its occupancy and estimate differ.
   cart = @laundry.get("/laundry/carts?hotel_id={@summit.id}").int_at("items.0.id")
+  expect @harbor.correct_cart(cart, 20_000, 10).status() == 404
   expect sort_as(@laundry, cart, [10, 20]).status() == 200
   expect @laundry.delete("/laundry/carts/{cart}/sort").status() == 204
   expect @laundry.get("/laundry/carts").int_at("items.size") == 1
@@ -56,8 +58,8 @@ fn Pool.carry_on(self) {
   }
 }
 
-// Summit's settings, a delivery, two dirty carts and a count all depend on `scale`. Then enough
-// towels are bought to replace all that are lost, and the hotels are charged.
+// Summit's settings, a delivery, two dirty carts, a correction and a count all depend on `scale`.
+// Enough towels are bought to replace all that are lost, and the hotels are charged.
 fn Pool.keep_secrets(self, scale: Int, cost: Str) -> Reply {
   standard = "\{\"per_room\":{scale},\"damp_percent\":25,\"par\":{scale}}"
   expect admin().put("/hotels/{@summit.id}/items/{towels}", standard).status() == 200
@@ -65,12 +67,14 @@ fn Pool.keep_secrets(self, scale: Int, cost: Str) -> Reply {
     @summit.receive(10 * scale, 20 * scale),
     @summit.send_rooms(10 * scale),
     @summit.count(200 - 10 * scale, 400 - 70 * scale),
-    @summit.send_cart(20_000, 10 * scale),
     buy(towels, 500 * scale, cost),
     admin().post("/settlements", ""),
   ] {
     expect reply.status() == 201
   }
+
+  cart = @summit.send_cart(2_000 * scale, scale).int_at("id")
+  expect @summit.correct_cart(cart, 20_000, 10 * scale).status() == 200
 
   // The pool's total is no secret, so it ends up the same in both worlds.
   (sheets_in_pool, towels_in_pool) = scene.in_pool()
