@@ -1,6 +1,7 @@
 #!/usr/bin/env python3
-"""Counts a hotel that has sent 20,000 carts of 100 items since its last count, recounts it, and
-takes both back. It needs psql, and an empty database. After `stet build`, run it from the project's top:
+"""Counts a hotel that has sent 20,000 carts of 100 items since its last count, recounts it, takes
+both back, and corrects a cart. It needs psql, and an empty database. After `stet build`, run it from
+the project's top:
 
     DATA=$(mktemp -d) kit/bin/with-database slow/long_uncounted_hotel.py
 """
@@ -82,6 +83,9 @@ def run():
 
     timed("DELETE", f"/hotels/1/counts/{counted['id']}")
     assert all(item["held"] == CARTS + 3 for item in call("GET", "/hotels/1/items")["items"])
+
+    timed("PUT", "/hotels/1/dirty-carts/1", {"damp_grams": 500_000, "occupied_rooms": 10})
+    assert all(item["held"] == CARTS + 13 for item in call("GET", "/hotels/1/items")["items"])
 
 
 settings = {**os.environ, "ADMIN_TOKEN": TOKEN, "PORT": PORT}

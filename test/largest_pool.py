@@ -84,6 +84,11 @@ def correct_mistakes(_):
     for path in [f"/hotels/1/carts/{cart['id']}", f"/purchases/{purchase['id']}", f"/laundry/records/{discard['id']}"]:
         call("DELETE", path)
 
+    mistyped = call("POST", "/hotels/1/dirty-carts", {"damp_grams": 1, "occupied_rooms": 0})
+    corrected = call("PUT", f"/hotels/1/dirty-carts/{mistyped['id']}", {"damp_grams": most, "occupied_rooms": 10_000}, 1)
+    assert [line["pieces"] for line in corrected["lines"]] == [21] * 100, corrected
+    call("DELETE", f"/hotels/1/carts/{mistyped['id']}")
+
     recount = call("POST", "/hotels/1/counts", {"lines": [{"item_id": item, "in_closets": most, "in_use": most} for item in ITEMS]})
     assert all(line["correction"] == -2 for line in recount["lines"]), recount
     call("DELETE", f"/hotels/1/counts/{recount['id']}", copy=1)
@@ -102,8 +107,12 @@ def send_and_sort(n):
 def use_sample(_):
     listed = call("GET", "/laundry/carts")["items"]
     assert [len(cart["lines"]) for cart in listed] == [100] * 20
-    cart = call("POST", "/hotels/100/dirty-carts", {"damp_grams": 1_000_000, "occupied_rooms": 10_000})
+    largest = {"damp_grams": 1_000_000, "occupied_rooms": 10_000}
+    cart = call("POST", "/hotels/100/dirty-carts", largest)
     assert [line["pieces"] for line in cart["lines"]] == [30] * 100
+    for figures, pieces in [({"damp_grams": 100_000, "occupied_rooms": 1_000}, 3), (largest, 30)]:
+        corrected = call("PUT", f"/hotels/100/dirty-carts/{cart['id']}", figures, 1)
+        assert [line["pieces"] for line in corrected["lines"]] == [pieces] * 100
 
     # The cart is scaled to 1,500 kg, so it can have held one more of each item.
     call("POST", "/hotels/100/clean-carts", {"lines": [{"item_id": item, "pieces": 1_000} for item in ITEMS]})
