@@ -14,10 +14,11 @@ Build it with `stet release`, which writes the program to out/. It needs these s
 | `ADMIN_TOKEN` | The token of account 1, the first controller, of at least 16 bytes. No route can replace or withdraw it |
 | `HOST`, `PORT`, `HOSTS` | Where it listens, which is 127.0.0.1:8080 by default, and the names that it answers to |
 
-To upgrade from an earlier release, stop its copies first. It would treat a cart that was sorted or
-taken back like any other, and it won't start again once this one has migrated. The migration goes by
-saved times to tell which purchases and carts the laundry has counted since. It redoes no count or
-settlement, so a pool that an earlier deletion left wrong needs a count at the laundry.
+To upgrade from an earlier release, stop its copies first. It would treat a cart that was
+corrected, sorted or taken back like any other, and it won't start again once this one has migrated.
+The migration goes by saved times to tell which purchases and carts the laundry has counted since. It
+redoes no count or settlement, so a pool that an earlier deletion left wrong needs a count at the
+laundry.
 
 With the server running on an empty database:
 
@@ -46,8 +47,11 @@ api GET /reports/buying
 api POST /purchases '{"item_id": 1, "pieces": 100, "cost": 400.00}'
 api POST /settlements
 
-# Another cart of about 200 goes out. The laundry sorts it and finds 190, so the hotel holds 185.
-api POST /hotels/1/dirty-carts '{"damp_grams": 100000, "occupied_rooms": 100}'
+# Another cart of about 200 goes out. Its weight is mistyped, and then corrected.
+api POST /hotels/1/dirty-carts '{"damp_grams": 10000, "occupied_rooms": 100}'
+api PUT /hotels/1/dirty-carts/3 '{"damp_grams": 100000, "occupied_rooms": 100}'
+
+# The laundry sorts it and finds 190, so the hotel holds 185.
 api GET /laundry/carts
 api PUT /laundry/carts/3/sort '{"lines": [{"item_id": 1, "pieces": 190}]}'
 api GET /hotels/1/items
@@ -67,13 +71,14 @@ done once, except that each request for a token makes a new one. A list of recor
 | Anyone signed in | `GET /items` | Lists the kinds of linen |
 | The hotel's `housekeeper` | `GET /hotels/:hotel`, `GET /hotels/:hotel/items` | Shows the hotel, and what the books say it holds |
 | | `POST /hotels/:hotel/dirty-carts` | Records a cart by its linen's weight, and the occupied rooms that it came from |
+| | `PUT /hotels/:hotel/dirty-carts/:id` | Corrects those two figures and estimates the cart again, if it came after the last count and isn't sorted |
 | | `POST /hotels/:hotel/clean-carts` | Records a delivery by count |
 | | `GET /hotels/:hotel/carts`, `DELETE /hotels/:hotel/carts/:id` | Lists carts, or takes back one that came after the last count and isn't sorted |
 | | `POST`, `GET /hotels/:hotel/counts` | Records or lists counts. `in_use` is all that isn't in a closet |
 | The `laundry` | `POST /laundry/washes`, `/laundry/discards`, `/laundry/counts` | Records pieces of one item |
 | | `GET /laundry/records`; `PUT`, `DELETE /laundry/records/:id` | Lists those; corrects the `pieces` of a wash or a discard, or takes it back |
 | | `GET /laundry/carts?hotel_id=` | Lists the dirty carts that are neither taken back nor closed by a count, of all hotels or one |
-| | `PUT`, `DELETE /laundry/carts/:id/sort` | Records the `lines` that were counted in one, replacing any earlier sort; restores its first estimate |
+| | `PUT`, `DELETE /laundry/carts/:id/sort` | Records the `lines` that were counted in one, replacing any earlier sort; restores its estimate |
 | A `controller` | `POST /items`, `PUT /items/:id` | Adds or changes an item |
 | | `POST`, `GET /hotels`, `PUT /hotels/:hotel` | Adds, lists or changes hotels |
 | | `PUT /hotels/:hotel/items/:item` | Sets the pieces that a room uses a day, how damp they come, and how many the hotel should hold in all |
@@ -111,12 +116,20 @@ Raise it again if `sample_carts` falls to 0.
 - **A purchase, a wash or a discard: correct it in place,** with `PUT`. That leaves alone whatever
   the laundry has counted since. Don't delete it and enter it again, because a new entry always
   moves its pieces, even if a count has already included them.
-- **A cart:** take it back before the hotel's next count, and enter it again. A housekeeper gets 403
-  for a delivery that another account entered. The cart stays in the hotel's list, with its lines,
-  `taken_back_by` (an account's id) and `taken_back_at`, and counts for nothing. If the laundry has
-  counted since, it keeps what it found, so have it count again if you enter the cart again.
-- **A sort:** sort the cart again, or take the sort back. A sorted cart can't be taken back until its
-  sort is. Once the hotel has counted, a controller has to take that count back first.
+- **A dirty cart's mistyped weight or rooms: correct it in place,** with `PUT`, before the hotel's
+  next count. It's estimated as a new cart would be now, and that becomes its `first_pieces` and
+  `pieces`. It keeps its id, author and date. It gains `corrected_by` and `corrected_at`, for the
+  latest correction, and `entered_damp_grams` and `entered_occupied_rooms`, as it was first entered.
+  A correction never changes the pool's total, so the difference always moves to or from the
+  laundry's books. If the laundry has counted since the cart was entered, have it count again.
+- **A delivery, or a cart that shouldn't be there:** take it back before the hotel's next count, and
+  enter the right one if there is one. A housekeeper gets 403 for a delivery that another account
+  entered. The cart stays in the hotel's list, with its lines, `taken_back_by` (an account's id) and
+  `taken_back_at`, and counts for nothing. If the laundry has counted since, it keeps what it found,
+  so have it count again if you enter the cart again.
+- **A sort:** sort the cart again, or take the sort back. A sorted cart can't be corrected or taken
+  back until its sort is taken back. Once the hotel has counted, a controller has to take that count
+  back first.
 - **The laundry's count:** count again.
 - **A hotel's count:** count again before its next dirty cart. That recount revises the same carts,
   as far as their weight allows. A controller still has to take back a mistake that the carts can't
@@ -124,9 +137,9 @@ Raise it again if `sample_carts` falls to 0.
 
 ## What a housekeeper and the laundry can learn
 Both see the list of items. A housekeeper sees their own hotel's records, and the laundry its own.
-The laundry also sees each open dirty cart's hotel, weight, time and sort, but never a hotel's
-occupancy, estimates, books or counts. Neither is shown any money, or any other record of another
-hotel. They can work out these things, though:
+The laundry also sees each open dirty cart's hotel, weight, time and sort, and so sees a correction
+change its weight, but never a hotel's occupancy, estimates, books or counts. Neither is shown any
+money, or any other record of another hotel. They can work out these things, though:
 - **The pool's total of an item,** by trying deliveries or discards until one gets `more_than_pool`.
   It moves with purchases, discards, every count, and a cart that's taken back after the laundry's.
   So whoever watches it sees the size of each change, though a housekeeper can't see who made it.
@@ -173,9 +186,9 @@ they don't cover reading a calculation's inputs or saving its results.
   what the cart did.
 - Revised carts gain or lose exactly the count's correction, and none gains a whole piece more than
   its weight's share. Which carts pieces are taken off is only tested.
-- The code that revises carts, gives them their earlier estimates again, sorts them or takes a sort
-  back writes an item's row only through the function that moves pieces between a hotel and the
-  laundry. That this leaves the total alone, and confirms no loss, is checked by the database.
+- The code that revises carts, gives them their earlier estimates again, corrects them, sorts them or
+  takes a sort back writes an item's row only through the function that moves pieces between a hotel
+  and the laundry. That this leaves the total alone, and confirms no loss, is checked by the database.
 - The advised order is the smallest that keeps the pool at par after the expected wear.
 
 **Checked by the compiler:** only src/stock and src/items can write an item's row. A statement can
@@ -187,17 +200,19 @@ src/access.stet, which is only tested.
 
 **Checked by the database,** at run time before every commit:
 - The pool's total is what the hotels and the laundry hold together. It's also the purchases, less
-  the discards, plus what the counts found, so revising or sorting a cart can't move it. Correcting
-  or taking back a record from before a laundry count changes what that count is taken to have found.
-  That it's the right count, and that the laundry's books stay as they were, is only tested.
+  the discards, plus what the counts found, so revising, correcting or sorting a cart can't move it.
+  Correcting a purchase or a discard from before a laundry count, or taking back one of those or a
+  cart, changes what that count is taken to have found. That it's the right count, and that the
+  laundry's books stay as they were, is only tested.
 - A hotel's books are its deliveries, less its dirty carts, plus what its counts found. Its carts
-  have gained, apart from sorts, what its counts corrected them by, and a new count's correction is
-  what its own unsorted carts gained, or for a recount, what such carts gained over the estimates that
-  it saved. These rest on two totals of the carts' lines, which triggers keep, so they don't see
-  pieces that are moved from one cart to another.
+  have gained over their `first_pieces`, apart from sorts, what its counts corrected them by, and a
+  new count's correction is what its own unsorted carts gained, or for a recount, what such carts
+  gained over the estimates that it saved. These rest on two totals of the carts' lines, which
+  triggers keep, so they don't see pieces that are moved from one cart to another.
 - A sorted line holds the pieces that were saved as its sort, and a sorted cart can't be taken back.
   That the saved sort is what the laundry sent is only tested.
 - A cart can't be deleted. One that's taken back leaves those totals, and no count can close it.
+- No update can change or lose the weight and rooms that a cart was first entered with.
 - After a count, at a hotel or the laundry, the books say what was counted. What was counted can't
   be updated afterward, nor can any number in a hotel's count, or the date of a laundry record.
 - A settlement's charges for each item add up to its purchases, and neither can be updated
@@ -209,7 +224,8 @@ src/access.stet, which is only tested.
 **Only tested:**
 - Reading the calculations' inputs, including each hotel's use, that a draft leaves out no hotel and
   no purchase that's ready, which carts a recount revises, correcting records and taking them back,
-  what a sort moves, and that fair requests are accepted.
+  what a sort or a cart's correction moves, that a correction changes no other cart, and that fair
+  requests are accepted.
   src/ledger.tests compares the server with a plain ledger over random steps and settings.
 - Who may call each route, and what they can learn. src/privacy.tests plays one scene with two sets
   of prices and of another hotel's records, and compares every route's replies to a housekeeper and
