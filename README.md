@@ -157,39 +157,54 @@ Sorting lets the laundry work out two more:
   `wrong_weight`.
 
 ## What's proved, checked and tested
-**Proved,** about the calculations, for every call that returns. The proofs stop at the database:
-they don't cover reading a calculation's inputs or saving its results.
+**Proved,** about the calculations, for every call that returns. The proofs don't cover the code
+around them, which reads their inputs, picks the one to use and saves its results.
+
+*Charges and buying*
 - An item's charges add up to its cost, to the cent, and none is negative. A hotel's bill is the sum
   of its own charges, and the bills of a draft or a new settlement add up to the cost being shared.
 - Each charge reports its hotel's use. Its wear is within a cent of that share of all the use, and
   is nothing without use. An item that anyone has used can always be divided.
 - A hotel is charged for no more lost pieces than its unpaid, confirmed loss, and to within a cent
-  at the price that they cost. Such loss is charged first, as far as the pieces bought go. How many
-  pieces a hotel is charged for doesn't depend on the price.
+  at the price that they cost. How many pieces that is doesn't depend on the price.
+- Loss is charged before wear, as far as the pieces bought go. If they don't cover it all, which
+  hotels pay first is only tested.
+- The advised order is the smallest that keeps the pool's books at par after the expected wear.
+
+*Counts.* Here "the carts" are the unsorted dirty ones that a count revises. What they could have
+held goes by their total weight, give or take the hotel's tolerance.
 - What a count finds explains the whole difference from the books. No more is lost than the hotel
   was short by, and no more turns up than it was over by. Only a first count brings in the hotel's
   own linen, and a later surplus cancels unpaid loss before anything else.
 - Nothing is confirmed lost if the carts could have held all that the hotel can't show, counting any
   loss that it hasn't paid for. If it has no such loss and only the estimates were wrong, a count
   finds nothing lost, turned up or brought in.
-- A count corrects the carts only as far as their total weight allows, so what they can't have held
-  is confirmed lost. Nothing is confirmed lost until they're as heavy as they could have been, and
-  no linen is brought in or credit earned until they're as light, or have none of the item left.
-  Rounding can leave them heavier by one piece of each item that differs from the books. What a damp
-  piece weighs, and how the loss and the correction are spread over the items, are only tested.
-- For a hotel with a sample, the carts' weight in those rules is the scaled one. That's their weight
-  times the usual weight of the sample's pieces, over the sample's grams, rounded up to a gram.
+- A count doesn't raise the carts above what they could have held, or lower them below it. The rest
+  of a shortfall is confirmed lost. Estimates that were too heavy already, as after the tolerance is
+  lowered, can stay so and hide a loss.
+- Nothing is confirmed lost until the carts are as heavy as they could have been. No linen is brought
+  in, or credit earned, until they're as light as they could have been, or have none of that item.
+- In those two rules, rounding can leave the carts heavier by one piece of each item that differs
+  from the books.
+- The carts gain or lose exactly the count's correction. When it adds pieces, no cart gains a whole
+  piece more than its share by weight.
+
+What a count takes a damp piece to weigh, how it spreads the loss and the correction over the items,
+and which carts it takes pieces off are only tested.
+
+*Sorts, samples and corrections*
+- A sort passes the test of weight exactly when its pieces would usually weigh from half to twice
+  what the cart did.
 - An estimate from a sample is within the tolerance, and half a piece, of the cart's share of the
   sample's pieces by weight. Which carts are in the sample, and how far occupancy moves the estimate
   within that range, are only tested.
-- A sort passes the test of weight exactly when its pieces would usually weigh from half to twice
-  what the cart did.
-- Revised carts gain or lose exactly the count's correction, and none gains a whole piece more than
-  its weight's share. Which carts pieces are taken off is only tested.
-- The code that revises carts, gives them their earlier estimates again, corrects them, sorts them or
-  takes a sort back writes an item's row only through the function that moves pieces between a hotel
-  and the laundry. That this leaves the total alone, and confirms no loss, is checked by the database.
-- The advised order is the smallest that keeps the pool at par after the expected wear.
+- Scaling the carts' weight by a sample multiplies it by the usual weight of the sample's pieces,
+  divides by what they really weighed, and rounds up to a gram. That a count then goes by the scaled
+  weight is only tested.
+- Revising, correcting or sorting a cart, or taking a sort back, can change the laundry's books or
+  the pool's total only through the step that moves pieces between a hotel and the laundry. The
+  database checks that this leaves the total alone, and confirms no loss. What's moved when a count
+  is taken back isn't proved.
 
 **Checked by the compiler:** only src/stock and src/items can write an item's row. A statement can
 reach the tables of money only with a controller in hand, and a hotel's only with a controller or
