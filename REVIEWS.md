@@ -76,3 +76,91 @@ which is 200 towels.
 
 The owner has already accepted that an unusual cart can turn one item's loss into another's. I saw 40
 lost sheets become 46 lost towels.
+
+## 2027-01-09, second review, of da6453c
+The code is as it was for the review above, so its bug is still open. I looked where that didn't,
+on the built server, and found two more bugs.
+
+These turned up nothing:
+- Upgrades from 5a52a74, 8c75830, 2e988ea and 975e2a9, directly and through each in turn, after 400
+  random steps on each release. Every list and report read the same afterward, old purchases, carts
+  and counts could be taken back, and the old release wouldn't start again. With 80,000 carts, an
+  upgrade took under 4 s.
+- 1,200 writes from 6 callers, retried under their keys, while the database's connections were cut
+  370 times. No record was lost or doubled, and the charges added up to the purchases.
+- Three years of 99 hotels with 20 items. No report took over 3.1 s, and a settlement took 6 s with a
+  cart arriving every 2 s.
+- Carts an hour either side of a sample's 90 days, and of the 365 days of use.
+
+### Bug: an overlooked shelf of towels is charged as lost sheets, even after a recount
+**Input.** A sheet weighs 800 g and a towel 400 g. Hotel A has a tolerance of 5%, 1 sheet a room at 0%
+damp, and 2 towels a room at 25% damp. Its first count is 1,000 sheets and 2,000 towels.
+1. A sends ten carts of 180,000 g from 100 rooms, which are estimated at 1,000 and 2,000 in all. They
+   really hold 1,050 and 1,920, which weigh exactly the same, and that's what is delivered back. So
+   A has 1,000 and 2,000 again, and has lost nothing.
+2. A overlooks a shelf of 500 towels, and counts 1,000 and 1,500.
+3. It finds the shelf, and at once counts 1,000 and 2,000.
+4. The pool buys 100 sheets for 1,000.00, and settles.
+
+**Right answer.** No loss, and no charge for one. README.md says that "an overlooked shelf costs
+nothing", and to mend a count by counting again. NOTES.md says that a hotel which loses less than its
+tolerance is never charged for it. Without step 2, the count confirms no loss, and nor does it if a
+controller takes step 2 back first. README.md's limit, that an unusual cart can turn one item's loss
+into another's, doesn't fit: there was no loss, and each item was within 5% of its estimate.
+
+**What it did.** Step 2 confirmed 32 sheets and 268 towels lost. The recount canceled the towels and
+left the sheets, though A's sheets were counted rightly both times. A was reported as `losing`, the
+pool was 32 sheets short, and the settlement charged A **320.00** for loss. A further recount changed
+nothing. The charge was the same when the shelf was only found ten carts later.
+
+### Bug: in a hotel that has just joined, a recount or taking it back takes minutes, and blocks the pool
+**Input.** A pool has 10 hotels, 100 items, and a year of 10 dirty carts and a delivery a day for each
+hotel, with a count every 30 days. I loaded those carts by SQL and ran `analyze`, and left Postgres at
+its default settings. The rest went through the API. A new hotel stocks every item, makes its first
+count, and sends 600 carts of 500,000 g from 10 rooms, which is a month at 20 a day. It counts 150 short
+of each item, and recounts 75 over. A controller takes the recount back.
+
+**Right answer.** Each takes a second or two. NOTES.md says that a recount takes about as long as the
+count before it, and gives 17 s for twelve times as many carts. After another `analyze`, the same three
+requests took 2.4 s, 2.2 s and 1.3 s.
+
+**What it did.** The count took 2 s, the recount **70 s**, and taking it back **326 s**. With 300
+carts, taking it back took 76 to 87 s, against 0.8 s for one of the older hotels. Meanwhile another
+hotel's carts waited 30 s each and got 503. In one such run the count itself took 18 s. With 20
+items, taking back took 15 s for 600 carts and 39 s for 1,000.
+
+### For the owner to decide
+I saw each of these, and none breaks a rule as it's written. The towel, the settings and the cart are
+as in the list above, and the numbers go on from it.
+
+11. **A first count that's too low, and then a recount, excuse later loss.** A housekeeper types 400
+    for 4,000, and counts again, as README.md says to. The 3,600 become credit, and not linen brought
+    in. A later count confirmed 990 lost, and the draft charged none of it as loss, so another hotel
+    paid nearly half. README.md warns only of a first count that's too high. Should a recount of a
+    first count be a first count too?
+12. **A hotel can't give back hoarded linen without being charged.** The report calls a hotel with
+    8,000 and a par of 4,000 `hoarding`, and the buying advice counts on that stock. But only a dirty
+    cart takes linen out of a hotel. It sent 4,000 dry towels back as four carts of 400,000 g from 0
+    rooms. Its count confirmed 640 lost, and the rest was its use. When it handed 3,000 straight to
+    another hotel instead, all 3,000 were confirmed lost. Should there be a clean return, by count?
+13. **A new item's whole purchase can fall on a hotel that never had one.** Two hotels are set to 0.1
+    robes a room, and 500 robes are bought for 10,000.00. Before any is delivered, A's next cart is
+    estimated to hold 9. A settlement takes every purchase that's ready, so it charged A all 10,000.00.
+    A's next count put its use of robes at 0, but a settlement is final. Should a purchase wait until
+    a count or a sort has confirmed some use, or a controller be able to hold it back?
+14. **A housekeeper can pass the wear of their open carts to others.** Two hotels have ten open carts
+    each, and the draft charges each 200.00. One corrects its carts to 1 g before the settlement, and
+    back afterward. It paid 0.00 and the other 400.00. Its carts say that they were corrected, but
+    their present and entered figures are the same, and the 1 g is on no record.
+15. **A count that's too high, and then a recount, erase a loss that was confirmed.** A hotel has 150
+    confirmed lost and unpaid. Twenty carts later it counts 150 over, and then counts rightly. The
+    first cancels the loss, and the second puts the 150 in the carts, so it owes nothing and isn't
+    `losing`. This is like 3, but the carts can absorb it, so README.md says that a recount is enough.
+16. **A delivery that's entered after the count becomes a loss.** A hotel forgets a delivery of 200,
+    and its count takes them off its 20 carts. It then enters the delivery, and sends one more cart.
+    The next count confirmed 190 lost, and none were. NOTES.md says to enter carts before the count,
+    but README.md doesn't say what to do about one that was forgotten.
+17. **Retiring an item has no effect on estimates while the hotel has a sample.** With its use and par
+    set to 0, as NOTES.md says, and none left at the hotel, ten carts were still estimated at 2,000 of
+    it and none of its replacement. The next count mended that, but a settlement before it would go
+    by those estimates.
