@@ -1,12 +1,7 @@
 # Notes
 
 ## Open questions about the spec
-- **What if a cart is corrected after the laundry has counted?** The ticket has the books stand as if
-  the cart had had its new estimate from the start. The laundry would then keep what it counted, and
-  the pool's total would change, which SPEC.md and rule 4 forbid. We keep rule 4: the hotel's books
-  and use are as the ticket says, and the laundry's books move by the difference, as for a sort. They
-  and the total can then be off by that much until it counts again. The alternative is to exempt
-  corrections from rule 4, as rule 9 does for a cart that's taken back.
+There are none.
 
 ## Rules that must always hold
 1. The charges of a settlement add up, to the cent, to the purchases that it shares, and no
@@ -51,7 +46,8 @@
 - That estimate replaces its first one for sorts, samples, counts and use. The cart keeps its date,
   so its use stays in the period when it was entered. Past settlements aren't redone.
 - The difference moves between the hotel's books and the laundry's, even if the laundry has counted
-  since, by rule 4. Taking the cart back later undoes those moves too, by rule 9.
+  since, by rule 4. It then has to count again. Taking the cart back later undoes those moves too,
+  by rule 9.
 - A correction is refused, in this order, with 400 for figures that no new cart could have, 404 for
   an unknown cart, a delivery or another hotel's cart, `taken_back`, `counted`, `sorted` and
   `no_usage`.
