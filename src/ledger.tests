@@ -46,10 +46,20 @@ data CartChange { cart_id: Int, step: Int, gained: List<Int> }
 
 data TakenBack { cart: Cart, by: Int, day: Int }
 
+// How things stood when a hotel was counted. A recount puts other figures in its tallies.
+data Occasion {
+  count_id: Int,
+  tallies: List<Tally>,
+  grams: Int,
+  tolerance: Tolerance,
+  delivered_before: List<Int>,
+}
+
 data Count {
   id: Int,
   hotel: Int,
-  found: List<Finding>,
+  occasion: Occasion,
+  found: List<Finding>,  // for a recount, what it changed
   paid_before: List<Int>,
   could_revise: List<Cart>,  // as they were just before it
 }
@@ -368,32 +378,72 @@ fn Ledger.revisable(self, hotel: Int) -> List<Cart> {
   @carts.filter(cart => last.could_revise.any(earlier => earlier.id == cart.id))
 }
 
-fn Ledger.count(edit self, hotel: Int, counted: List<Int>) {
-  id = @hotels[hotel].count_items(counted).int_at("id")
-  revisable = @revisable(hotel)
-  settings = @settings_of(hotel)
+fn Ledger.delivered(self, hotel: Int, item: Int) -> Int {
+  @carts.filter(cart => cart.hotel == hotel and not cart.is_dirty()).sum(cart => cart.pieces[item])
+}
+
+// If the hotel has sent no dirty cart since its last count, this one repeats that.
+fn Ledger.occasion_of(self, hotel: Int, count_id: Int) -> Occasion {
+  if not @carts.any(cart => cart.hotel == hotel and cart.is_dirty() and cart.count_id is none)
+      and @counts.last_where(count => count.hotel == hotel) is some(last) {
+    return last.occasion
+  }
+
+  (revisable, settings) = (@revisable(hotel), @settings_of(hotel))
   tallies = both.map(item => Tally {
     on_books: @held(hotel, item),
-    counted: counted[item],
+    counted: 0,
     in_carts: revisable.sum(cart => cart.pieces[item]),
     damp_centigrams: dry_grams[item] * (100 + settings.usages[item].damp_percent),
     unpaid_loss: @party(hotel, item).unpaid_loss,
     is_first_count: @findings(hotel, item).is_empty(),
   })
 
-  grams = @scaled(hotel, revisable.sum(cart => cart.grams))
-  found = reconcile.findings(tallies, grams, settings.tolerance)
+  Occasion {
+    count_id,
+    tallies,
+    grams: @scaled(hotel, revisable.sum(cart => cart.grams)),
+    tolerance: settings.tolerance,
+    delivered_before: both.map(item => @delivered(hotel, item)),
+  }
+}
+
+fn Ledger.count(edit self, hotel: Int, counted: List<Int>) {
+  reply = @hotels[hotel].count_items(counted)
+  id = reply.int_at("id")
+  (revisable, occasion) = (@revisable(hotel), @occasion_of(hotel, id))
+  tallies = both.map(item => {
+    delivered_since = @delivered(hotel, item) - occasion.delivered_before[item]
+    then = occasion.tallies[item]
+    Tally { ..then, on_books: then.on_books + delivered_since, counted: counted[item] }
+  })
+
+  in_all = reconcile.findings(tallies, occasion.grams, occasion.tolerance)
   for edit cart in @carts {
     if cart.hotel == hotel and cart.count_id is none { cart.count_id = id }
     position = revisable.find_where(each => each.id == cart.id) else continue
     for item in both {
-      loads = revisable.map(each => Load { cart_grams: each.grams, pieces: each.pieces[item] })
-      cart.pieces[item] = reconcile.revised(loads, found[item].correction)[position]
+      loads =
+        revisable.map(each => Load { cart_grams: each.grams, pieces: each.first_pieces[item] })
+      cart.pieces[item] = reconcile.revised(loads, in_all[item].correction)[position]
     }
   }
 
+  replaced = @counts.filter(count => count.occasion.count_id == occasion.count_id)
+  found = both.map(item => Finding {
+    correction: in_all[item].correction - replaced.sum(count => count.found[item].correction),
+    missing: in_all[item].missing - replaced.sum(count => count.found[item].missing),
+    brought_in: in_all[item].brought_in - replaced.sum(count => count.found[item].brought_in),
+  })
+
+  for item in both {
+    expect ["correction", "missing", "brought_in"].map(
+      field => reply.int_at("lines.{item}.{field}")
+    ) == [found[item].correction, found[item].missing, found[item].brought_in]
+  }
+
   paid_before = both.map(item => @paid_for(hotel, item))
-  @counts.push(Count { id, hotel, found, paid_before, could_revise: revisable })
+  @counts.push(Count { id, hotel, occasion, found, paid_before, could_revise: revisable })
   expect both.map(item => @held(hotel, item)) == counted
 }
 

@@ -1,8 +1,10 @@
 // A recount replaces the count that it repeats.
+import json
 import keys
+import random
 import server/scenarios { Reply }
-import ./scene { Hotel, admin, buy, in_pool, sheets }
-import ./sort_scene { Pool, pair, reported, with_pool }
+import ./scene { Hotel, admin, buy, in_pool, sheets, stocked_hotel, towels }
+import ./sort_scene { Pool, pair, reported, sort_as, with_pool }
 
 with scenarios, Keys, keys.KeyChecks = scene.fake_keys()
 
@@ -93,5 +95,118 @@ test "a recount of a first count changes what was brought in, and excuses no lat
     expect b.send_cart(100_000, 100).status() == 201
     expect first_line(b.count_towels(3_600), ["correction", "missing"]) == [10, 90]
     expect admin().get("/reports/hotels").int_at("hotels.1.items.0.unpaid_loss") == 90
+  })
+}
+
+// ## Any miscount
+
+// Two hotels that do all the same things, except that one of them miscounts.
+data Twins { careful: Hotel, careless: Hotel }
+
+fn Twins.both(self) -> List<Hotel> { [@careful, @careless] }
+
+// They send a few carts. Sometimes enough are sorted first to make a sample, of drier linen.
+fn Twins.send(self, edit rng: random.Rng) {
+  sorted = if rng.below(3) == 0 { 5 } else { 0 }
+  for n in 0..sorted + rng.below(4) {
+    rooms = 10 + rng.below(50)
+    grams = rooms * (1_500 + rng.below(300))
+    for hotel in @both() {
+      cart = hotel.send_cart(grams, rooms).int_at("id")
+      if n < sorted {
+        expect sort_as(admin(), cart, [rooms, 2 * rooms]).status() == 200
+      }
+    }
+  }
+}
+
+// Changes something that a count goes by, or makes a delivery. Returns the pieces of each item in
+// that.
+fn Twins.meanwhile(self, edit rng: random.Rng) -> Int {
+  amount = 1 + rng.below(30)
+  match rng.below(5) {
+    0 => for hotel in @both() {
+      body = json.object().put("name", "{hotel.id}").put("tolerance_percent", amount - 1).finish()
+      expect admin().put("/hotels/{hotel.id}", body).status() == 200
+    }
+    1 => for hotel in @both() { hotel.set_use(towels, per_room: 2, damp_percent: 2 * amount) }
+    2 => {
+      item = json.object().put("name", "Sheet").put("dry_grams", 700 + 6 * amount)
+      body = item.put("rated_washes", 150).put("laundry_par", 0).finish()
+      expect admin().put("/items/{sheets}", body).status() == 200
+    }
+    3 => scene.let_days_pass(4 * amount)
+    else => {
+      for hotel in @both() { expect hotel.receive(amount, amount).status() == 201 }
+      return amount
+    }
+  }
+
+  0
+}
+
+// A figure that's a little or a long way from `pieces`, on either side.
+fn draw_near(pieces: Int, edit rng: random.Rng) -> Int {
+  spread = if rng.below(2) == 0 { 10 } else { 300 }
+  max(pieces - spread + rng.below(2 * spread + 1), 0)
+}
+
+// One counts rightly. The other miscounts, perhaps more than once, and is right in the end.
+fn Twins.count(self, settles: Bool, edit rng: random.Rng) {
+  (held_sheets, held_towels) = @careful.held()
+  var right = [held_sheets, held_towels].map(held => draw_near(held, edit rng))
+  expect @careful.count_items(right).status() == 201
+  for _ in 0..1 + rng.below(2) {
+    expect @careless.count_items(right.map(pieces => draw_near(pieces, edit rng))).status() == 201
+    for _ in 0..rng.below(3) {
+      delivered = @meanwhile(edit rng)
+      for edit pieces in right { pieces += delivered }
+    }
+  }
+
+  if settles {
+    for item in [sheets, towels] { _ = buy(item, 1_000, "1000.00") }
+    expect admin().post("/settlements", "").status() == 201
+  }
+
+  expect @careless.count_items(right).status() == 201
+}
+
+fn Hotel.cart_lines(self) -> List<Text> {
+  carts = @housekeeper.get("/hotels/{@id}/carts")
+  List.filled_by(carts.int_at("items.size"), i => carts.json_at("items.{i}.lines"))
+}
+
+fn Twins.expect_same(self, fields: [Str]) {
+  expect @careless.cart_lines() == @careful.cart_lines()
+  for days in [30, 365] {
+    report = admin().get("/reports/hotels?days={days}")
+    for field in fields {
+      expect (field, pair(report, "hotels.1.items", field))
+        == (field, pair(report, "hotels.0.items", field))
+    }
+  }
+}
+
+test "miscounts and then a recount leave the same books, use and loss as counting rightly" (
+  seed: u64,
+) {
+  set_time_limit(120s)
+  scene.with_server(() => {
+    _ = scene.open_pool()
+    for item in [sheets, towels] { _ = buy(item, 100_000, "1000.00") }
+    twins = Twins { careful: stocked_hotel("1"), careless: stocked_hotel("2") }
+    var rng = random.new(seed)
+    for _ in 0..3 {
+      for hotel in twins.both() { expect hotel.receive(300, 600).status() == 201 }
+      twins.send(edit rng)
+      twins.count(settles: false, edit rng)
+      twins.expect_same(["held", "used", "carts_corrected_by", "lost", "unpaid_loss"])
+    }
+
+    // A settlement stands, so after one they may have paid for different pieces.
+    for hotel in twins.both() { expect hotel.send_rooms(50).status() == 201 }
+    twins.count(settles: true, edit rng)
+    twins.expect_same(["held", "used", "carts_corrected_by", "lost"])
   })
 }
