@@ -1,7 +1,13 @@
 # Notes
 
 ## Open questions about the spec
-There are none.
+- **Should a first count stay open to recounts after a delivery?** Until a hotel's first dirty cart,
+  each count replaces its first. So if it counts 400, is delivered 200 and counts 400 again, it's
+  taken to have brought in 200, and has lost nothing. We follow the ticket. The alternative is for a
+  delivery to end the recounts of a first count.
+- **Which period does a recount's loss belong to?** We report it with the count that it replaces, so
+  undoing a miscount never looks like a loss. But linen that goes from a hotel which has been closed
+  for longer than the report's `days` then shows only as `unpaid_loss`, and not as `losing`.
 
 ## Rules that must always hold
 1. The charges of a settlement add up, to the cent, to the purchases that it shares, and no
@@ -25,6 +31,8 @@ There are none.
     README.md lists, and a discard that's larger than the pool is still refused.
 13. The figures that a cart was first entered with stay on record, however often it's corrected.
 14. Correcting a cart never confirms a loss, and changes no other cart.
+15. A miscount and then a recount leave a hotel with the same books, use and loss as counting rightly
+    the first time.
 
 ## Other rules
 **Carts**
@@ -69,10 +77,11 @@ There are none.
   its rooms, and occupancy is ignored if it has no rooms. An item's estimate is the cart's weight,
   as occupancy has moved it, times the sample's pieces, divided by its grams. Only that is rounded,
   to the nearest piece, and in a tie to an even number.
-- A count or a recount first multiplies the weight of the carts that it revises by the usual damp
-  weight of the sample's pieces, divides by the sample's grams, and rounds up to a gram. Tolerance
-  applies to the result.
-- Both use the sample and the settings of that moment. A change of sample alters nothing that's saved.
+- A count first multiplies the weight of the carts that it revises by the usual damp weight of the
+  sample's pieces, divides by the sample's grams, and rounds up to a gram. Tolerance applies to the
+  result.
+- An estimate and a count use the sample and the settings of that moment. A change of sample alters
+  nothing that's saved.
 
 **Counts**
 - A hotel's count covers every item that it stocks. To retire one, set its use and par to 0.
@@ -84,9 +93,16 @@ There are none.
   is rounded in the hotel's favor. Pieces are added to the carts by weight, and taken off by estimate.
 - A count closes sorted carts too, but their weight earns no tolerance. A count after nothing but
   sorted carts isn't a recount: it has no carts to revise, and nor has a recount of it.
-- A count with no dirty cart since the hotel's last one is a recount. It revises the carts that the
-  last one could revise, from their present estimates, by the usual rules and within the usual
-  limits of their weight. So does each further recount. Past counts and settlements aren't redone.
+- A count with no dirty cart since the hotel's last one is a recount. It replaces the count that it
+  repeats, and any earlier recounts of that, even a first count. The carts, the hotel's books and its
+  loss end up as if that count had had the recount's figures, allowing for deliveries since.
+- So a recount goes by the weights, the tolerance, the sample and the unpaid loss that the count did.
+  Where the count saved none, because it's from an earlier release or the item is newer, the first
+  recount goes by that day's settings and sample, and later ones by the same.
+- Every count stays on record as it was. A recount's `correction`, `missing` and `brought_in` say what
+  it changed, so each may be negative. Its `on_books` and `already_charged_for` are as they stood just
+  before it. The laundry's books move with the carts.
+- Settlements stand. Pieces that were paid for, and are no longer lost, are set against future losses.
 - Taking a recount back leaves everything as it was just before it. Taking any count back leaves
   sorts in place.
 - A surplus at an item's first count lowers the carts as far as their weight allows. The rest is the
@@ -115,7 +131,7 @@ There are none.
 **Reports**
 - A hotel is hoarding an item if its books and its last count are both over 125% of par. If only
   the books are, or they're below zero, it needs a count. It's losing if the period's counts
-  confirmed more lost than turned up.
+  confirmed more lost than turned up. A recount is in the period if the count that it repeats is.
 - An item's life is its washes divided by its discards, with the maker's rating counted as one whole
   pool that has worn out. Wear ahead goes by the last 28 days' washing.
 - The order to buy covers the hotels' and the laundry's par, and that wear. Hoarded linen counts as

@@ -14,8 +14,8 @@ Build it with `stet release`, which writes the program to out/. It needs these s
 | `ADMIN_TOKEN` | The token of account 1, the first controller, of at least 16 bytes. No route can replace or withdraw it |
 | `HOST`, `PORT`, `HOSTS` | Where it listens, which is 127.0.0.1:8080 by default, and the names that it answers to |
 
-To upgrade from an earlier release, stop its copies first. It would treat a cart that was
-corrected, sorted or taken back like any other, and it won't start again once this one has migrated.
+To upgrade from an earlier release, stop its copies first. It goes by older rules for carts and
+recounts, and it won't start again once this one has migrated.
 The migration goes by saved times to tell which purchases and carts the laundry has counted since. It
 redoes no count or settlement, so a pool that an earlier deletion left wrong needs a count at the
 laundry.
@@ -92,9 +92,9 @@ done once, except that each request for a token makes a new one. A list of recor
 
 NOTES.md says how the estimates and charges are worked out. That code is in src/rules/.
 
-A count's surplus cancels the hotel's unpaid loss first, so an overlooked shelf costs nothing. The
-limit of that is that an unusual cart can cancel a real loss, or turn one item's loss into
-another's: 40 lost sheets can become 60 lost towels.
+An overlooked shelf costs nothing if the hotel counts again before its next dirty cart. A later
+count's surplus only cancels that item's unpaid loss. An unusual cart can also cancel a real loss, or
+turn one item's loss into another's: 40 lost sheets can become 60 lost towels.
 
 ## Sorting
 A scale can't say which item is gone, so the laundry can count a dirty cart by hand, at any time
@@ -131,9 +131,13 @@ Raise it again if `sample_carts` falls to 0.
   back until its sort is taken back. Once the hotel has counted, a controller has to take that count
   back first.
 - **The laundry's count:** count again.
-- **A hotel's count:** count again before its next dirty cart. That recount revises the same carts,
-  as far as their weight allows. A controller still has to take back a mistake that the carts can't
-  absorb, such as a first count that's too high, or the recount confirms the difference as lost.
+- **A hotel's count:** count again before its next dirty cart. That recount replaces the count,
+  whether it was too low or too high, and even a first count. The carts, the hotel's books and its
+  loss end up as if it had counted rightly then, and the recount's lines say what it changed. Nothing
+  is refunded, but pieces that were paid for and are no longer lost are set against future losses.
+  **Once another dirty cart has gone, a new count can't tell what the last one missed,** and may leave
+  the hotel with a loss that it never had. So have a controller take the miscount back first, and then
+  count again.
 
 ## What a housekeeper and the laundry can learn
 Both see the list of items. A housekeeper sees their own hotel's records, and the laundry its own.

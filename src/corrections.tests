@@ -4,6 +4,7 @@ import keys
 import tasks
 import server/scenarios { Reply }
 import ./scene { Hotel, admin, buy, expect_refusal, new_hotel, pieces_of, with_server }
+import ./sort_scene { sort_as }
 
 with scenarios, Keys, keys.KeyChecks = scene.fake_keys()
 
@@ -282,6 +283,10 @@ fn Hotel.for_controller(self) -> Hotel { Hotel { id: @id, housekeeper: admin() }
 
 test "a housekeeper can't hide a loss by deleting a delivery that someone else entered" {
   with_hotel(a => {
+    // With no dirty cart, its next count would be a recount of its first.
+    cart = a.send(500, 0).int_at("id")
+    expect sort_as(admin(), cart, [1]).status() == 200 and a.deliver(1).status() == 201
+
     delivery = a.for_controller().deliver(200)
     expect a.take_back(delivery).status() == 403 and a.standing("held") == 600
     expect a.finds(400) == (0, 200)
@@ -315,7 +320,9 @@ test "a dirty cart that's taken back counts for nothing, and stays listed" {
   with_hotel(a => {
     cart = a.for_controller().send(1_000_000, 1_000)
     expect a.take_back(cart).status() == 204
-    expect a.finds(390) == (0, 10)
+
+    // So this is a recount of the hotel's first count.
+    expect a.finds(390) == (0, 0) and pool() == (1_790, 1_000)
     expect a.standing("used") == 0 and a.standing("deliveries_taken_back") == 0
     expect a.in_first_cart() == 2_000 and a.take_back(cart).text_at("code") == "taken_back"
   })

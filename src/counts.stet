@@ -12,10 +12,10 @@ import ./access { AtHotel, Controller, Holder }
 import ./holdings
 import ./revisions { Revisable }
 import ./rules/estimate { Usage }
-import ./rules/reconcile { Tally }
+import ./rules/reconcile { Finding, Tally }
 import ./samples
 import ./stock
-import ./units { Pieces }
+import ./units { Pieces, Tolerance }
 
 pub fn add_routes(edit router: http.Router<Holder>) {
   router.query("GET /hotels/:hotel/counts", list_counts)
@@ -47,48 +47,14 @@ data Line is Json, Row {
 }
 
 data Count is Json { header: Flat<Header>, lines: List<Line> }
-data StoredLine is Row { hotel_id: Int, count_id: Int, line: Line }
+data StoredLine is Row { hotel_id: Int, count_id: Int, line: Line, damp_centigrams: Int }
 
+// A recount replaces the count that it repeats, and any earlier recounts of that. So it's explained
+// as if none of them had been made, and its lines say how that differs from what they found.
 fn record_count(at: AtHotel, edit tx: Tx, new: NewCount) -> Created<Count> {
   carts = revisions.revisable(edit tx, at)
-  lines = explain(edit tx, at, carts, new.lines.sorted_by(line => line.item_id))
-  count = row.required(tx.execute_one<Header>("""
-    insert into {access.counts(at)} (hotel_id, recorded_by) values ({at.hotel_id}, {at.account_id})
-    returning *
-    """))
-
-  _ = tx.insert_all(
-    access.count_lines(at),
-    lines.map(line => StoredLine { hotel_id: at.hotel_id, count_id: count.id, line }),
-  )
-
-  for line in lines {
-    carts.revise(edit tx, at, count.id, line.item_id, line.correction)
-    stock.add_at_hotel(edit tx, at, line.item_id, line.brought_in, line.missing)
-  }
-
-  revisions.close_carts(edit tx, at, count.id)
-  Created(Count { header: Flat(count), lines })
-}
-
-data Books is Row {
-  item_id: Int,
-  usage: Usage,
-  held: Int,
-  charged_for: Int,
-  unpaid_loss: Size,
-  is_first_count: Bool,
-}
-
-// Sets what was counted, in order of item, against the hotel's books.
-fn explain(edit tx: Tx, at: AtHotel, carts: Revisable, counted: [Counted]) -> List<Line> {
-  books = tx.all<Books>("""
-    select item_id, per_room, dry_grams, damp_percent, held, charged_for,
-      greatest(missing - charged_for, 0) as unpaid_loss,
-      not exists (select 1 from {access.count_lines(at)} where count_line.item_id = holding.item_id)
-        as is_first_count
-    from {access.holdings(at)} join {access.items()} on item.id = item_id order by item_id
-    """)
+  books = read_books(edit tx, at, carts.repeats)
+  counted = new.lines.sorted_by(line => line.item_id)
 
   // The items share the carts' weight, so one can't be explained without the others.
   if counted.is_empty() or counted.map(line => line.item_id) != books.map(item => item.item_id) {
@@ -98,30 +64,122 @@ fn explain(edit tx: Tx, at: AtHotel, carts: Revisable, counted: [Counted]) -> Li
     )
   }
 
-  in_carts = carts.pieces(edit tx, at)
-  tallies = List.filled_by(books.size, i => Tally {
-    on_books: books[i].held,
-    counted: counted[i].in_closets + counted[i].in_use,
-    in_carts: in_carts.get(books[i].item_id) else 0,
-    damp_centigrams: books[i].usage.damp_centigrams(),
-    unpaid_loss: books[i].unpaid_loss,
-    is_first_count: books[i].is_first_count,
+  in_carts = carts.first_pieces(edit tx, at)
+  tallies = List.filled_by(
+    books.size,
+    i => books[i].tally(counted[i], in_carts.get(books[i].item_id) else 0),
+  )
+
+  Terms { cart_grams, tolerance_percent } = terms(edit tx, at, carts)
+  findings = reconcile.findings(tallies, cart_grams, tolerance_percent)
+  lines = List.filled_by(books.size, i => books[i].line(counted[i], findings[i]))
+
+  count = row.required(tx.execute_one<Header>("""
+    insert into {access.counts(at)} (hotel_id, recorded_by, repeats, cart_grams, tolerance_percent)
+    values ({at.hotel_id}, {at.account_id}, {carts.repeats}, {cart_grams}, {tolerance_percent})
+    returning *
+    """))
+
+  stored = List.filled_by(books.size, i => StoredLine {
+    hotel_id: at.hotel_id,
+    count_id: count.id,
+    line: lines[i],
+    damp_centigrams: tallies[i].damp_centigrams,
   })
+
+  _ = tx.insert_all(access.count_lines(at), stored)
+  for i, line in lines {
+    carts.revise(edit tx, at, count.id, line.item_id, findings[i].correction)
+    stock.add_at_hotel(edit tx, at, line.item_id, line.brought_in, line.missing)
+  }
+
+  revisions.close_carts(edit tx, at, count.id)
+  Created(Count { header: Flat(count), lines })
+}
+
+// `cart_grams` is scaled by the hotel's sample, if it has one.
+data Terms is Row { cart_grams: Size, tolerance_percent: Tolerance }
+
+// A recount goes by the same terms as the count before it, unless that's too old to have saved any.
+fn terms(edit tx: Tx, at: AtHotel, carts: Revisable) -> Terms {
+  if carts.repeats is some(repeated) {
+    saved = tx.one<Terms>("""
+      select cart_grams, tolerance_percent from {access.counts(at)}
+      where id >= {repeated} and cart_grams is not null and tolerance_percent is not null
+      order by id limit 1
+      """)
+
+    if saved is some(found) { return found }
+  }
 
   weighed = carts.grams(edit tx, at)
-  cart_grams = samples.of_hotel(edit tx, at).map(sample => sample.usual_grams(weighed)) else weighed
-  findings = reconcile.findings(tallies, cart_grams, holdings.tolerance(edit tx, at))
+  Terms {
+    cart_grams: samples.of_hotel(edit tx, at).map(sample => sample.usual_grams(weighed))
+      else weighed,
+    tolerance_percent: holdings.tolerance(edit tx, at),
+  }
+}
 
-  List.filled_by(books.size, i => Line {
-    item_id: books[i].item_id,
-    on_books: books[i].held,
-    in_closets: counted[i].in_closets,
-    in_use: counted[i].in_use,
-    correction: findings[i].correction,
-    missing: findings[i].missing,
-    brought_in: findings[i].brought_in,
-    already_charged_for: books[i].charged_for,
-  })
+data Books is Row {
+  item_id: Int,
+  usage: Usage,
+  held: Int,
+  lost: Int,
+  charged_for: Int,
+
+  // For a recount, these go back to the count that it repeats.
+  is_first_count: Bool,
+  replaced: Finding,  // what that and its recounts have found together
+  charged_for_then: Int,
+  damp_centigrams_then: Size?,  // Each of them that saved a weight went by the same one.
+}
+
+// The hotel's books, in order of item.
+fn read_books(edit tx: Tx, at: AtHotel, repeats: Int?) -> List<Books> {
+  tx.all<Books>("""
+    select item_id, per_room, dry_grams, damp_percent, held, holding.missing as lost, charged_for,
+      not exists (
+        select 1 from {access.count_lines(at)}
+        where count_line.item_id = holding.item_id and coalesce(count_id < {repeats}, true))
+        as is_first_count,
+      coalesce(replaced.correction, 0) as correction, coalesce(replaced.missing, 0) as missing,
+      coalesce(replaced.brought_in, 0) as brought_in,
+      coalesce(replaced.charged_for_then, charged_for) as charged_for_then, damp_centigrams_then
+    from {access.holdings(at)} join {access.items()} on item.id = item_id
+    left join (
+      select item_id, sum(correction)::bigint as correction, sum(missing)::bigint as missing,
+        sum(brought_in)::bigint as brought_in, min(already_charged_for) as charged_for_then,
+        min(damp_centigrams) as damp_centigrams_then
+      from {access.count_lines(at)} where count_id >= {repeats}
+      group by item_id) replaced using (item_id)
+    order by item_id
+    """)
+}
+
+// Sets what was counted against the books, as they'd be without the counts that it replaces.
+fn Books.tally(self, counted: Counted, in_carts: Size) -> Tally {
+  Tally {
+    on_books: @held + @replaced.correction + @replaced.missing - @replaced.brought_in,
+    counted: counted.in_closets + counted.in_use,
+    in_carts,
+    damp_centigrams: @damp_centigrams_then else @usage.damp_centigrams(),
+    unpaid_loss: max(@lost - @replaced.missing - @charged_for_then, 0),
+    is_first_count: @is_first_count,
+  }
+}
+
+fn Books.line(self, counted: Counted, found: Finding) -> Line {
+  Finding { correction, missing, brought_in } = found.less(@replaced)
+  Line {
+    item_id: @item_id,
+    on_books: @held,
+    in_closets: counted.in_closets,
+    in_use: counted.in_use,
+    correction,
+    missing,
+    brought_in,
+    already_charged_for: @charged_for,
+  }
 }
 
 fn list_counts(at: AtHotel, edit tx: Tx, paging: owned.Wanted<100>) -> Page<Count> {

@@ -2,6 +2,7 @@ import keys
 import tasks
 import server/scenarios
 import ./scene { Hotel, admin, expect_refusal, in_pool, open_pool, stocked_hotel, with_server }
+import ./sort_scene { sort_as }
 
 with scenarios, Keys, keys.KeyChecks = scene.fake_keys()
 
@@ -58,7 +59,8 @@ test "a hotel's first count brings its own linen into the pool" {
     expect in_pool() == (1_100, 2_000)
 
     // That earns it no credit.
-    expect harbor.count(90, 0).int_at("lines.0.missing") == 10
+    expect sort_as(admin(), harbor.send_cart(1_000, 1).int_at("id"), [1]).status() == 200
+    expect harbor.count(89, 0).int_at("lines.0.missing") == 10
   })
 }
 

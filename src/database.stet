@@ -675,5 +675,20 @@ pub Migrations is db.Schema {
           is not distinct from coalesce(old.entered_occupied_rooms, old.occupied_rooms)
         """,
     ),
+
+    // A count saves what it went by, for its recounts, and a recount saves which count it repeats.
+    // Earlier counts have none of these. An older build's recount would add to the count that it
+    // should replace, so it mustn't start.
+    db.step(
+      "add_count_terms",
+      """
+        alter table hotel_count
+          add repeats bigint,
+          add cart_grams bigint,
+          add tolerance_percent bigint,
+          add foreign key (hotel_id, repeats) references hotel_count (hotel_id, id);
+        alter table count_line add damp_centigrams bigint
+        """,
+    ).block_rollback(),
   ]
 }

@@ -55,6 +55,20 @@ test "books from the first release meet the later rules, and can still be change
   )
 }
 
+test "a recount of a count from an earlier release goes by today's settings" {
+  test_db.run(
+    main.main,
+    Migrations.steps[..first_release_steps],
+    inserts: [first_release_rows],
+    () => {
+      // The hotel has since got 30 sheets. Its cart now has room for 2 of the 6 that were short.
+      expect admin().put("/hotels/1", `{"name":"Harbor","tolerance_percent":10}`).status() == 200
+      recount = Hotel { id: 1, housekeeper: admin() }.count_items([54])
+      expect recount.int_at("lines.0.correction") == 1 and recount.int_at("lines.0.missing") == -1
+    },
+  )
+}
+
 const stored_tokens: Sql = """
   insert into account (id, name, role, token_hash)
   values (1, 'admin', 'controller', sha256('second token')), (2, 'cam', 'controller', sha256('cam'))

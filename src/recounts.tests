@@ -98,6 +98,34 @@ test "a recount of a first count changes what was brought in, and excuses no lat
   })
 }
 
+test "an item that's newer than the count goes by the first recount that had it" {
+  with_pool(pool => {
+    _ = pool.send_usual()
+    expect pool.finds(900, 1_800) == ((0, 0), (0, 0))
+    _ = admin().post("/items", `{"name":"Mat","dry_grams":900,"rated_washes":90,"laundry_par":0}`)
+    pool.a.set_use(3, per_room: 0, damp_percent: 0)
+    expect pool.a.count_items([900, 1_800, 50]).int_at("lines.2.brought_in") == 50
+
+    // The cart has room for 9,000 g more, which was 10 mats.
+    pool.a.set_use(3, per_room: 0, damp_percent: 100)
+    delivery = `{"lines":[{"item_id":3,"pieces":30}]}`
+    expect pool.a.housekeeper.post("/hotels/1/clean-carts", delivery).status() == 201
+    recount = pool.a.count_items([900, 1_800, 5])
+    expect ["correction", "missing", "brought_in"].map(field => recount.int_at("lines.2.{field}"))
+      == [10, 15, -50]
+  })
+}
+
+test "a hotel isn't reported as losing when only the recount of its miscount is in the period" {
+  with_pool(pool => {
+    pool.turn_over(1_000, 2_000)
+    expect pool.finds(1_000, 2_500).1 == (0, -320)
+    scene.let_days_pass(91)
+    expect pool.finds(1_000, 2_000).1 == (0, 320)
+    expect reported("lost") == (0, 0) and not is_losing()
+  })
+}
+
 // ## Any miscount
 
 // Two hotels that do all the same things, except that one of them miscounts.

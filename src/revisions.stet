@@ -10,7 +10,10 @@ import ./stock
 // The carts that a count can revise are the dirty ones since the hotel's last count, apart from any
 // that are sorted. If no dirty cart has come since, sorted or not, it's a recount, and they're
 // those that the last one could revise.
-pub type Revisable { closed_by: Int? }  // For a recount, this is the count that closed them.
+pub type Revisable {
+  // For a recount, this is the count that closed them, or the hotel's first if it has sent none.
+  pub readonly repeats: Int?,
+}
 
 pub fn revisable(edit tx: Tx, at: AtHotel) -> Revisable {
   newest = tx.one<Closing>("""
@@ -18,14 +21,15 @@ pub fn revisable(edit tx: Tx, at: AtHotel) -> Revisable {
     order by count_id desc nulls first limit 1
     """)
 
-  Revisable { closed_by: newest?.count_id }
+  if newest is some(cart) { return Revisable { repeats: cart.count_id } }
+  Revisable { repeats: tx.one<Int>("select id from {access.counts(at)} order by id limit 1") }
 }
 
 data Closing is Row { count_id: Int? }
 
 fn Revisable.rows(self, at: AtHotel) -> sql.Rows<Carts> {
   dirty = access.carts(at).read_only().where("kind = {Kind.dirty} and sorted_at is null")
-  match @closed_by {
+  match @repeats {
     some(count_id) => dirty.where("count_id = {count_id}")
     none => dirty.where("count_id is null")
   }
@@ -38,10 +42,10 @@ pub fn Revisable.grams(self, edit tx: Tx, at: AtHotel) -> Size {
 
 data ItemTotal is Row { item_id: Int, pieces: Size }
 
-// The pieces that the carts are now estimated to have held, by item.
-pub fn Revisable.pieces(self, edit tx: Tx, at: AtHotel) -> Map<Int, Size> {
+// The pieces that the carts were estimated to hold before any count, by item.
+pub fn Revisable.first_pieces(self, edit tx: Tx, at: AtHotel) -> Map<Int, Size> {
   totals = tx.all<ItemTotal>("""
-    select item_id, sum(pieces)::bigint as pieces
+    select item_id, sum(first_pieces)::bigint as pieces
     from {@rows(at)} join {access.cart_lines(at)} on cart_id = cart.id group by item_id
     """)
 
@@ -50,8 +54,9 @@ pub fn Revisable.pieces(self, edit tx: Tx, at: AtHotel) -> Map<Int, Size> {
 
 data LoadedCart is Row { id: Int, load: Load, on_line: Int? }
 
-// Adds a count's `correction` pieces of an item to the carts. The pieces move between the hotel and
-// the laundry, and none joins the pool or leaves it.
+// Has the carts hold `correction` more pieces of an item than their first estimates, whatever they
+// hold now. The difference moves between the hotel and the laundry, and no piece joins the pool or
+// leaves it.
 pub fn Revisable.revise(
   self,
   edit tx: Tx,
@@ -63,20 +68,22 @@ pub fn Revisable.revise(
   claim stock.add_at_hotel never called and stock.add_at_laundry never called
   claim never uses access.writable_items except [stock.move_to_laundry]
 
-  if correction == 0 { return }
+  if correction == 0 and @repeats is none { return }
 
   // A cart has no line for an item that the hotel only began to stock afterward.
   loaded = tx.all<LoadedCart>("""
-    select id, damp_grams as cart_grams, coalesce(pieces, 0) as pieces, pieces as on_line
+    select id, damp_grams as cart_grams, coalesce(first_pieces, 0) as pieces, pieces as on_line
     from {@rows(at)} left join {access.cart_lines(at)} on cart_id = cart.id and item_id = {item_id}
     where damp_grams is not null order by id
     """)
 
   cart_ids = loaded.map(cart => cart.id)
   pieces = reconcile.revised(loaded.map(cart => cart.load), correction)
+  before = loaded.map(cart => cart.on_line else 0)
+  if pieces == before { return }
 
-  // A recount doesn't start from the first estimates, so it saves the ones that it replaces.
-  if @closed_by is some(closed_by) {
+  // Taking a recount back doesn't restore the first estimates, so it saves the ones it replaces.
+  if @repeats is some(closed_by) {
     tx.execute("""
       insert into {access.earlier_estimates(at)}
         (hotel_id, count_id, item_id, closed_by, cart_ids, pieces)
@@ -91,7 +98,7 @@ pub fn Revisable.revise(
     on conflict (hotel_id, cart_id, item_id) do update set pieces = excluded.pieces
     """)
 
-  stock.move_to_laundry(edit tx, at, item_id, correction)
+  stock.move_to_laundry(edit tx, at, item_id, pieces.sum() - before.sum())
 }
 
 // These carts can't be taken back now, and only a recount revises them again.

@@ -87,20 +87,20 @@ test "a count scales its carts' weight by the sample, before the tolerance" {
   })
 }
 
-test "a recount uses the sample and the settings of its own moment" {
+test "a recount uses the sample and the settings that its count did" {
   with_pool(pool => {
     pool.sort_each(pool.send(5, 150_000, 100), [100, 160])
     expect pool.estimate(75_000, 50) == (50, 80)
     expect pool.finds(450, 1_120) == ((0, 0), (0, 0))
 
-    // The cart is scaled to 88,000 g, so it has room for 4,400 g more.
-    pool.a.set_use(towels, per_room: 2, damp_percent: 50)
+    // The cart was scaled to 80,000 g, so it has room for 4,000 g more.
+    pool.a.set_use(towels, per_room: 2, damp_percent: 200)
     expect pool.finds(450, 1_100) == ((0, 8), (0, 12))
     expect admin().delete("/hotels/1/counts/3").status() == 204
 
-    // Without the sample, its 75,000 g have no room.
+    // Without the sample, its 75,000 g would have no room.
     let_days_pass(91)
-    expect pool.finds(450, 1_100) == ((0, 0), (0, 20))
+    expect sample_carts() == 0 and pool.finds(450, 1_100) == ((0, 8), (0, 12))
   })
 }
 

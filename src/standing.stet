@@ -68,6 +68,8 @@ fn report(controller: Controller, edit tx: Tx, back: Back) -> Report {
   Report { days: back.days, hotels: standings }
 }
 
+// A recount is in the period if the count that it repeats is. Otherwise undoing a miscount could
+// look like a loss.
 fn read_facts(controller: Controller, edit tx: Tx, period: Duration) -> List<Facts> {
   tx.all<Facts>("""
     select hotel_id, item_id, par, held, greatest(missing - charged_for, 0) as unpaid_loss,
@@ -85,7 +87,9 @@ fn read_facts(controller: Controller, edit tx: Tx, period: Duration) -> List<Fac
         sum(correction)::bigint as corrected
       from {access.all_count_lines(controller)} join {access.all_counts(controller)}
         on hotel_count.id = count_id
-      where recorded_at > now() - {period}
+      where coalesce(repeats, hotel_count.id) in (
+        select recent.id from {access.all_counts(controller)} recent
+        where recent.recorded_at > now() - {period})
       group by count_line.hotel_id, item_id) counted using (hotel_id, item_id)
     order by item_id
     """)

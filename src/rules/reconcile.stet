@@ -14,7 +14,7 @@ import /src/units { CartGrams, Tolerance }
 pub data Tally {
   on_books: Int,
   counted: Size,
-  in_carts: Size,         // as now estimated, in the dirty carts that the count can revise
+  in_carts: Size,         // as first estimated, in the dirty carts that the count can revise
   damp_centigrams: Size,  // of one piece
   unpaid_loss: Size,      // confirmed by earlier counts, and not yet charged
   is_first_count: Bool,
@@ -26,12 +26,23 @@ pub data Finding {
   brought_in: Int,  // pieces that the hotel had before its first count
 }
 
+pub Finding is Row
+
+// What a recount changes, if this is what it finds in place of the counts that it replaces.
+pub fn Finding.less(self, replaced: Finding) -> Finding {
+  Finding {
+    correction: @correction - replaced.correction,
+    missing: @missing - replaced.missing,
+    brought_in: @brought_in - replaced.brought_in,
+  }
+}
+
 fn Tally.shortfall(self) -> Int { @on_books - @counted }
 fn Tally.surplus(self) -> Int { max(-@shortfall(), 0) }
 
 // The correction that would explain the count if the carts had never been weighed. A surplus goes
-// against unpaid loss before it goes against the carts, so that a shelf which one count overlooked
-// and the next one found costs the hotel nothing.
+// against unpaid loss before it goes against the carts, so that the hotel isn't charged for pieces
+// which one count overlooked and a later one found.
 fn Tally.full_correction(self) -> Int {
   claim result == full_correction_of(self)
 
@@ -219,6 +230,7 @@ pub fn revised(loads: [Load], correction: Int) -> List<Int> {
   }
 
   estimates = loads.map(load => load.pieces)
+  if correction == 0 { return estimates }
   if correction < 0 {
     return decimal.split_by_weights(estimates.sum() + correction, estimates)
       else panic("pieces are only taken off carts that have some")

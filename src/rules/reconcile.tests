@@ -90,6 +90,7 @@ test "pieces are added to the carts by their weights, and taken off by their est
   expect revised(loads, 4) == [12, 32]
   expect revised(loads, -4) == [9, 27]
   expect revised(loads, -40) == [0, 0]
+  expect revised(loads, 0) == [10, 30] and revised([], 0).is_empty()
   expect revised([Load { cart_grams: 300, pieces: 0 }, Load { cart_grams: 100, pieces: 0 }], 4)
     == [3, 1]
 }
