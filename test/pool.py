@@ -1,0 +1,128 @@
+"""Helpers for the scripts that count large hotels on the built server. They need psql."""
+import contextlib
+import http.client
+import json
+import os
+import subprocess
+import threading
+import time
+from concurrent.futures import ThreadPoolExecutor
+
+TOKEN = "the-admin-token-for-this-script"
+PORT = os.environ.get("PORT", "8080")
+ITEMS = range(1, 101)
+
+
+def request(method, path, body=None):
+    """Returns the reply's status and its JSON."""
+    connection = http.client.HTTPConnection("127.0.0.1", PORT, timeout=660)
+    headers = {"Authorization": f"Bearer {TOKEN}", "Content-Type": "application/json"}
+    connection.request(method, path, None if body is None else json.dumps(body), headers)
+    reply = connection.getresponse()
+    text = reply.read()
+    connection.close()
+    return reply.status, json.loads(text) if text else None
+
+
+def call(method, path, body=None):
+    status, reply = request(method, path, body)
+    assert status < 300, (method, path, status, reply)
+    return reply
+
+
+def timed(method, path, body=None):
+    """Returns the reply, and the seconds that it took."""
+    began = time.monotonic()
+    reply = call(method, path, body)
+    seconds = time.monotonic() - began
+    print(f"{method} {path}: {seconds:.1f} s", flush=True)
+    return reply, seconds
+
+
+def sql(statements):
+    psql = ["psql", os.environ["DATABASE_URL"], "-v", "ON_ERROR_STOP=1", "-Atq", "-c", "set client_min_messages = error", "-c", statements]
+    return subprocess.run(psql, check=True, stdout=subprocess.PIPE, text=True).stdout.strip()
+
+
+def wait_until_up():
+    for _ in range(3000):
+        try:
+            return call("GET", "/items")
+        except OSError:
+            time.sleep(0.02)
+    raise SystemExit("the server didn't start")
+
+
+@contextlib.contextmanager
+def server():
+    settings = {**os.environ, "ADMIN_TOKEN": TOKEN, "PORT": PORT}
+    program = os.environ.get("PROGRAM", "tmp/main")
+    process = subprocess.Popen([program], env=settings, stdout=subprocess.DEVNULL, stderr=subprocess.DEVNULL)
+    try:
+        wait_until_up()
+        yield
+    finally:
+        process.terminate()
+        process.wait()
+
+
+@contextlib.contextmanager
+def meanwhile(pause, *actions):
+    """Repeats each action in a thread of its own, with a pause of that many seconds, until the block ends."""
+    ended = threading.Event()
+
+    def repeat(action):
+        while not ended.wait(pause):
+            action()
+
+    with ThreadPoolExecutor(len(actions)) as threads:
+        repeats = [threads.submit(repeat, action) for action in actions]
+        try:
+            yield
+        finally:
+            ended.set()
+    for each in repeats:
+        each.result()
+
+
+def add_items():
+    for item in ITEMS:
+        call("POST", "/items", {"name": f"{item}", "dry_grams": 400, "rated_washes": 100, "laundry_par": 0})
+
+
+def stock(hotel, items):
+    for item in items:
+        call("PUT", f"/hotels/{hotel}/items/{item}", {"per_room": 1, "damp_percent": 25, "par": 0})
+
+
+def add_hotel(name, items=ITEMS):
+    hotel = call("POST", "/hotels", {"name": name, "tolerance_percent": 5})["id"]
+    stock(hotel, items)
+    return hotel
+
+
+def count_of(pieces, items=ITEMS):
+    return {"lines": [{"item_id": item, "in_closets": pieces, "in_use": 0} for item in items]}
+
+
+def load_carts(hotel, carts, rooms):
+    """Adds dirty carts with a piece of each stocked item for each room, much faster than the server would."""
+    sql(f"""
+        create temporary table loaded (id bigint);
+        with added as (
+          insert into cart (hotel_id, kind, damp_grams, occupied_rooms, recorded_by)
+          select {hotel}, 'dirty', {rooms} * 500 * (select count(*) from holding where hotel_id = {hotel}), {rooms}, 1
+          from generate_series(1, {carts}) returning id)
+        insert into loaded select id from added;
+        insert into cart_line select {hotel}, id, item_id, {rooms}, {rooms}
+        from loaded, holding where hotel_id = {hotel} order by id, item_id;
+        update holding set held = held - {rooms * carts} where hotel_id = {hotel};
+        update item set at_laundry = at_laundry + {rooms * carts}
+        where id in (select item_id from holding where hotel_id = {hotel})
+        """)
+
+
+def freeze_statistics():
+    """Keeps Postgres from analyzing the carts by itself, as it would after a while."""
+    for table in ["cart", "cart_line", "hotel_count", "count_line", "holding"]:
+        sql(f"alter table {table} set (autovacuum_enabled = false)")
