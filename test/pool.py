@@ -44,6 +44,15 @@ def sql(statements):
     return subprocess.run(psql, check=True, stdout=subprocess.PIPE, text=True).stdout.strip()
 
 
+def statistic(query):
+    """Reads one of Postgres's running totals. Stop the server first."""
+    # A connection's figures are only sure to be in once it has ended.
+    others = "datname = current_database() and backend_type = 'client backend' and pid <> pg_backend_pid()"
+    while sql(f"select count(*) from pg_stat_activity where {others}") != "0":
+        time.sleep(0.02)
+    return int(sql(query))
+
+
 def wait_until_up():
     for _ in range(3000):
         try:
