@@ -212,11 +212,12 @@ fn remove_count(controller: Controller, edit tx: Tx, hotel: Int, id: Int) {
   }
 
   for line in lines_of(edit tx, at, id) {
+    revisions.restore(edit tx, at, id, line.item_id, line.correction)
     stock.move_to_laundry(edit tx, at, line.item_id, -line.correction)
     stock.add_at_hotel(edit tx, at, line.item_id, -line.brought_in, -line.missing)
   }
 
-  revisions.restore_carts(edit tx, at, id)
+  revisions.open_carts(edit tx, at, id)
   tx.delete(access.counts(at), count)
 }
 

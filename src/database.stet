@@ -690,5 +690,32 @@ pub Migrations is db.Schema {
         alter table count_line add damp_centigrams bigint
         """,
     ).block_rollback(),
+
+    // This is the same rule, but it looks up each cart's line by key, as src/revisions does.
+    db_rules.drop("count_can_be_undone_and_spares_sorts"),
+    db_rules.on_insert(
+      "count_can_be_undone_and_spares_sorts_2",
+      "count_line",
+      """
+        new.correction = 0 or new.correction = (
+          select sum(line.pieces) - coalesce(
+            (select sum(coalesce(saved.pieces, 0))
+              from earlier_estimate earlier, unnest(earlier.pieces) saved (pieces)
+              where earlier.hotel_id = new.hotel_id and earlier.count_id = new.count_id
+                and earlier.item_id = new.item_id),
+            sum(line.first_pieces))
+          from cart cross join lateral (
+            select pieces, first_pieces from cart_line
+            where cart_line.hotel_id = new.hotel_id and cart_line.cart_id = cart.id
+              and cart_line.item_id = new.item_id
+            offset 0) line
+          where cart.hotel_id = new.hotel_id and cart.kind = 'dirty' and cart.sorted_at is null
+            and cart.count_id = coalesce(
+              (select closed_by from earlier_estimate earlier
+                where earlier.hotel_id = new.hotel_id and earlier.count_id = new.count_id
+                  and earlier.item_id = new.item_id),
+              new.count_id))
+        """,
+    ),
   ]
 }

@@ -1,4 +1,8 @@
 // Revises the estimates of a hotel's dirty carts when it's counted.
+//
+// Postgres's statistics may know nothing of a hotel, or of its latest carts. It then expects one
+// row, and may join carts to lines by reading all of one for each of the other. So no statement here
+// leaves it that choice: `offset 0` in a lateral subquery has it look up each cart's lines by key.
 import sql { Row }
 import server/db { Tx }
 import server/row
@@ -27,9 +31,12 @@ pub fn revisable(edit tx: Tx, at: AtHotel) -> Revisable {
 
 data Closing is Row { count_id: Int? }
 
-fn Revisable.rows(self, at: AtHotel) -> sql.Rows<Carts> {
+fn Revisable.rows(self, at: AtHotel) -> sql.Rows<Carts> { unsorted_carts(at, @repeats) }
+
+// The unsorted dirty carts that a count has closed, or those that are open.
+fn unsorted_carts(at: AtHotel, closed_by: Int?) -> sql.Rows<Carts> {
   dirty = access.carts(at).read_only().where("kind = {Kind.dirty} and sorted_at is null")
-  match @repeats {
+  match closed_by {
     some(count_id) => dirty.where("count_id = {count_id}")
     none => dirty.where("count_id is null")
   }
@@ -46,13 +53,27 @@ data ItemTotal is Row { item_id: Int, pieces: Size }
 pub fn Revisable.first_pieces(self, edit tx: Tx, at: AtHotel) -> Map<Int, Size> {
   totals = tx.all<ItemTotal>("""
     select item_id, sum(first_pieces)::bigint as pieces
-    from {@rows(at)} join {access.cart_lines(at)} on cart_id = cart.id group by item_id
+    from {@rows(at)} cross join lateral (
+      select item_id, first_pieces from {access.cart_lines(at)} where cart_id = cart.id offset 0) line
+    group by item_id
     """)
 
   Map.of(totals, total => (total.item_id, total.pieces))
 }
 
+// `load` has the cart's first estimate of an item, and `on_line` its present one. A cart has no line
+// for an item that the hotel only began to stock afterward.
 data LoadedCart is Row { id: Int, load: Load, on_line: Int? }
+
+fn load(edit tx: Tx, at: AtHotel, carts: sql.Rows<Carts>, item_id: Int) -> List<LoadedCart> {
+  tx.all<LoadedCart>("""
+    select id, damp_grams as cart_grams, coalesce(first_pieces, 0) as pieces, pieces as on_line
+    from {carts} left join lateral (
+      select first_pieces, pieces from {access.cart_lines(at)}
+      where cart_id = cart.id and item_id = {item_id} offset 0) line on true
+    where damp_grams is not null order by id
+    """)
+}
 
 // Has the carts hold `correction` more pieces of an item than their first estimates, whatever they
 // hold now. The difference moves between the hotel and the laundry, and no piece joins the pool or
@@ -70,13 +91,7 @@ pub fn Revisable.revise(
 
   if correction == 0 and @repeats is none { return }
 
-  // A cart has no line for an item that the hotel only began to stock afterward.
-  loaded = tx.all<LoadedCart>("""
-    select id, damp_grams as cart_grams, coalesce(first_pieces, 0) as pieces, pieces as on_line
-    from {@rows(at)} left join {access.cart_lines(at)} on cart_id = cart.id and item_id = {item_id}
-    where damp_grams is not null order by id
-    """)
-
+  loaded = load(edit tx, at, @rows(at), item_id)
   cart_ids = loaded.map(cart => cart.id)
   pieces = reconcile.revised(loaded.map(cart => cart.load), correction)
   before = loaded.map(cart => cart.on_line else 0)
@@ -92,13 +107,16 @@ pub fn Revisable.revise(
       """)
   }
 
+  set_lines(edit tx, at, item_id, cart_ids, pieces)
+  stock.move_to_laundry(edit tx, at, item_id, pieces.sum() - before.sum())
+}
+
+fn set_lines(edit tx: Tx, at: AtHotel, item_id: Int, cart_ids: [Int], pieces: [Int]) {
   tx.execute("""
     insert into {access.cart_lines(at)} (hotel_id, cart_id, item_id, first_pieces, pieces)
     select {at.hotel_id}, unnest({cart_ids}::bigint[]), {item_id}, 0, unnest({pieces}::bigint[])
     on conflict (hotel_id, cart_id, item_id) do update set pieces = excluded.pieces
     """)
-
-  stock.move_to_laundry(edit tx, at, item_id, pieces.sum() - before.sum())
 }
 
 // These carts can't be taken back now, and only a recount revises them again.
@@ -106,34 +124,43 @@ pub fn close_carts(edit tx: Tx, at: AtHotel, count_id: Int) {
   tx.execute("update {access.carts(at)} set count_id = {count_id} where count_id is null")
 }
 
-data EarlierLine is Row { item_id: Int, cart_id: Int, pieces: Int? }
+pub fn open_carts(edit tx: Tx, at: AtHotel, count_id: Int) {
+  tx.execute("update {access.carts(at)} set count_id = null where count_id = {count_id}")
+}
 
-// Leaves the carts as they were before the hotel's latest count.
-pub fn restore_carts(edit tx: Tx, at: AtHotel, count_id: Int) {
+// What the carts held of an item before a recount, in order of cart, or none where one had no line.
+data Earlier is Row { closed_by: Int, pieces: List<Size?> }
+
+// Leaves an item in the carts as it was before the hotel's latest count, which made `correction`.
+pub fn restore(edit tx: Tx, at: AtHotel, count_id: Int, item_id: Int, correction: Int) {
   claim access.writable_items never called
 
-  // Only a recount has any of these.
-  earlier: sql.Rows<EarlierLine> = """
-    select item_id, unnest(cart_ids) as cart_id, unnest(pieces) as pieces
-    from {access.earlier_estimates(at)} where count_id = {count_id}
-    """
-
-  tx.execute("""
-    insert into {access.cart_lines(at)} (hotel_id, cart_id, item_id, first_pieces, pieces)
-    select {at.hotel_id}, cart_id, item_id, 0, pieces from {earlier} earlier where pieces is not null
-    on conflict (hotel_id, cart_id, item_id) do update set pieces = excluded.pieces
+  earlier = tx.one<Earlier>("""
+    select closed_by, pieces from {access.earlier_estimates(at)}
+    where count_id = {count_id} and item_id = {item_id}
     """)
 
-  tx.execute("""
-    delete from {access.cart_lines(at)} where (cart_id, item_id) in (
-      select earlier.cart_id, earlier.item_id from {earlier} earlier where earlier.pieces is null)
-    """)
+  if earlier is none and correction == 0 { return }
 
-  tx.execute("""
-    update {access.cart_lines(at)} set pieces = first_pieces
-    where pieces <> first_pieces and sorted_pieces is null
-      and cart_id in (select cart.id from {access.carts(at)} where cart.count_id = {count_id})
-    """)
+  loaded = load(edit tx, at, unsorted_carts(at, earlier?.closed_by else count_id), item_id)
+  before = earlier?.pieces else loaded.map(cart => some(cart.load.pieces))
 
-  tx.execute("update {access.carts(at)} set count_id = null where count_id = {count_id}")
+  var cart_ids = List<Int>(), pieces = List<Int>(), without_line = List<Int>()
+  for i, cart in loaded {
+    if before[i] == cart.on_line { continue }
+    match before[i] {
+      some(held) => {
+        cart_ids.push(cart.id)
+        pieces.push(held)
+      }
+      none => without_line.push(cart.id)
+    }
+  }
+
+  set_lines(edit tx, at, item_id, cart_ids, pieces)
+  if not without_line.is_empty() {
+    tx.execute(
+      "delete from {access.cart_lines(at)} where item_id = {item_id} and cart_id = any({without_line})"
+    )
+  }
 }
