@@ -30,6 +30,13 @@ def call(method, path, body=None):
     return reply
 
 
+def record(method, path, body=None):
+    """Like `call`, but returns None for the 503 of a write that has waited too long for a count."""
+    status, reply = request(method, path, body)
+    assert status < 300 or status == 503, (method, path, status, reply)
+    return reply if status < 300 else None
+
+
 def timed(method, path, body=None):
     """Returns the reply, and the seconds that it took."""
     began = time.monotonic()
