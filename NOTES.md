@@ -33,6 +33,7 @@
 14. Correcting a cart never confirms a loss, and changes no other cart.
 15. A miscount and then a recount leave a hotel with the same books, use and loss as counting rightly
     the first time.
+16. Other people's records can't keep a count from finishing.
 
 ## Other rules
 **Carts**
@@ -140,7 +141,7 @@
 **Limits**
 - A pool has at most 100 hotels and 100 items. src/units.stet has the range of each number.
 - A hotel's count, or taking one back, may take 10 minutes. Any other request gets 30 s.
-- A hotel needn't count every so many carts, but every hotel's carts wait while one is being
-  counted. That took 3 s for 7,300 carts of 20 items, 17 s with 100 items, and 48 s for 16,000 of
-  those. A cart, its correction or a sort that has waited 30 s gets 503, and has to be sent again.
-  A recount takes about as long as the count before it.
+- A hotel needn't count every so many carts, but every other write in the pool waits while one is
+  being counted, or its count is being taken back. That took 3 s for 7,300 carts of 20 items, 17 s
+  with 100 items, and 48 s for 16,000 of those. A write that has waited 30 s gets 503, and has to be
+  sent again. A recount takes about as long as the count before it.

@@ -16,6 +16,9 @@ limits src/main.stet
   only src/carts may use src/stock.take_back_move
   only src/stock may use src/access.laundry_counts
 
+  // Only a count makes everyone else wait.
+  only src/counts may use src/access.write_slots
+
   // The laundry reaches a hotel's tables only to sort a cart.
   only src/sorts may use src/access.launderer_at_cart
 

@@ -209,6 +209,12 @@ Charges is tables.Shared { name = "charge" }
 
 pub fn charges(_: Controller) -> Writable<Charges, Everyone> { Charges.rows() }
 
+pub type WriteSlots {}
+WriteSlots is tables.Shared { name = "write_slot" }
+
+// Locking these stops the whole pool, so package.stet says which module may call this.
+pub fn write_slots() -> Writable<WriteSlots, Everyone> { WriteSlots.rows() }
+
 // ## A hotel's tables
 
 pub type Holdings {}

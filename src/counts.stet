@@ -28,6 +28,13 @@ pub fn add_routes(edit router: http.Router<Holder>) {
   })
 }
 
+// A long transaction that conflicts with another has to start again, and so might never finish. So
+// this makes every other write wait for ours. Each takes a slot first, so if any has been saved
+// since ours began, we start again here, before the work is done.
+fn hold_other_writes(edit tx: Tx) {
+  _ = tx.all<Int>("select id from {access.write_slots()} order by id for update")
+}
+
 // `in_use` is the rest of the hotel's linen: on beds, in bathrooms, or dirty and not yet in a cart.
 // It has no default, since a hotel that left it out would be charged for all of that.
 data Counted is Json { item_id: Int, in_closets: Pieces, in_use: Pieces }
@@ -52,6 +59,7 @@ data StoredLine is Row { hotel_id: Int, count_id: Int, line: Line, damp_centigra
 // A recount replaces the count that it repeats, and any earlier recounts of that. So it's explained
 // as if none of them had been made, and its lines say how that differs from what they found.
 fn record_count(at: AtHotel, edit tx: Tx, new: NewCount) -> Created<Count> {
+  hold_other_writes(edit tx)
   carts = revisions.revisable(edit tx, at)
   books = read_books(edit tx, at, carts.repeats)
   counted = new.lines.sorted_by(line => line.item_id)
@@ -199,6 +207,7 @@ fn lines_of(edit tx: Tx, at: AtHotel, count_id: Int) -> List<Line> {
 // a count is the evidence of its losses.
 fn remove_count(controller: Controller, edit tx: Tx, hotel: Int, id: Int) {
   at = access.controller_at(controller, edit tx, hotel)
+  hold_other_writes(edit tx)
   count = error.found(tx.find<Header>(access.counts(at), id))
   if tx.one<Int>("select id from {access.counts(at)} where id > {id} limit 1") is not none {
     fail error.conflict("Only a hotel's latest count can be taken back.", code: "not_latest")

@@ -717,5 +717,44 @@ pub Migrations is db.Schema {
               new.count_id))
         """,
     ),
+
+    // Before a transaction first writes, it updates one of these rows, so that a count can make all
+    // writers wait (`counts.hold_other_writes`). They're taken in rotation, so writers seldom meet.
+    // Give any new table this trigger too.
+    db.step(
+      "create_write_slot",
+      """
+        create table write_slot (id int primary key);
+        insert into write_slot select generate_series(1, 256);
+        create sequence next_write_slot maxvalue 256 cycle;
+
+        -- A plain update would read the table first, and conflict with other writers.
+        create function take_write_slot() returns trigger language plpgsql
+        set search_path from current as $$
+        begin
+          if current_setting('linen.has_write_slot', true) is distinct from 'yes' then
+            insert into write_slot values (nextval('next_write_slot'))
+            on conflict (id) do update set id = excluded.id;
+            perform set_config('linen.has_write_slot', 'yes', true);
+          end if;
+          return null;
+        end $$;
+
+        do $$
+        declare name text;
+        begin
+          foreach name in array array[
+            'item', 'hotel', 'account', 'holding', 'laundry_record', 'cart', 'cart_line',
+            'hotel_count', 'count_line', 'purchase', 'settlement', 'settled_item', 'charge',
+            'earlier_estimate', 'sort_move']
+          loop
+            execute format(
+              'create trigger take_write_slot before insert or update or delete on %I '
+                'execute function take_write_slot()',
+              name);
+          end loop;
+        end $$
+        """,
+    ),
   ]
 }

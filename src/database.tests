@@ -148,3 +148,18 @@ test "a saved cart only moves the laundry's books if it hasn't counted the item 
     },
   )
 }
+
+test "a write to any of our tables waits for a count" {
+  scene.with_server(() => {
+    without_trigger = test_db.rows("""
+      select relname from pg_class
+      where relkind = 'r' and relnamespace = 'public'::regnamespace and relname not like 'st\\_%'
+        and not exists (
+          select 1 from pg_trigger where tgrelid = pg_class.oid and tgname = 'take_write_slot')
+      order by relname
+      """)
+
+    // The first is the library's, for idempotency keys.
+    expect without_trigger.map(row => row[0] else "") == ["acted_once", "write_slot"]
+  })
+}

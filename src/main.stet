@@ -59,8 +59,9 @@ pub fn main() {
   var opened = db.open_from_settings(db.all_serializable())
   opened.migrate<database.Migrations>()
 
-  // Counts all write the same items' rows, so one can lose to others more often than the library's
-  // usual 16 times. With this many tries, it's a request's time limit that ends its wait.
+  // A count starts again if anything is saved while it waits its turn, which can happen more often
+  // than the library's usual 16 times. With this many tries, it's a request's time limit that ends
+  // its wait.
   opened.max_attempts = 1_000
 
   // Up to four cores serve requests. They share what's created above, and the database's

@@ -1,8 +1,9 @@
 // Revises the estimates of a hotel's dirty carts when it's counted.
 //
 // Postgres's statistics may know nothing of a hotel, or of its latest carts. It then expects one
-// row, and may join carts to lines by reading all of one for each of the other. So no statement here
-// leaves it that choice: `offset 0` in a lateral subquery has it look up each cart's lines by key.
+// row, and may join carts to lines by reading all of one for each of the other. So no statement
+// here leaves it that choice: `offset 0` in a lateral subquery has it look up each cart's lines by
+// key.
 import sql { Row }
 import server/db { Tx }
 import server/row
@@ -61,8 +62,8 @@ pub fn Revisable.first_pieces(self, edit tx: Tx, at: AtHotel) -> Map<Int, Size> 
   Map.of(totals, total => (total.item_id, total.pieces))
 }
 
-// `load` has the cart's first estimate of an item, and `on_line` its present one. A cart has no line
-// for an item that the hotel only began to stock afterward.
+// `load` has the cart's first estimate of an item, and `on_line` its present one. A cart has no
+// line for an item that the hotel only began to stock afterward.
 data LoadedCart is Row { id: Int, load: Load, on_line: Int? }
 
 fn load(edit tx: Tx, at: AtHotel, carts: sql.Rows<Carts>, item_id: Int) -> List<LoadedCart> {
