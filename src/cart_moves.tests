@@ -1,5 +1,6 @@
 // Taking a cart back undoes all that it has moved, and leaves what the laundry has counted.
 import keys
+import random
 import server/scenarios
 import ./scene { admin, in_pool, pieces_of, sheets, towels }
 import ./sort_scene { Pool, at_laundry, with_pool }
@@ -22,4 +23,44 @@ test "the laundry keeps what it counted when a count and then the cart it revise
     expect pool.a.held() == (1_000, 2_000) and at_laundry() == (1_110, 1_200)
     expect in_pool() == (2_110, 3_200)
   })
+}
+
+test "whatever has revised a cart, taking it back leaves the laundry with what it last counted" (
+  seed: u64,
+) {
+  set_time_limit(120s)
+  with_pool(pool => {
+    var rng = random.new(seed), counted = [1_000, 1_000]
+    for _ in 0..3 {
+      cart = pool.send_usual()
+      var counts = List<Int>()
+      for _ in 0..12 {
+        amount = rng.below(20)
+
+        // While a count has closed the cart, sorts and corrections are refused.
+        match rng.below(10) {
+          0..=2 => {
+            item = rng.below(2)
+            counted[item] = 1_000 + 10 * amount
+            pool.count_laundry(item + 1, counted[item])
+          }
+          3 | 4 => counts.push(pool.a.count(890 + amount, 1_790 + rng.below(20)).int_at("id"))
+          5 | 6 => if counts.pop() is some(id) { take_back_count(id) }
+          7 => expect pool.sort(cart, [90 + amount, 200]).status() is 200 | 409
+          8 => expect pool.take_back_sort(cart).status() is 204 | 409
+          else =>
+            expect pool.a.correct_cart(cart, 170_000 + 1_000 * amount, 100).status() is 200 | 409
+        }
+      }
+
+      for id in counts.reversed() { take_back_count(id) }
+      expect pool.take_back_sort(cart).status() is 204 | 409
+      expect pool.a.take_back_cart(cart).status() == 204
+      expect pool.a.held() == (1_000, 2_000) and at_laundry() == (counted[0], counted[1])
+    }
+  })
+}
+
+fn take_back_count(id: Int) {
+  expect admin().delete("/hotels/1/counts/{id}").status() == 204
 }

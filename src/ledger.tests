@@ -41,7 +41,7 @@ data Cart {
 
 fn Cart.is_dirty(self) -> Bool { @grams > 0 }
 
-// What a cart gained when it was corrected or sorted, or its sort was taken back.
+// What a cart gained when it was corrected, sorted or counted, or a sort or a count was taken back.
 data CartChange { cart_id: Int, step: Int, gained: List<Int> }
 
 data TakenBack { cart: Cart, by: Int, day: Int }
@@ -66,7 +66,7 @@ data Count {
 
 data Purchase { id: Int, step: Int, item: Int, pieces: Int, cents: Int, is_settled: Bool = false }
 data Discard { id: Int, step: Int, item: Int, pieces: Int }
-data LaundryCount { step: Int = 0, pieces: Int, corrected_before: Int = 0 }
+data LaundryCount { step: Int = 0, pieces: Int }
 data Bill { hotel: Int, item: Int, used: Int, charge: Charge }
 
 data Ledger {
@@ -76,7 +76,7 @@ data Ledger {
   step: Int = 0,
   carts: List<Cart> = [],
   taken_back: List<TakenBack> = [],  // These are shown, but count for nothing.
-  sort_changes: List<CartChange> = [],
+  revisions: List<CartChange> = [],  // by sorts and counts
   cart_corrections: List<CartChange> = [],
   counts: List<Count> = [],
   purchases: List<Purchase> = [],
@@ -104,16 +104,13 @@ fn Ledger.held(self, hotel: Int, item: Int) -> Int {
     + @gained_by_counts(hotel, item)
 }
 
-// What the hotels' counts have added to their dirty carts.
-fn Ledger.corrected(self, item: Int) -> Int { @counts.sum(count => count.found[item].correction) }
-
 // The laundry has what it last counted, and what has come and gone since.
 fn Ledger.at_laundry(self, item: Int) -> Int {
   last = @last_at_laundry[item]
   bought = @purchases.filter(purchase => purchase.item == item and purchase.step > last.step)
   discarded = @discards.filter(discard => discard.item == item and discard.step > last.step)
   carts = @carts.filter(cart => cart.step > last.step)
-  sort_changes = @sort_changes.filter(change => {
+  revisions = @revisions.filter(change => {
     change.step > last.step and @carts.any(cart => cart.id == change.cart_id)
   })
 
@@ -125,11 +122,10 @@ fn Ledger.at_laundry(self, item: Int) -> Int {
   })
 
   last.pieces
-    + (sort_changes + late_corrections).sum(change => change.gained[item])
+    + (revisions + late_corrections).sum(change => change.gained[item])
     + bought.sum(purchase => purchase.pieces)
     - discarded.sum(discard => discard.pieces)
     + carts.sum(cart => if cart.is_dirty() { cart.first_pieces[item] } else { -cart.pieces[item] })
-    + (@corrected(item) - last.corrected_before)
 }
 
 fn Ledger.in_pool(self, item: Int) -> Int {
@@ -356,7 +352,7 @@ fn Ledger.change_sort(
   } else {
     expect reply.status() == if is_taken_back { 204 } else { 200 }
     gained = both.map(item => pieces[item] - cart.pieces[item])
-    @sort_changes.push(CartChange { cart_id: cart.id, step: @step, gained })
+    @revisions.push(CartChange { cart_id: cart.id, step: @step, gained })
     for edit each in @carts {
       if each.id == cart.id { each = Cart { ..each, pieces, is_sorted: not is_taken_back } }
     }
@@ -408,6 +404,15 @@ fn Ledger.occasion_of(self, hotel: Int, count_id: Int) -> Occasion {
   }
 }
 
+// Notes what some carts have gained since they were as in `before`.
+fn Ledger.note_revisions(edit self, before: [Cart]) {
+  for was in before {
+    cart = @carts.first_where(each => each.id == was.id) else panic("a revised cart stands")
+    gained = both.map(item => cart.pieces[item] - was.pieces[item])
+    @revisions.push(CartChange { cart_id: was.id, step: @step, gained })
+  }
+}
+
 fn Ledger.count(edit self, hotel: Int, counted: List<Int>) {
   reply = @hotels[hotel].count_items(counted)
   id = reply.int_at("id")
@@ -429,6 +434,7 @@ fn Ledger.count(edit self, hotel: Int, counted: List<Int>) {
     }
   }
 
+  @note_revisions(revisable)
   replaced = @counts.filter(count => count.occasion.count_id == occasion.count_id)
   found = both.map(item => Finding {
     correction: in_all[item].correction - replaced.sum(count => count.found[item].correction),
@@ -478,11 +484,13 @@ fn Ledger.take_back_count(edit self, hotel: Int) {
   if backs_a_charge { return }
 
   @counts.remove(at)
+  revised = @carts.filter(cart => count.could_revise.any(each => each.id == cart.id))
   for edit cart in @carts {
     if cart.count_id == count.id { cart.count_id = none }
     if count.could_revise.first_where(each => each.id == cart.id) is some(before) { cart = before }
   }
 
+  @note_revisions(revised)
   @expect_same_carts()
 }
 
@@ -510,7 +518,7 @@ fn Ledger.take_back_discard(edit self, at: Int) {
 
 fn Ledger.count_laundry(edit self, item: Int, pieces: Int) {
   expect admin().post("/laundry/counts", pieces_of(item + 1, pieces)).status() == 201
-  @last_at_laundry[item] = LaundryCount { step: @step, pieces, corrected_before: @corrected(item) }
+  @last_at_laundry[item] = LaundryCount { step: @step, pieces }
 }
 
 fn Ledger.buy(edit self, item: Int, pieces: Int, cents: Int) {
@@ -551,7 +559,7 @@ fn Ledger.take_step(edit self, edit rng: random.Rng) {
   (hotel, item) = (rng.below(2), rng.below(2))
   actor = @draw_actor(hotel, edit rng)
   @step += 1
-  match rng.below(42) {
+  match rng.below(43) {
     0..=3 => @send(actor, edit rng)
     4..=6 => @receive(actor, [1 + rng.below(90), 1 + rng.below(180)])
     7..=10 => @count(hotel, both.map(each => max(@held(hotel, each) - 30 + rng.below(45), 0)))
@@ -583,6 +591,15 @@ fn Ledger.take_step(edit self, edit rng: random.Rng) {
       @count_laundry(item, rng.below(2_000))
       @step += 1
       @correct_cart(actor, 0, draw_figures(edit rng))
+    }
+    41 => {  // A cart that shouldn't be there comes to light after both have counted.
+      for _ in 0..2 { @send(actor, edit rng) }
+      @count(hotel, both.map(each => max(@held(hotel, each) - 30 + rng.below(45), 0)))
+      @step += 1
+      @count_laundry(item, rng.below(2_000))
+      @step += 1
+      @take_back_count(hotel)
+      @take_back_cart(actor, rng.below(2))
     }
     else => {
       scene.let_days_pass(183)
