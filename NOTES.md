@@ -34,6 +34,8 @@
 15. A miscount and then a recount leave a hotel with the same books, use and loss as counting rightly
     the first time.
 16. Other people's records can't keep a count from finishing.
+17. Taking back a cart from before the laundry's count leaves none of that cart's later moves in the
+    laundry's books.
 
 ## Other rules
 **Carts**
@@ -112,7 +114,8 @@
   has turned up, and is set against future losses. Money is never refunded.
 - The laundry's count covers all that isn't at a hotel, and the pool's total takes up the difference.
   It's most accurate just after the hotels have counted, since their counts move the laundry's books.
-  So does taking one of those back.
+  So does taking one of those back. Taking a cart back then undoes its part of those moves, by rule
+  17, apart from any that an earlier release made.
 
 **Purchases and discards**
 - Correcting or deleting one moves no pieces if the laundry has counted its item since it was first

@@ -288,6 +288,17 @@ pub fn earlier_estimates(at: AtHotel) -> Writable<EarlierEstimates, Everyone> {
   EarlierEstimates.rows().restrict_to("hotel_id = {at.hotel_id}")
 }
 
+pub type UndoneRevisions {}
+
+UndoneRevisions is tables.Shared {
+  name = "undone_revision"
+  fixed = ["hotel_id"]
+}
+
+pub fn undone_revisions(at: AtHotel) -> Writable<UndoneRevisions, Everyone> {
+  UndoneRevisions.rows().restrict_to("hotel_id = {at.hotel_id}")
+}
+
 pub type Counts {}
 
 Counts is tables.Shared {

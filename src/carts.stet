@@ -215,6 +215,24 @@ pub fn move_difference(edit tx: Tx, at: AtHotel, id: Int, before: [Line]) {
 
 data Stored is Row { cart: Header, last_laundry_count: Int }
 data Move is Row { item_id: Int, last_laundry_count: Int, pieces: Int }
+data UndoneRevision is Row { item_id: Int, made_since: Int, undone_since: Int, pieces: Int }
+
+// What an open cart has moved to the laundry since it was entered. Any count that revised it has been
+// taken back.
+fn later_moves(edit tx: Tx, at: AtHotel, id: Int) -> List<Move> {
+  var moves = tx.all<Move>("select * from {access.cart_moves(at)} where cart_id = {id}")
+  undone = tx.all<UndoneRevision>("""
+    select item_id, made_since, undone_since, gained[array_position(cart_ids, {id})] as pieces
+    from {access.undone_revisions(at)} where {id} = any(cart_ids)
+    """)
+
+  for UndoneRevision { item_id, made_since, undone_since, pieces } in undone {
+    moves.push(Move { item_id, last_laundry_count: made_since, pieces })
+    moves.push(Move { item_id, last_laundry_count: undone_since, pieces: -pieces })
+  }
+
+  moves.filter(move => move.pieces != 0)
+}
 
 // Takes back a cart that was entered by mistake. It stays in the hotel's list, with its lines.
 fn take_back_cart(at: AtHotel, edit tx: Tx, id: Int) {
@@ -226,7 +244,7 @@ fn take_back_cart(at: AtHotel, edit tx: Tx, id: Int) {
   cart.check_hotel_may_change()
 
   // The laundry may have counted between any two of the cart's moves, so each is undone by itself.
-  moves = tx.all<Move>("select * from {access.cart_moves(at)} where cart_id = {id} and pieces <> 0")
+  moves = later_moves(edit tx, at, id)
   for line in lines_of(edit tx, at, id) {
     moved_later = moves.filter(move => move.item_id == line.item_id).sum(move => move.pieces)
     moved_first = line.sent(cart.kind) - moved_later

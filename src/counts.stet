@@ -203,12 +203,14 @@ fn lines_of(edit tx: Tx, at: AtHotel, count_id: Int) -> List<Line> {
   )
 }
 
+data Stored is Row { count: Header, last_laundry_count: Int }
+
 // Takes back a count that was a mistake, with all that it did. A hotel can't do that itself, since
 // a count is the evidence of its losses.
 fn remove_count(controller: Controller, edit tx: Tx, hotel: Int, id: Int) {
   at = access.controller_at(controller, edit tx, hotel)
   hold_other_writes(edit tx)
-  count = error.found(tx.find<Header>(access.counts(at), id))
+  Stored { count, last_laundry_count } = error.found(tx.find<Stored>(access.counts(at), id))
   if tx.one<Int>("select id from {access.counts(at)} where id > {id} limit 1") is not none {
     fail error.conflict("Only a hotel's latest count can be taken back.", code: "not_latest")
   }
@@ -221,7 +223,7 @@ fn remove_count(controller: Controller, edit tx: Tx, hotel: Int, id: Int) {
   }
 
   for line in lines_of(edit tx, at, id) {
-    revisions.restore(edit tx, at, id, line.item_id, line.correction)
+    revisions.restore(edit tx, at, id, last_laundry_count, line.item_id, line.correction)
     stock.move_to_laundry(edit tx, at, line.item_id, -line.correction)
     stock.add_at_hotel(edit tx, at, line.item_id, -line.brought_in, -line.missing)
   }

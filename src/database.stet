@@ -756,5 +756,26 @@ pub Migrations is db.Schema {
         end $$
         """,
     ),
+
+    // What a count had added to some carts before it was taken back, and the laundry's newest count
+    // at each of those times. It has arrays for the same reason as earlier_estimate. An earlier
+    // count is taken to have come after all of the laundry's so far.
+    db.step(
+      "create_undone_revision",
+      """
+        alter table hotel_count add last_laundry_count bigint not null default last_laundry_count();
+        create table undone_revision (
+          hotel_id bigint not null references hotel,
+          count_id bigint not null,
+          item_id bigint not null references item,
+          made_since bigint not null,
+          undone_since bigint not null default last_laundry_count(),
+          cart_ids bigint[] not null,
+          gained bigint[] not null,
+          primary key (hotel_id, count_id, item_id));
+        create trigger take_write_slot before insert or update or delete on undone_revision
+          execute function take_write_slot()
+        """,
+    ).block_rollback(),
   ]
 }

@@ -133,7 +133,8 @@ pub fn open_carts(edit tx: Tx, at: AtHotel, count_id: Int) {
 data Earlier is Row { closed_by: Int, pieces: List<Size?> }
 
 // Leaves an item in the carts as it was before the hotel's latest count, which made `correction`.
-pub fn restore(edit tx: Tx, at: AtHotel, count_id: Int, item_id: Int, correction: Int) {
+// That came after the laundry's record with the id `since`.
+pub fn restore(edit tx: Tx, at: AtHotel, count_id: Int, since: Int, item_id: Int, correction: Int) {
   claim access.writable_items never called
 
   earlier = tx.one<Earlier>("""
@@ -145,6 +146,18 @@ pub fn restore(edit tx: Tx, at: AtHotel, count_id: Int, item_id: Int, correction
 
   loaded = load(edit tx, at, unsorted_carts(at, earlier?.closed_by else count_id), item_id)
   before = earlier?.pieces else loaded.map(cart => some(cart.load.pieces))
+
+  // The count's moves and their undoing cancel out, unless the laundry has counted in between. Then
+  // a cart that's taken back has to undo each by itself.
+  if stock.next_laundry_count(edit tx, item_id, since) is not none {
+    gained = List.filled_by(loaded.size, i => (loaded[i].on_line else 0) - (before[i] else 0))
+    tx.execute("""
+      insert into {access.undone_revisions(at)}
+        (hotel_id, count_id, item_id, made_since, cart_ids, gained)
+      values ({at.hotel_id}, {count_id}, {item_id}, {since}, {loaded.map(cart => cart.id)}::bigint[],
+        {gained}::bigint[])
+      """)
+  }
 
   var cart_ids = List<Int>(), pieces = List<Int>(), without_line = List<Int>()
   for i, cart in loaded {
