@@ -28,9 +28,11 @@ def measure(name, method, path, body=None):
 
 
 def send_carts(hotel):
-    """Leaves the hotel with 1,000 of each item."""
+    """Leaves the hotel with 1,000 of each item, and a sample."""
     call("POST", f"/hotels/{hotel}/counts", count_of(1000 + 10 * CARTS, SOME_ITEMS))
     load_carts(hotel, CARTS, rooms=10)
+    for cart in call("GET", f"/laundry/carts?hotel_id={hotel}&limit=5")["items"]:
+        call("PUT", f"/laundry/carts/{cart['id']}/sort", {"lines": [{"item_id": item, "pieces": 10} for item in SOME_ITEMS]})
 
 
 def count_and_take_back(name, hotel):
@@ -45,6 +47,10 @@ def count_and_take_back(name, hotel):
     recount = measure(f"{name}, recount", "POST", path, {"lines": lines})
     assert [line["correction"] for line in recount["lines"]] == [-200] * 20 + [50] * 5, recount
 
+    # Taking a count back has more to save if the laundry has counted since.
+    with server():
+        for item in SOME_ITEMS:
+            call("POST", "/laundry/counts", {"item_id": item, "pieces": 1000})
     measure(f"{name}, recount taken back", "DELETE", f"{path}/{recount['id']}")
     measure(f"{name}, count taken back", "DELETE", f"{path}/{count['id']}")
 
@@ -72,8 +78,7 @@ with server():
 count_and_take_back("a hotel that's newer than the statistics", new)
 
 with server():
-    call("POST", f"/hotels/{older[0]}/counts", count_of(1000 + 10 * CARTS, SOME_ITEMS))
-    load_carts(older[0], CARTS, rooms=10)
+    send_carts(older[0])
 count_and_take_back("carts that are newer than the statistics", older[0])
 
 with server():
