@@ -125,7 +125,10 @@ pub fn close_carts(edit tx: Tx, at: AtHotel, count_id: Int) {
   tx.execute("update {access.carts(at)} set count_id = {count_id} where count_id is null")
 }
 
+// Undoes `close_carts`, for a count that's taken back.
 pub fn open_carts(edit tx: Tx, at: AtHotel, count_id: Int) {
+  claim access.writable_items never called
+
   tx.execute("update {access.carts(at)} set count_id = null where count_id = {count_id}")
 }
 
