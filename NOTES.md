@@ -145,6 +145,6 @@
 - A pool has at most 100 hotels and 100 items. src/units.stet has the range of each number.
 - A hotel's count, or taking one back, may take 10 minutes. Any other request gets 30 s.
 - A hotel needn't count every so many carts, but every other write in the pool waits while one is
-  being counted, or its count is being taken back. That took 3 s for 7,300 carts of 20 items, 17 s
-  with 100 items, and 48 s for 16,000 of those. A write that has waited 30 s gets 503, and has to be
-  sent again. A recount takes about as long as the count before it.
+  being counted, or its count is being taken back. That took 2 s for 600 carts of 100 items, 24 s
+  for 7,300 and 80 s for 20,000. A write that has waited 30 s gets 503, and has to be sent again. A
+  recount, or taking either back, takes about as long as the count.

@@ -176,7 +176,8 @@ around them, which reads their inputs, picks the one to use and saves its result
 - The advised order is the smallest that keeps the pool's books at par after the expected wear.
 
 *Counts.* Here "the carts" are the unsorted dirty ones that a count revises. What they could have
-held goes by their total weight, give or take the hotel's tolerance.
+held goes by their total weight, give or take the hotel's tolerance. For a recount, these are about
+what it finds in place of the count that it repeats, and not about its lines, which are the difference.
 - What a count finds explains the whole difference from the books. No more is lost than the hotel
   was short by, and no more turns up than it was over by. Only a first count brings in the hotel's
   own linen, and a later surplus cancels unpaid loss before anything else.
@@ -194,7 +195,8 @@ held goes by their total weight, give or take the hotel's tolerance.
   piece more than its share by weight.
 
 What a count takes a damp piece to weigh, how it spreads the loss and the correction over the items,
-and which carts it takes pieces off are only tested.
+and which carts it takes pieces off are only tested. So is that a recount starts from the books as
+they were before the count, and so ends as counting rightly would have.
 
 *Sorts, samples and corrections*
 - A sort passes the test of weight exactly when its pieces would usually weigh from half to twice
@@ -246,6 +248,10 @@ src/access.stet, which is only tested.
   what a sort or a cart's correction moves, that a correction changes no other cart, and that fair
   requests are accepted.
   src/ledger.tests compares the server with a plain ledger over random steps and settings.
+  src/recounts.tests compares a hotel that miscounts with one that doesn't, and src/cart_moves.tests
+  checks that the laundry keeps what it counted, however a cart was revised before it's taken back.
+- That a count, or taking one back, does its work once whatever others write (test/busy_count.py), and
+  reads about as much whether or not Postgres's statistics are up to date (test/stale_statistics.py).
 - Who may call each route, and what they can learn. src/privacy.tests plays one scene with two sets
   of prices and of another hotel's records, and compares every route's replies to a housekeeper and
   the laundry. It keeps the five things above the same in both, and doesn't compare timing.
@@ -254,5 +260,8 @@ src/access.stet, which is only tested.
 
 One test plays a season in which every piece is known, and another takes the largest pool through
 two copies of the built server, with 40 of its hotels sending carts and counting, and one with a full
-sample. The gate doesn't run slow/busiest_pool.sh, in which all 100 send and count, or
-slow/long_uncounted_hotel.py, which counts and recounts a hotel after 20,000 carts.
+sample. The gate doesn't run the scripts in slow/:
+- busiest_pool.sh has all 100 hotels send and count.
+- long_uncounted_hotel.py counts and recounts a hotel after 20,000 carts.
+- long_count.py times a count of 7,300 carts while others record one item.
+- new_hotel.py times the counts of a hotel that has joined a pool with a year of carts.
