@@ -217,8 +217,8 @@ data Stored is Row { cart: Header, last_laundry_count: Int }
 data Move is Row { item_id: Int, last_laundry_count: Int, pieces: Int }
 data UndoneRevision is Row { item_id: Int, made_since: Int, undone_since: Int, pieces: Int }
 
-// What an open cart has moved to the laundry since it was entered. Any count that revised it has been
-// taken back.
+// What an open cart has moved to the laundry since it was entered. Any count that revised it has
+// been taken back.
 fn later_moves(edit tx: Tx, at: AtHotel, id: Int) -> List<Move> {
   var moves = tx.all<Move>("select * from {access.cart_moves(at)} where cart_id = {id}")
   undone = tx.all<UndoneRevision>("""
