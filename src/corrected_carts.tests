@@ -259,7 +259,14 @@ fn Pool.correct_during(self, cart: Int, position: Int, call: fn() -> Reply) -> (
 test "a correction that's sent during a count is wholly before it or after it" {
   with_pool(pool => {
     cart = pool.a.send_cart(90_000, 50).int_at("id")
-    (correction, count) = pool.correct_during(cart, each(0, 1), () => pool.a.count(950, 1_860))
+
+    // A count holds other writes from its start, so the correction only wins with a head start.
+    head_start = each(0ms, 20ms, 40ms, 80ms)
+    (correction, count) = pool.correct_during(cart, each(0, 1), () => {
+      _ = tasks.sleep(head_start)
+      pool.a.count(950, 1_860)
+    })
+
     expect count.status() == 201 and pool.a.held() == (950, 1_860)
     if correction.status() == 200 {
       expect pair(count, "lines", "on_books") == (900, 1_800)
