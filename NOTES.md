@@ -1,14 +1,5 @@
 # Notes
 
-## Open questions about the spec
-- **Should a first count stay open to recounts after a delivery?** Until a hotel's first dirty cart,
-  each count replaces its first. So if it counts 400, is delivered 200 and counts 400 again, it's
-  taken to have brought in 200, and has lost nothing. We follow the ticket. The alternative is for a
-  delivery to end the recounts of a first count.
-- **Which period does a recount's loss belong to?** We report it with the count that it replaces, so
-  undoing a miscount never looks like a loss. But linen that goes from a hotel which has been closed
-  for longer than the report's `days` then shows only as `unpaid_loss`, and not as `losing`.
-
 ## Rules that must always hold
 1. The charges of a settlement add up, to the cent, to the purchases that it shares, and no
    purchase is shared twice.
@@ -99,7 +90,9 @@
 - A count with no dirty cart since the hotel's last one is a recount. It replaces the count that it
   repeats, and any earlier recounts of that, even a first count. The carts, the hotel's books and its
   loss end up as if that count had had the recount's figures, allowing for deliveries since.
-- So a recount goes by the weights, the tolerance, the sample and the unpaid loss that the count did.
+- A delivery doesn't end the recounts of a first count. So until a hotel's first dirty cart, a
+  shortfall lowers what it brought in, and is a loss only once that's down to nothing.
+- A recount goes by the weights, the tolerance, the sample and the unpaid loss that the count did.
   Where the count saved none, because it's from an earlier release or the item is newer, the first
   recount goes by that day's settings and sample, and later ones by the same.
 - Every count stays on record as it was. A recount's `correction`, `missing` and `brought_in` say what
@@ -135,7 +128,9 @@
 **Reports**
 - A hotel is hoarding an item if its books and its last count are both over 125% of par. If only
   the books are, or they're below zero, it needs a count. It's losing if the period's counts
-  confirmed more lost than turned up. A recount is in the period if the count that it repeats is.
+  confirmed more lost than turned up.
+- A recount is in the period if the count that it repeats is. So linen that goes from a hotel which
+  has sent no dirty cart for longer than that shows as `unpaid_loss`, and not as `lost` or `losing`.
 - An item's life is its washes divided by its discards, with the maker's rating counted as one whole
   pool that has worn out. Wear ahead goes by the last 28 days' washing.
 - The order to buy covers the hotels' and the laundry's par, and that wear. Hoarded linen counts as
