@@ -2,14 +2,10 @@
 import keys
 import random
 import server/scenarios
-import ./scene { admin, in_pool, pieces_of, sheets, towels }
-import ./sort_scene { Pool, at_laundry, with_pool }
+import ./pool_scene { with_pool }
+import ./scene { at_laundry, in_pool, sheets, towels }
 
 with scenarios, Keys, keys.KeyChecks = scene.fake_keys()
-
-fn Pool.count_laundry(self, item: Int, pieces: Int) {
-  expect @laundry.post("/laundry/counts", pieces_of(item, pieces)).status() == 201
-}
 
 test "the laundry keeps what it counted when a count and then the cart it revised are taken back" {
   with_pool(pool => {
@@ -18,7 +14,7 @@ test "the laundry keeps what it counted when a count and then the cart it revise
     pool.count_laundry(sheets, 1_110)
     pool.count_laundry(towels, 1_200)
 
-    expect admin().delete("/hotels/1/counts/2").status() == 204 and at_laundry() == (1_100, 1_200)
+    expect pool.a.take_back_count(2).status() == 204 and at_laundry() == (1_100, 1_200)
     expect pool.a.take_back_cart(cart).status() == 204
     expect pool.a.held() == (1_000, 2_000) and at_laundry() == (1_110, 1_200)
     expect in_pool() == (2_110, 3_200)
@@ -45,7 +41,7 @@ test "whatever has revised a cart, taking it back leaves the laundry with what i
             pool.count_laundry(item + 1, counted[item])
           }
           3 | 4 => counts.push(pool.a.count(890 + amount, 1_790 + rng.below(20)).int_at("id"))
-          5 | 6 => if counts.pop() is some(id) { take_back_count(id) }
+          5 | 6 => if counts.pop() is some(id) { expect pool.a.take_back_count(id).status() == 204 }
           7 => expect pool.sort(cart, [90 + amount, 200]).status() is 200 | 409
           8 => expect pool.take_back_sort(cart).status() is 204 | 409
           else =>
@@ -53,14 +49,10 @@ test "whatever has revised a cart, taking it back leaves the laundry with what i
         }
       }
 
-      for id in counts.reversed() { take_back_count(id) }
+      for id in counts.reversed() { expect pool.a.take_back_count(id).status() == 204 }
       expect pool.take_back_sort(cart).status() is 204 | 409
       expect pool.a.take_back_cart(cart).status() == 204
       expect pool.a.held() == (1_000, 2_000) and at_laundry() == (counted[0], counted[1])
     }
   })
-}
-
-fn take_back_count(id: Int) {
-  expect admin().delete("/hotels/1/counts/{id}").status() == 204
 }

@@ -2,8 +2,10 @@
 import keys
 import tasks
 import server/scenarios { Reply }
-import ./scene { Hotel, admin, expect_refusal, in_pool, sheets, towels }
-import ./sort_scene { Pool, at_laundry, conflict_of, pair, reported, with_pool }
+import ./pool_scene { Pool, reported, with_pool }
+import ./scene {
+  Hotel, admin, at_laundry, conflict_of, expect_refusal, in_pool, pair, sheets, towels,
+}
 
 with scenarios, Keys, keys.KeyChecks = scene.fake_keys()
 
@@ -63,7 +65,7 @@ test "a count goes by the corrected figures, and taking it back restores their e
     expect pool.finds(900, 1_760) == ((0, 18), (0, 22))
     expect conflict_of(pool.a.correct_cart(cart, 180_000, 100)) == "counted"
 
-    expect admin().delete("/hotels/1/counts/2").status() == 204
+    expect pool.a.take_back_count(2).status() == 204
     expect pool.in_carts() == [(100, 200)] and pool.a.held() == (900, 1_800)
     expect pool.a.correct_cart(cart, 180_000, 100).status() == 200
   })
@@ -190,14 +192,10 @@ test "the database keeps the figures that a cart was first entered with" {
 
 // ## After the laundry has counted
 
-fn Pool.count_towels(self, pieces: Int) {
-  expect @laundry.post("/laundry/counts", scene.pieces_of(towels, pieces)).status() == 201
-}
-
 test "a correction leaves the pool's total alone, even if the laundry has counted since" {
   with_pool(pool => {
     cart = pool.send_mistyped()
-    pool.count_towels(1_200)
+    pool.count_laundry(towels, 1_200)
     expect in_pool() == (2_000, 3_179)
 
     expect pool.a.correct_cart(cart, 180_000, 100).status() == 200
@@ -205,7 +203,7 @@ test "a correction leaves the pool's total alone, even if the laundry has counte
     expect in_pool() == (2_000, 3_179) and at_laundry() == (1_100, 1_379)
     expect reported("unpaid_loss") == (0, 0)
 
-    pool.count_towels(1_200)
+    pool.count_laundry(towels, 1_200)
     expect in_pool() == (2_000, 3_000)
   })
 }
@@ -215,7 +213,7 @@ test "a corrected cart that's taken back leaves what the laundry counted, whenev
     cart = pool.send_mistyped()
     counted_before = each(0..4)
     for step in 0..4 {
-      if step == counted_before { pool.count_towels(1_234) }
+      if step == counted_before { pool.count_laundry(towels, 1_234) }
       expect match step {
         0 => pool.a.correct_cart(cart, 180_000, 100).status() == 200
         1 => pool.sort(cart, [110, 170]).status() == 200

@@ -3,8 +3,7 @@ import json
 import keys
 import tasks
 import server/scenarios { Reply }
-import ./scene { Hotel, admin, buy, expect_refusal, new_hotel, pieces_of, with_server }
-import ./sort_scene { sort_as }
+import ./scene { Hotel, admin, buy, expect_refusal, new_hotel, pieces_of, sort_as, with_server }
 
 with scenarios, Keys, keys.KeyChecks = scene.fake_keys()
 

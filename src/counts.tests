@@ -1,8 +1,9 @@
 import keys
 import tasks
 import server/scenarios
-import ./scene { Hotel, admin, expect_refusal, in_pool, open_pool, stocked_hotel, with_server }
-import ./sort_scene { sort_as }
+import ./scene {
+  Hotel, admin, expect_refusal, in_pool, mats, open_pool, sort_as, stocked_hotel, with_server,
+}
 
 with scenarios, Keys, keys.KeyChecks = scene.fake_keys()
 
@@ -16,6 +17,12 @@ fn busy_hotel() -> Hotel {
   }
 
   hotel
+}
+
+fn Hotel.get_ten_mats(self) {
+  @add_mats()
+  expect admin().post("/laundry/counts", scene.pieces_of(mats, 10)).status() == 201
+  expect @receive_only(mats, 10).status() == 201
 }
 
 // What its two newest carts are thought to hold, of the item at that position.
@@ -83,10 +90,7 @@ test "a first count corrects the carts too, so a hotel that lost nothing pays fo
 test "a count has to cover every item, even one that's newer than the carts" {
   with_server(() => {
     harbor = busy_hotel()
-    _ = admin().post("/items", `{"name":"Mat","dry_grams":500,"rated_washes":90,"laundry_par":0}`)
-    _ = admin().put("/hotels/1/items/3", `{"per_room":0,"damp_percent":0,"par":10}`)
-    _ = admin().post("/laundry/counts", scene.pieces_of(3, 10))
-    _ = admin().post("/hotels/1/clean-carts", `{"lines":[{"item_id":3,"pieces":10}]}`)
+    harbor.get_ten_mats()
     expect harbor.count(100, 200).text_at("code") == "incomplete_count"
 
     count = harbor.count_items([100, 200, 6])
@@ -135,10 +139,7 @@ test "taking back a recount leaves every cart as it was, even if it added a line
   with_server(() => {
     harbor = busy_hotel()
     _ = harbor.count(97, 207)
-    _ = admin().post("/items", `{"name":"Mat","dry_grams":500,"rated_washes":90,"laundry_par":0}`)
-    _ = admin().put("/hotels/1/items/3", `{"per_room":0,"damp_percent":0,"par":10}`)
-    _ = admin().post("/laundry/counts", scene.pieces_of(3, 10))
-    _ = admin().post("/hotels/1/clean-carts", `{"lines":[{"item_id":3,"pieces":10}]}`)
+    harbor.get_ten_mats()
 
     var earlier = List<(Int, Text)>()
     for counted in [[104, 190, 9], [93, 215, 6]] {

@@ -10,8 +10,9 @@ import ./access { admin_id }
 import ./rules/charges { Charge, Party }
 import ./rules/estimate { DirtyCart, Usage }
 import ./rules/reconcile { Finding, Load, Tally }
-import ./scene { Hotel, admin, open_pool, pieces_of, stocked_hotel, with_server }
-import ./sort_scene { sort_as }
+import ./scene {
+  Hotel, admin, at_laundry, buy, in_pool, open_pool, pieces_of, sort_as, stocked_hotel, with_server,
+}
 import ./units { Money, Rate, Tolerance }
 
 with scenarios, Keys, keys.KeyChecks = scene.fake_keys()

@@ -4,13 +4,12 @@ import server/access_test { Customer }
 import server/request_search
 import server/scenarios { anonymous }
 import ./scene {
-  admin, buy, expect_refusal, new_account, open_pool, stocked_hotel, towels, with_server,
+  admin, buy, expect_refusal, new_account, open_pool, sort_as, stocked_hotel, towels, with_server,
 }
-import ./sort_scene { sort_as }
 
 with scenarios, Keys, keys.KeyChecks = scene.fake_keys()
 
-fn with_pool(then: fn()) {
+fn with_washed_pool(then: fn()) {
   with_server(() => {
     laundry = open_pool()
     for route in ["washes", "discards"] {
@@ -71,11 +70,11 @@ fn set_up_hotel(name: Str) -> Customer {
 // This finds each route by itself, including any that's added later.
 test "each route keeps hotels apart" {
   set_time_limit(5m)
-  access_test.run(with_pool, set_up_hotel, [:shared("GET /items")])
+  access_test.run(with_washed_pool, set_up_hotel, [:shared("GET /items")])
 }
 
 test "the laundry's staff reach only the laundry's routes and the list of items" {
-  with_pool(() => {
+  with_washed_pool(() => {
     _ = set_up_hotel("Harbor")
     laundry = new_account("lou", "laundry")
     for path in [
@@ -96,11 +95,11 @@ test "the laundry's staff reach only the laundry's routes and the list of items"
 
 test "no request panics, or breaks one of the database's rules" (seed: request_search.Seed) {
   set_time_limit(5m)
-  request_search.run(with_pool, seed, set_up_hotel)
+  request_search.run(with_washed_pool, seed, set_up_hotel)
 }
 
 test "the database refuses books that don't add up, whoever writes them" {
-  with_pool(() => {
+  with_washed_pool(() => {
     _ = set_up_hotel("Harbor")
     expect_refusal("every_piece_has_a_place", "update holding set held = held + 1")
     expect_refusal("only_counts_confirm_loss", "update holding set missing = missing + 1")
@@ -124,7 +123,7 @@ test "the database refuses books that don't add up, whoever writes them" {
 }
 
 test "the database refuses a change to the pool's total that no record explains" {
-  with_pool(() => {
+  with_washed_pool(() => {
     _ = set_up_hotel("Harbor")
     rule = "pool_follows_its_records"
     expect_refusal(rule, "update item set in_pool = in_pool + 1, at_laundry = at_laundry + 1")

@@ -3,16 +3,15 @@ import keys
 import server/scenarios { Reply, TestClient }
 import server/two_worlds
 import ./scene {
-  Hotel, admin, buy, open_pool, pieces_of, sheets, stocked_hotel, towels, with_server,
+  Hotel, admin, buy, open_pool, pieces_of, sheets, sort_as, stocked_hotel, towels, with_server,
 }
-import ./sort_scene { sort_as }
 
 with scenarios, Keys, keys.KeyChecks = scene.fake_keys()
 
-data Pool { laundry: TestClient, harbor: Hotel, summit: Hotel }
+data BusyPool { laundry: TestClient, harbor: Hotel, summit: Hotel }
 
 // Each hotel has used towels and lost 20, and has an open cart.
-fn busy_pool() -> Pool {
+fn busy_pool() -> BusyPool {
   laundry = open_pool()
   (harbor, summit) = (stocked_hotel("Harbor"), stocked_hotel("Summit"))
   for hotel in [harbor, summit] {
@@ -26,11 +25,11 @@ fn busy_pool() -> Pool {
     }
   }
 
-  Pool { laundry, harbor, summit }
+  BusyPool { laundry, harbor, summit }
 }
 
 // Harbor and the laundry go on with their work, so that those replies are compared too.
-fn Pool.carry_on(self) {
+fn BusyPool.carry_on(self) {
   mistyped = @harbor.send_rooms(1).int_at("id")
   expect @harbor.correct_cart(mistyped, 20_000, 10).status() == 200
   for reply in [
@@ -60,7 +59,7 @@ fn Pool.carry_on(self) {
 
 // Summit's settings, a delivery, two dirty carts, a correction and a count all depend on `scale`.
 // Enough towels are bought to replace all that are lost, and the hotels are charged.
-fn Pool.keep_secrets(self, scale: Int, cost: Str) -> Reply {
+fn BusyPool.keep_secrets(self, scale: Int, cost: Str) -> Reply {
   standard = "\{\"per_room\":{scale},\"damp_percent\":25,\"par\":{scale}}"
   expect admin().put("/hotels/{@summit.id}/items/{towels}", standard).status() == 200
   for reply in [

@@ -3,8 +3,8 @@ import json
 import keys
 import random
 import server/scenarios { Reply }
-import ./scene { Hotel, admin, buy, in_pool, sheets, stocked_hotel, towels }
-import ./sort_scene { Pool, pair, reported, sort_as, with_pool }
+import ./pool_scene { Pool, reported, with_pool }
+import ./scene { Hotel, admin, buy, in_pool, mats, pair, sheets, sort_as, stocked_hotel, towels }
 
 with scenarios, Keys, keys.KeyChecks = scene.fake_keys()
 
@@ -31,7 +31,7 @@ test "a shelf of towels that's overlooked and then found leaves no sheets lost" 
     expect in_pool() == (2_000, 3_000)
     expect admin().get("/hotels/1/counts").json_at("items.1") == miscount
 
-    expect admin().delete("/hotels/1/counts/3").status() == 204
+    expect pool.a.take_back_count(3).status() == 204
     expect pool.a.held() == (1_000, 1_500) and pool.own_list().body == carts
     expect reported("used") == (1_018, 2_152) and reported("unpaid_loss") == (32, 268)
   })
@@ -68,8 +68,7 @@ test "a recount allows for deliveries since, and goes by the tolerance that the 
     pool.turn_over(1_000, 2_000)
     expect pool.finds(900, 2_000).0 == (100, 0)
     expect admin().put("/hotels/1", `{"name":"A","tolerance_percent":0}`).status() == 200
-    delivery = `{"lines":[{"item_id":1,"pieces":50}]}`
-    expect pool.a.housekeeper.post("/hotels/1/clean-carts", delivery).status() == 201
+    expect pool.a.receive_only(sheets, 50).status() == 201
     expect first_line(pool.a.count(945, 2_000), ["on_books", "correction", "missing"])
       == [950, 5, 0]
   })
@@ -79,6 +78,7 @@ fn first_line(count: Reply, fields: [Str]) -> List<Int> {
   fields.map(field => count.int_at("lines.0.{field}"))
 }
 
+// For B, which stocks nothing else.
 fn Hotel.count_towels(self, pieces: Int) -> Reply {
   line = "\{\"item_id\":2,\"in_closets\":{pieces},\"in_use\":0}"
   @housekeeper.post("/hotels/{@id}/counts", "\{\"lines\":[{line}]}")
@@ -102,14 +102,12 @@ test "an item that's newer than the count goes by the first recount that had it"
   with_pool(pool => {
     _ = pool.send_usual()
     expect pool.finds(900, 1_800) == ((0, 0), (0, 0))
-    _ = admin().post("/items", `{"name":"Mat","dry_grams":900,"rated_washes":90,"laundry_par":0}`)
-    pool.a.set_use(3, per_room: 0, damp_percent: 0)
+    pool.a.add_mats(dry_grams: 900)
     expect pool.a.count_items([900, 1_800, 50]).int_at("lines.2.brought_in") == 50
 
     // The cart has room for 9,000 g more, which was 10 mats.
-    pool.a.set_use(3, per_room: 0, damp_percent: 100)
-    delivery = `{"lines":[{"item_id":3,"pieces":30}]}`
-    expect pool.a.housekeeper.post("/hotels/1/clean-carts", delivery).status() == 201
+    pool.a.set_use(mats, per_room: 0, damp_percent: 100)
+    expect pool.a.receive_only(mats, 30).status() == 201
     recount = pool.a.count_items([900, 1_800, 5])
     expect ["correction", "missing", "brought_in"].map(field => recount.int_at("lines.2.{field}"))
       == [10, 15, -50]

@@ -1,7 +1,7 @@
 import keys
 import server/scenarios
-import ./scene { admin, let_days_pass, sheets, towels }
-import ./sort_scene { Pool, pair, with_pool }
+import ./pool_scene { Pool, with_pool }
+import ./scene { admin, let_days_pass, pair, sheets, towels }
 
 with scenarios, Keys, keys.KeyChecks = scene.fake_keys()
 
@@ -71,8 +71,7 @@ test "with a sample, an estimate ignores per_room, and has none of an item that'
     for item in [sheets, towels] { pool.a.set_use(item, per_room: 0, damp_percent: 0) }
     expect pool.estimate(75_000, 10_000) == (50, 80)
 
-    _ = admin().post("/items", `{"name":"Mat","dry_grams":500,"rated_washes":90,"laundry_par":0}`)
-    pool.a.set_use(3, per_room: 1, damp_percent: 0)
+    pool.a.add_mats(per_room: 1)
     expect pool.a.send_cart(75_000, 50).int_at("lines.2.pieces") == 0
   })
 }
@@ -96,7 +95,7 @@ test "a recount uses the sample and the settings that its count did" {
     // The cart was scaled to 80,000 g, so it has room for 4,000 g more.
     pool.a.set_use(towels, per_room: 2, damp_percent: 200)
     expect pool.finds(450, 1_100) == ((0, 8), (0, 12))
-    expect admin().delete("/hotels/1/counts/3").status() == 204
+    expect pool.a.take_back_count(3).status() == 204
 
     // Without the sample, its 75,000 g would have no room.
     let_days_pass(91)

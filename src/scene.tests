@@ -41,6 +41,7 @@ pub fn new_hotel(name: Str) -> Hotel {
 
 pub const sheets = 1
 pub const towels = 2
+pub const mats = 3
 
 // Adds sheets of 800 g and towels of 400 g.
 pub fn add_items() {
@@ -67,6 +68,16 @@ pub fn stocked_hotel(name: Str) -> Hotel {
 
 pub fn pieces_of(item: Int, pieces: Int) -> Text {
   json.object().put("item_id", item).put("pieces", pieces).finish()
+}
+
+// A field of the first two entries of a list in a reply, which are the sheets' and the towels'.
+pub fn pair(reply: Reply, list: Str, field: Str) -> (Int, Int) {
+  (reply.int_at("{list}.0.{field}"), reply.int_at("{list}.1.{field}"))
+}
+
+pub fn conflict_of(reply: Reply) -> Text {
+  expect reply.status() == 409
+  reply.text_at("code")
 }
 
 // Returns the one number that a query finds.
@@ -101,9 +112,21 @@ pub fn Hotel.receive(self, sheet_count: Int, towel_count: Int) -> Reply {
   @housekeeper.post("/hotels/{@id}/clean-carts", "\{\"lines\":{lines}}")
 }
 
+pub fn Hotel.receive_only(self, item: Int, pieces: Int) -> Reply {
+  @housekeeper.post("/hotels/{@id}/clean-carts", "\{\"lines\":[{pieces_of(item, pieces)}]}")
+}
+
 pub fn Hotel.set_use(self, item: Int, per_room: Int, damp_percent: Int) {
   body = json.object().put("per_room", per_room).put("damp_percent", damp_percent).put("par", 0)
   expect admin().put("/hotels/{@id}/items/{item}", body.finish()).status() == 200
+}
+
+// Adds mats to the pool, as its third item, and has this hotel stock them. They come back dry.
+pub fn Hotel.add_mats(self, per_room: Int = 0, dry_grams: Int = 500) {
+  mat = json.object().put("name", "Mat").put("dry_grams", dry_grams)
+  body = mat.put("rated_washes", 90).put("laundry_par", 0).finish()
+  expect admin().post("/items", body).int_at("id") == mats
+  @set_use(mats, per_room, damp_percent: 0)
 }
 
 pub fn Hotel.send_cart(self, damp_grams: Int, rooms: Int) -> Reply {
@@ -133,6 +156,8 @@ pub fn in_pool() -> (Int, Int) {
   (number("select in_pool from item where id = 1"), number("select in_pool from item where id = 2"))
 }
 
+pub fn at_laundry() -> (Int, Int) { pair(admin().get("/reports/buying"), "items", "at_laundry") }
+
 // Counts that many of the first item, the second and so on, all of them in the closets.
 pub fn Hotel.count_items(self, pieces: [Int]) -> Reply {
   lines = List.filled_by(pieces.size, i => {
@@ -144,6 +169,23 @@ pub fn Hotel.count_items(self, pieces: [Int]) -> Reply {
 
 pub fn Hotel.count(self, sheet_count: Int, towel_count: Int) -> Reply {
   @count_items([sheet_count, towel_count])
+}
+
+// Only a controller may do this.
+pub fn Hotel.take_back_count(self, id: Int) -> Reply { admin().delete("/hotels/{@id}/counts/{id}") }
+
+// The pieces of the first item, the second and so on, as a sort's lines. Any 0 is left out.
+pub fn lines_json(pieces: [Int]) -> Text {
+  var lines = List<Text>()
+  for i, count in pieces {
+    if count > 0 { lines.push(pieces_of(i + 1, count)) }
+  }
+
+  "[{lines.join(",")}]"
+}
+
+pub fn sort_as(by: TestClient, cart: Int, pieces: [Int]) -> Reply {
+  by.put("/laundry/carts/{cart}/sort", "\{\"lines\":{lines_json(pieces)}}")
 }
 
 pub fn buy(item: Int, pieces: Int, cost: Str) -> Reply {

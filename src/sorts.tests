@@ -1,9 +1,10 @@
 import keys
 import tasks
 import server/scenarios
-import ./scene { admin, buy, expect_refusal, in_pool, pieces_of, towels }
-import ./sort_scene {
-  Pool, at_laundry, conflict_of, lines_json, pair, reported, sort_as, with_pool,
+import ./pool_scene { Pool, reported, with_pool }
+import ./scene {
+  admin, at_laundry, buy, conflict_of, expect_refusal, in_pool, lines_json, pair, pieces_of,
+  sort_as, towels,
 }
 
 with scenarios, Keys, keys.KeyChecks = scene.fake_keys()
@@ -74,7 +75,7 @@ test "a sort replaces the estimate or an earlier sort, and moves the difference"
 test "a sort moves the laundry's books even if it has counted since" {
   with_pool(pool => {
     cart = pool.send_usual()
-    expect pool.laundry.post("/laundry/counts", pieces_of(towels, 1_200)).status() == 201
+    pool.count_laundry(towels, 1_200)
     expect pool.sort(cart, [100, 190]).status() == 200
     expect pool.a.held() == (900, 1_810) and at_laundry() == (1_100, 1_190)
     expect in_pool() == (2_000, 3_000) and reported("unpaid_loss") == (0, 0)
@@ -159,8 +160,7 @@ test "a sort can have an item that's newer than its cart, which leaves no line b
   with_pool(pool => {
     cart = pool.send_usual()
     own = pool.own_list().body
-    _ = admin().post("/items", `{"name":"Mat","dry_grams":500,"rated_washes":90,"laundry_par":0}`)
-    pool.a.set_use(3, per_room: 0, damp_percent: 0)
+    pool.a.add_mats()
 
     expect pool.sort(cart, [100, 190, 10]).json_at("lines") == lines_json([100, 190, 10])
     expect pool.own_list().json_at("items.0.lines.2")
@@ -181,7 +181,7 @@ test "a cart that's taken back leaves what the laundry counted while it was sort
   with_pool(pool => {
     cart = pool.send_usual()
     expect pool.sort(cart, [110, 190]).status() == 200
-    expect pool.laundry.post("/laundry/counts", pieces_of(towels, 1_190)).status() == 201
+    pool.count_laundry(towels, 1_190)
     expect pool.sort(cart, [120, 150]).status() == 200 and pool.take_back_sort(cart).status() == 204
     expect at_laundry() == (1_100, 1_200) and in_pool() == (2_000, 3_000)
 
@@ -205,9 +205,7 @@ test "a count after nothing but sorted carts has none to revise, and nor has its
     draft = admin().get("/reports/charges")
     expect draft.json_at("hotels.0.loss") == "52.00" and draft.json_at("hotels.0.wear") == "28.00"
 
-    for count in [4, 3] {
-      expect admin().delete("/hotels/1/counts/{count}").status() == 204
-    }
+    for count in [4, 3] { expect pool.a.take_back_count(count).status() == 204 }
 
     expect pool.a.held() == (800, 1_608) and pool.listed() == [cart]
     expect pool.laundry.get("/laundry/carts").json_at("items.0") == sorted

@@ -1,6 +1,9 @@
-// Helpers for the tests of sorts, samples and corrected carts.
+// A pool that's ready to use, with a laundry and two hotels. It's the scene of most tests of carts,
+// counts and corrections. src/scene.tests has the steps that suit any pool.
 import server/scenarios { Reply, TestClient }
-import ./scene { Hotel, admin, in_pool, new_hotel, pieces_of, sheets, towels, with_server }
+import ./scene {
+  Hotel, admin, in_pool, new_hotel, pair, pieces_of, sheets, sort_as, towels, with_server,
+}
 
 pub data Pool { laundry: TestClient, a: Hotel, b: Hotel }
 
@@ -13,41 +16,25 @@ pub fn with_pool(then: fn(Pool)) {
     a.set_use(sheets, per_room: 1, damp_percent: 0)
     for hotel in [a, b] { hotel.set_use(towels, per_room: 2, damp_percent: 25) }
     expect a.count(1_000, 2_000).status() == 201
-    for item in [sheets, towels] {
-      expect laundry.post("/laundry/counts", pieces_of(item, 1_000)).status() == 201
-    }
 
+    pool = Pool { laundry, a, b }
+    for item in [sheets, towels] { pool.count_laundry(item, 1_000) }
     expect in_pool() == (2_000, 3_000)
-    then(Pool { laundry, a, b })
+    then(pool)
   })
+}
+
+pub fn Pool.count_laundry(self, item: Int, pieces: Int) {
+  expect @laundry.post("/laundry/counts", pieces_of(item, pieces)).status() == 201
 }
 
 // Returns the id of a cart of A's that its settings estimate at 100 sheets and 200 towels.
 pub fn Pool.send_usual(self) -> Int { @a.send_cart(180_000, 100).int_at("id") }
 
-// The pieces of the first item, the second and so on, as a sort's lines. Any 0 is left out.
-pub fn lines_json(pieces: [Int]) -> Text {
-  var lines = List<Text>()
-  for i, count in pieces {
-    if count > 0 { lines.push(pieces_of(i + 1, count)) }
-  }
-
-  "[{lines.join(",")}]"
-}
-
-pub fn sort_as(by: TestClient, cart: Int, pieces: [Int]) -> Reply {
-  by.put("/laundry/carts/{cart}/sort", "\{\"lines\":{lines_json(pieces)}}")
-}
-
 pub fn Pool.sort(self, cart: Int, pieces: [Int]) -> Reply { sort_as(@laundry, cart, pieces) }
 
 pub fn Pool.take_back_sort(self, cart: Int) -> Reply {
   @laundry.delete("/laundry/carts/{cart}/sort")
-}
-
-// A field of the first two entries of a list in a reply, which are the sheets' and the towels'.
-pub fn pair(reply: Reply, list: Str, field: Str) -> (Int, Int) {
-  (reply.int_at("{list}.0.{field}"), reply.int_at("{list}.1.{field}"))
 }
 
 // A field of A's items in the report on hotels.
@@ -67,11 +54,4 @@ pub fn Pool.own_list(self) -> Reply { @a.housekeeper.get("/hotels/{@a.id}/carts"
 pub fn Pool.in_carts(self) -> List<(Int, Int)> {
   own = @own_list()
   List.filled_by(own.int_at("items.size"), i => pair(own, "items.{i}.lines", "pieces")).reversed()
-}
-
-pub fn at_laundry() -> (Int, Int) { pair(admin().get("/reports/buying"), "items", "at_laundry") }
-
-pub fn conflict_of(reply: Reply) -> Text {
-  expect reply.status() == 409
-  reply.text_at("code")
 }
