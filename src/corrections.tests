@@ -189,7 +189,7 @@ test "corrections that are sent during the laundry's count don't undo it" {
   })
 }
 
-// ## Recounts
+// ## Carts that are taken back
 
 fn Hotel.deliver(self, pieces: Int) -> Reply {
   @housekeeper.post("/hotels/{@id}/clean-carts", "\{\"lines\":[{pieces_of(towel, pieces)}]}")
@@ -197,12 +197,6 @@ fn Hotel.deliver(self, pieces: Int) -> Reply {
 
 fn Hotel.take_back(self, cart: Reply) -> Reply {
   @housekeeper.delete("/hotels/{@id}/carts/{cart.int_at("id")}")
-}
-
-// It sends about 2,000 towels, give or take 100, and gets 2,000 back.
-fn Hotel.turn_over(self) {
-  expect @send(1_000_000, 1_000).int_at("lines.0.pieces") == 2_000
-  for _ in 0..2 { expect @deliver(1_000).status() == 201 }
 }
 
 // Counts its towels, and returns the correction and the pieces that are missing.
@@ -219,63 +213,6 @@ fn Hotel.in_first_cart(self) -> Int {
 fn Hotel.standing(self, field: Str) -> Int {
   admin().get("/reports/hotels").int_at("hotels.{@id - 1}.items.0.{field}")
 }
-
-test "a recount undoes a count that was too high, and a controller can take it back" {
-  with_hotel(a => {
-    a.turn_over()
-    expect a.finds(490) == (-90, 0)
-    expect a.finds(400) == (90, 0)
-    expect a.in_first_cart() == 2_000 and pool() == (1_800, 1_000)
-
-    expect admin().delete("/hotels/{a.id}/counts/4").status() == 204
-    expect a.in_first_cart() == 1_910 and a.standing("held") == 490 and pool() == (1_800, 910)
-  })
-}
-
-test "recounts stay within the weight of the carts, however many there are" {
-  with_hotel(a => {
-    a.turn_over()
-    _ = a.finds(490)
-    expect a.finds(250) == (190, 50) and a.in_first_cart() == 2_100
-    expect a.finds(240) == (0, 10) and buying("in_pool") == 1_740
-  })
-}
-
-test "a count is still a recount if the only dirty cart since was taken back" {
-  with_hotel(a => {
-    a.turn_over()
-    expect a.finds(310) == (90, 0)
-    expect a.take_back(a.send(100_000, 100)).status() == 204
-    expect a.finds(400) == (-90, 0) and pool() == (1_800, 1_000)
-  })
-}
-
-test "a count after a new dirty cart leaves the earlier ones alone, and so does its recount" {
-  with_hotel(a => {
-    a.turn_over()
-    _ = a.finds(490)
-    _ = a.send(100_000, 100)
-    expect a.finds(285) == (5, 0) and a.finds(200) == (5, 80)
-    expect a.in_first_cart() == 1_910
-  })
-}
-
-// Any number that's too low, or that's too high by no more than the cart can explain.
-type Miscount = Int where 0 <= it <= 500
-
-test "a hotel that lost nothing ends with the right books, whatever it miscounted first" (
-  miscounts: [Miscount; 3],
-) {
-  with_hotel(a => {
-    a.turn_over()
-    for pieces in miscounts { _ = a.finds(pieces) }
-    _ = a.finds(400)
-    expect ["lost", "unpaid_loss", "used"].map(field => a.standing(field)) == [0, 0, 2_000]
-    expect pool() == (1_800, 1_000)
-  })
-}
-
-// ## Carts that are taken back
 
 // The hotel, as the admin works with it.
 fn Hotel.for_controller(self) -> Hotel { Hotel { id: @id, housekeeper: admin() } }

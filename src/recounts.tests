@@ -4,7 +4,10 @@ import keys
 import random
 import server/scenarios { Reply }
 import ./pool_scene { Pool, reported, with_pool }
-import ./scene { Hotel, admin, buy, in_pool, mats, pair, sheets, sort_as, stocked_hotel, towels }
+import ./scene {
+  Hotel, admin, at_laundry, buy, in_pool, mats, pair, sheets, sort_as, stocked_hotel, towels,
+}
+import ./units { Pieces }
 
 with scenarios, Keys, keys.KeyChecks = scene.fake_keys()
 
@@ -34,6 +37,53 @@ test "a shelf of towels that's overlooked and then found leaves no sheets lost" 
     expect pool.a.take_back_count(3).status() == 204
     expect pool.a.held() == (1_000, 1_500) and pool.own_list().body == carts
     expect reported("used") == (1_018, 2_152) and reported("unpaid_loss") == (32, 268)
+  })
+}
+
+test "a recount undoes a count that was too high, and a controller can take it back" {
+  with_pool(pool => {
+    pool.turn_over(1_000, 2_000)
+    expect pool.finds(1_000, 2_090) == ((0, -90), (0, 0))
+    expect pool.finds(1_000, 2_000) == ((0, 90), (0, 0))
+    expect pool.in_carts()[..10].all(cart => cart == (100, 200))
+    expect in_pool() == (2_000, 3_000) and at_laundry() == (1_000, 1_000)
+
+    expect pool.a.take_back_count(3).status() == 204
+    expect pool.in_carts()[..10].all(cart => cart == (100, 191))
+    expect reported("held") == (1_000, 2_090)
+    expect in_pool() == (2_000, 3_000) and at_laundry() == (1_000, 910)
+  })
+}
+
+test "recounts stay within the weight of the carts, however many there are" {
+  with_pool(pool => {
+    // The carts have room for 180 more towels.
+    pool.turn_over(1_000, 2_000)
+    _ = pool.finds(1_000, 2_090)
+    expect pool.finds(1_000, 1_770) == ((0, 270), (0, 50))
+    expect pool.in_carts()[..10].all(cart => cart == (100, 218))
+    expect pool.finds(1_000, 1_760) == ((0, 0), (0, 10)) and in_pool() == (2_000, 2_940)
+  })
+}
+
+test "a count is still a recount if the only dirty cart since was taken back" {
+  with_pool(pool => {
+    pool.turn_over(1_000, 2_000)
+    expect pool.finds(1_000, 1_910) == ((0, 90), (0, 0))
+    expect pool.a.take_back_cart(pool.send_usual()).status() == 204
+    expect pool.finds(1_000, 2_000) == ((0, -90), (0, 0))
+    expect in_pool() == (2_000, 3_000) and at_laundry() == (1_000, 1_000)
+  })
+}
+
+test "a count after a new dirty cart leaves the earlier ones alone, and so does its recount" {
+  with_pool(pool => {
+    pool.turn_over(1_000, 2_000)
+    _ = pool.finds(1_000, 2_090)
+    _ = pool.send_usual()
+    expect pool.finds(900, 1_885) == ((0, 5), (0, 0))
+    expect pool.finds(900, 1_800) == ((0, 13), (0, 72))
+    expect pool.in_carts()[..10].all(cart => cart == (100, 191))
   })
 }
 
@@ -125,6 +175,32 @@ test "a hotel isn't reported as losing when only the recount of its miscount is 
 }
 
 // ## Any miscount
+
+// A figure for A's 2,000 towels. Few of all that it could send are near what its carts can explain.
+type Miscount = near(NearCount) | far(Pieces)
+type NearCount = Pieces where 1_500 <= it <= 2_500
+
+test "a hotel that lost nothing ends with the right books, whatever it miscounted first" (
+  miscounts: [Miscount; 3],
+) {
+  set_time_limit(120s)
+  with_pool(pool => {
+    // These two carts hold as much as ten usual ones.
+    for _ in 0..2 { expect pool.a.send_cart(900_000, 500).status() == 201 }
+    expect pool.a.receive(1_000, 2_000).status() == 201
+    for miscount in miscounts {
+      _ = match miscount {
+        :near(pieces) => pool.finds(1_000, pieces)
+        :far(pieces) => pool.finds(1_000, pieces)
+      }
+    }
+
+    _ = pool.finds(1_000, 2_000)
+    expect reported("lost") == (0, 0) and reported("unpaid_loss") == (0, 0)
+    expect reported("used") == (1_000, 2_000)
+    expect in_pool() == (2_000, 3_000) and at_laundry() == (1_000, 1_000)
+  })
+}
 
 // Two hotels that do all the same things, except that one of them miscounts.
 data Twins { careful: Hotel, careless: Hotel }
