@@ -1,11 +1,37 @@
 // Taking a cart back undoes all that it has moved, and leaves what the laundry has counted.
 import keys
 import random
+import tasks
 import server/scenarios
-import ./pool_scene { with_pool }
-import ./scene { at_laundry, in_pool, sheets, towels }
+import ./pool_scene { reported, with_pool }
+import ./scene { at_laundry, in_pool, pieces_of, sheets, towels }
 
 with scenarios, Keys, keys.KeyChecks = scene.fake_keys()
+
+test "taking back a cart leaves what the laundry has counted since" {
+  with_pool(pool => {
+    cart = if each(true, false) { pool.a.receive(100, 200).int_at("id") } else { pool.send_usual() }
+    for item in [sheets, towels] { pool.count_laundry(item, 1_000) }
+    expect pool.a.take_back_cart(cart).status() == 204 and reported("held") == (1_000, 2_000)
+    expect in_pool() == (2_000, 3_000) and at_laundry() == (1_000, 1_000)
+  })
+}
+
+test "a cart that's entered during the laundry's count is wholly before it or after it" {
+  with_pool(pool => {
+    first = each(0, 1)
+    replies = tasks.map_index(2, i => {
+      if i == first {
+        pool.a.receive_only(towels, 200)
+      } else {
+        pool.laundry.post("/laundry/counts", pieces_of(towels, 900))
+      }
+    })
+
+    expect pool.a.take_back_cart(replies[first].int_at("id")).status() == 204
+    expect in_pool() == (2_000, 2_900) and at_laundry() == (1_000, 900)
+  })
+}
 
 test "the laundry keeps what it counted when a count and then the cart it revised are taken back" {
   with_pool(pool => {

@@ -3,9 +3,7 @@ import keys
 import tasks
 import server/scenarios { Reply }
 import ./pool_scene { Pool, reported, with_pool }
-import ./scene {
-  Hotel, admin, at_laundry, conflict_of, expect_refusal, in_pool, pair, sheets, towels,
-}
+import ./scene { Hotel, at_laundry, conflict_of, expect_refusal, in_pool, pair, sheets, towels }
 
 with scenarios, Keys, keys.KeyChecks = scene.fake_keys()
 
@@ -33,7 +31,7 @@ test "a correction replaces the estimate, and keeps who entered the cart, when a
     expect first.int_at("corrected_by") == entered.int_at("recorded_by")
 
     scene.let_days_pass(1)
-    second = Hotel { ..pool.a, housekeeper: admin() }.correct_cart(cart, 90_000, 50)
+    second = pool.a.for_controller().correct_cart(cart, 90_000, 50)
     expect estimate_in(second) == (50, 100) and pool.a.held() == (950, 1_900)
     expect second.int_at("damp_grams") == 90_000 and second.int_at("occupied_rooms") == 50
     expect second.int_at("corrected_by") == 1

@@ -39,6 +39,9 @@ pub fn new_hotel(name: Str) -> Hotel {
   Hotel { id, housekeeper: new_account(name, "housekeeper", id) }
 }
 
+// The same hotel, as a controller works with it.
+pub fn Hotel.for_controller(self) -> Hotel { Hotel { id: @id, housekeeper: admin() } }
+
 pub const sheets = 1
 pub const towels = 2
 pub const mats = 3
