@@ -47,6 +47,21 @@ test "the laundry keeps what it counted when a count and then the cart it revise
   })
 }
 
+test "each of the carts that a count revised undoes only its own part of the count's moves" {
+  with_pool(pool => {
+    (first, second) = (pool.send_usual(), pool.send_usual())
+    expect pool.finds(780, 1_600) == ((20, 0), (0, 0))
+    expect pool.in_carts() == [(110, 200), (110, 200)]
+    pool.count_laundry(sheets, 1_220)
+
+    expect pool.a.take_back_count(2).status() == 204 and at_laundry() == (1_200, 1_400)
+    expect pool.a.take_back_cart(first).status() == 204
+    expect pool.a.held() == (900, 1_800) and at_laundry() == (1_210, 1_200)
+    expect pool.a.take_back_cart(second).status() == 204
+    expect pool.a.held() == (1_000, 2_000) and at_laundry() == (1_220, 1_000)
+  })
+}
+
 test "whatever has revised a cart, taking it back leaves the laundry with what it last counted" (
   seed: u64,
 ) {

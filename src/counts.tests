@@ -1,8 +1,10 @@
 import keys
 import tasks
 import server/scenarios
+import ./pool_scene { Pool, with_pool }
 import ./scene {
-  Hotel, admin, expect_refusal, in_pool, mats, open_pool, sort_as, stocked_hotel, with_server,
+  Hotel, admin, conflict_of, expect_refusal, in_pool, mats, open_pool, sort_as, stocked_hotel,
+  with_server,
 }
 
 with scenarios, Keys, keys.KeyChecks = scene.fake_keys()
@@ -96,6 +98,21 @@ test "a count has to cover every item, even one that's newer than the carts" {
     count = harbor.count_items([100, 200, 6])
     expect count.int_at("lines.2.correction") == 4
     expect harbor.housekeeper.get("/hotels/1/carts").int_at("items.1.lines.2.pieces") == 3
+  })
+}
+
+test "a count that lacks a line, repeats one or has one too many is refused, and saves nothing" {
+  with_pool(pool => {
+    Pool { a, b, .. } = pool
+    for (hotel, items) in [(a, ""), (a, "1 1"), (a, "1 2 2"), (b, "1 2")] {
+      lines = items.words().map(item => "\{\"item_id\":{item},\"in_closets\":7,\"in_use\":0}")
+      body = "\{\"lines\":[{lines.join(",")}]}"
+      expect conflict_of(hotel.housekeeper.post("/hotels/{hotel.id}/counts", body))
+        == "incomplete_count"
+    }
+
+    expect scene.number("select count(*) from hotel_count") == 1
+    expect a.held() == (1_000, 2_000) and in_pool() == (2_000, 3_000)
   })
 }
 

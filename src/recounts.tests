@@ -5,7 +5,8 @@ import random
 import server/scenarios { Reply }
 import ./pool_scene { Pool, reported, with_pool }
 import ./scene {
-  Hotel, admin, at_laundry, buy, in_pool, mats, pair, sheets, sort_as, stocked_hotel, towels,
+  Hotel, admin, at_laundry, buy, conflict_of, in_pool, mats, pair, sheets, sort_as, stocked_hotel,
+  towels,
 }
 import ./units { Pieces }
 
@@ -103,6 +104,21 @@ test "a settlement stands after a recount, and what was paid is set against the 
   })
 }
 
+test "a recount of a count that was paid for can be taken back, but the count can't" {
+  with_pool(pool => {
+    _ = pool.send_usual()
+    expect pool.finds(860, 1_800) == ((12, 0), (28, 0))
+    _ = buy(sheets, 100, "1000.00")
+    expect admin().post("/settlements", "").json_at("hotels.0.loss") == "280.00"
+
+    expect first_line(pool.a.count(900, 1_800), ["correction", "missing", "already_charged_for"])
+      == [-12, -28, 28]
+    expect pool.a.take_back_count(3).status() == 204 and pool.a.held() == (860, 1_800)
+    expect reported("lost") == (28, 0) and reported("unpaid_loss") == (0, 0)
+    expect conflict_of(pool.a.take_back_count(2)) == "settled"
+  })
+}
+
 test "a recount confirms the loss that a count which was too high had hidden" {
   with_pool(pool => {
     pool.turn_over(1_000, 2_000)
@@ -121,6 +137,16 @@ test "a recount allows for deliveries since, and goes by the tolerance that the 
     expect pool.a.receive_only(sheets, 50).status() == 201
     expect first_line(pool.a.count(945, 2_000), ["on_books", "correction", "missing"])
       == [950, 5, 0]
+  })
+}
+
+test "a recount mends a count that came before a forgotten delivery was entered" {
+  with_pool(pool => {
+    pool.turn_over(950, 1_900)
+    expect pool.finds(1_000, 2_000) == ((-50, -100), (0, 0))
+    expect pool.a.receive(50, 100).status() == 201
+    expect pool.finds(1_000, 2_000) == ((50, 100), (0, 0))
+    expect reported("used") == (1_000, 2_000) and at_laundry() == (1_000, 1_000)
   })
 }
 
@@ -148,6 +174,17 @@ test "a recount of a first count changes what was brought in, and excuses no lat
   })
 }
 
+test "a delivery doesn't end the recounts of a first count" {
+  with_pool(pool => {
+    b = pool.b
+    expect b.count_towels(400).status() == 201 and b.receive_only(towels, 200).status() == 201
+    expect first_line(b.count_towels(400), ["brought_in", "missing"]) == [-200, 0]
+    expect first_line(b.count_towels(150), ["brought_in", "missing"]) == [-200, 50]
+    expect admin().get("/reports/hotels").int_at("hotels.1.items.0.unpaid_loss") == 50
+    expect in_pool().1 == 2_950
+  })
+}
+
 test "an item that's newer than the count goes by the first recount that had it" {
   with_pool(pool => {
     _ = pool.send_usual()
@@ -171,6 +208,20 @@ test "a hotel isn't reported as losing when only the recount of its miscount is 
     scene.let_days_pass(91)
     expect pool.finds(1_000, 2_000).1 == (0, 320)
     expect reported("lost") == (0, 0) and not is_losing()
+  })
+}
+
+test "a recount's loss is reported in the period of the count that it repeats" {
+  with_pool(pool => {
+    _ = pool.send_usual()
+    _ = pool.finds(900, 1_800)
+    scene.let_days_pass(91)
+    expect pool.finds(900, 1_700) == ((0, 18), (0, 82))
+    expect reported("unpaid_loss") == (0, 82) and reported("lost") == (0, 0) and not is_losing()
+
+    longer = admin().get("/reports/hotels?days=92")
+    expect pair(longer, "hotels.0.items", "lost") == (0, 82)
+    expect longer.json_at("hotels.0.concerns").contains("losing")
   })
 }
 

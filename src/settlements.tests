@@ -2,9 +2,10 @@ import keys
 import sql
 import tasks
 import server/scenarios { Reply }
+import ./pool_scene { with_pool }
 import ./scene {
-  Hotel, admin, buy, expect_refusal, let_days_pass, open_pool, sheets, stocked_hotel, towels,
-  with_server,
+  Hotel, admin, buy, conflict_of, expect_refusal, let_days_pass, open_pool, sheets, stocked_hotel,
+  towels, with_server,
 }
 
 with scenarios, Keys, keys.KeyChecks = scene.fake_keys()
@@ -80,6 +81,21 @@ test "a settlement charges what the draft said, once, and is final" {
     // The 20 towels have been paid for.
     _ = buy(towels, 10, "41")
     expect bills(settle_up()) == ["30.00 + 0.00", "11.00 + 0.00"]
+  })
+}
+
+test "a settlement leaves out an item that nobody has used, and a later one shares it" {
+  with_pool(pool => {
+    expect pool.b.send_cart(100_000, 100).status() == 201
+    _ = buy(sheets, 10, "100.00")
+    _ = buy(towels, 100, "400.00")
+    expect bills(settle_up()) == ["0.00 + 0.00", "400.00 + 0.00"]
+    expect conflict_of(settle_up()) == "nothing_to_settle"
+
+    expect admin().put("/purchases/1", `{"pieces":10,"cost":120.00}`).status() == 200
+    _ = pool.send_usual()
+    later = settle_up()
+    expect bills(later) == ["120.00 + 0.00"] and later.int_at("hotels.0.hotel_id") == pool.a.id
   })
 }
 
