@@ -225,7 +225,7 @@ test "the database refuses a count that leaves other books, or revises carts in 
     )
 
     expect_refusal(
-      "count_can_be_undone",
+      "count_can_be_undone_and_spares_sorts_2",
       """
         with c as (insert into hotel_count (id, hotel_id, recorded_by) values (9, 1, 1)),
           l as (insert into count_line values (1, 9, 1, 100, 99, 0, 1, 0, 0, 0)),

@@ -93,7 +93,11 @@ pub fn number(query: Sql) -> Int {
 pub fn expect_refusal(rule: Str, take statement: sql.Statement) {
   with db.Pool = db.new_pool(), db.Db = test_db.of_scene() {
     db.transaction(tx => tx.execute(statement)) catch e {
-      if e.cause is :constraint(name) { expect name == rule } else { expect "{e}".contains(rule) }
+      match e.cause {
+        :constraint(name) => expect name == rule
+        else => expect "{e}" == "it broke the rule {rule}"
+      }
+
       return
     }
   }

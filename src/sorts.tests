@@ -237,7 +237,7 @@ test "the database refuses to revise a sorted cart, or to take it back" {
 
     // Everything adds up here, but the count has put its correction in the sorted cart.
     expect_refusal(
-      "count_can_be_undone_and_spares_sorts",
+      "count_can_be_undone_and_spares_sorts_2",
       """
         with c as (insert into hotel_count (id, hotel_id, recorded_by) values (9, 1, 1)),
           l as (insert into count_line values (1, 9, 1, 900, 899, 0, 1, 0, 0, 0)),
