@@ -1,12 +1,12 @@
 // Takes random steps on the server and in a plain ledger, and compares them after each. The ledger
 // keeps no totals, and works out each from its records. It calls the proved calculations, so what's
 // tested is the SQL that feeds them and saves their results, and that no fair request is refused.
-// It has its own arithmetic for sorts and samples.
+// It has its own arithmetic for sorts and samples, and its own idea of a recount and of each
+// refusal. Keep it so: a slip in code that it shared with the server would change both.
 import json
 import keys
 import random
-import server/scenarios
-import ./access { admin_id }
+import server/scenarios { Reply }
 import ./rules/charges { Charge, Party }
 import ./rules/estimate { DirtyCart, Usage }
 import ./rules/reconcile { Finding, Load, Tally }
@@ -20,6 +20,8 @@ with scenarios, Keys, keys.KeyChecks = scene.fake_keys()
 // Hotels and items go by their positions here, which are 1 less than their ids.
 const both = [0, 1]
 const dry_grams = [800, 400]
+
+const admin_id = 1
 
 // What a controller has set for a hotel.
 data Settings { tolerance: Tolerance, usages: List<Usage> }
@@ -50,6 +52,7 @@ data TakenBack { cart: Cart, by: Int, day: Int }
 // How things stood when a hotel was counted. A recount puts other figures in its tallies.
 data Occasion {
   count_id: Int,
+  cart_ids: List<Int>,  // the carts that it can revise
   tallies: List<Tally>,
   grams: Int,
   tolerance: Tolerance,
@@ -179,6 +182,11 @@ fn Ledger.deliveries_taken_back(self, hotel: Int, item: Int) -> Int {
     .sum(each => each.cart.pieces[item])
 }
 
+// Its dirty carts that no count has closed, oldest first.
+fn Ledger.open_carts(self, hotel: Int) -> List<Cart> {
+  @carts.filter(cart => cart.hotel == hotel and cart.is_dirty() and cart.count_id is none)
+}
+
 // Every cart that was ever entered for a hotel, newest first.
 fn Ledger.listed(self, hotel: Int) -> List<Cart> {
   entered = @carts + @taken_back.map(each => each.cart)
@@ -229,6 +237,58 @@ fn Ledger.scaled(self, hotel: Int, grams: Int) -> Int {
   )
 }
 
+// ## Refusals to change a cart
+
+type CartRequest = correct | take_back(account_id: Int) | sort(pieces: List<Int>) | take_back_sort
+
+// A 409 has its case's name as its code.
+table Refusal  | status: Int {
+  not_found    | 404
+  forbidden    | 403
+  taken_back   | 409
+  counted      | 409
+  sorted       | 409
+  not_sorted   | 409
+  wrong_weight | 409
+}
+
+// A request that has several faults is refused for the first of these.
+fn Ledger.refusal(self, cart: Cart, request: CartRequest) -> Refusal? {
+  if not cart.is_dirty() {
+    :take_back(account_id) = request else return :not_found
+    if account_id != admin_id and account_id != cart.entered_by { return :forbidden }
+  }
+
+  if @taken_back.any(each => each.cart.id == cart.id) { return :taken_back }
+  if cart.count_id is not none { return :counted }
+  match request {
+    :correct | :take_back(_) => if cart.is_sorted { return :sorted }
+    :take_back_sort => if not cart.is_sorted { return :not_sorted }
+    :sort(pieces) => {
+      centigrams = @usual_centigrams(cart.hotel, pieces)
+      if 2 * centigrams < 100 * cart.grams or centigrams > 200 * cart.grams { return :wrong_weight }
+    }
+  }
+
+  none
+}
+
+// Expects the reply that a request should get, and returns whether that's a success.
+fn Ledger.expect_reply(self, cart: Cart, request: CartRequest, reply: Reply) -> Bool {
+  if @refusal(cart, request) is some(refusal) {
+    expect reply.status() == refusal.status
+    if refusal.status == 409 { expect reply.text_at("code") == refusal.name }
+    return false
+  }
+
+  expect reply.status() == match request {
+    :correct | :sort(_) => 200
+    :take_back(_) | :take_back_sort => 204
+  }
+
+  true
+}
+
 // ## Steps
 
 // Someone who acts for a hotel.
@@ -237,7 +297,7 @@ data Actor { account_id: Int, at: Hotel }
 // The admin, or the hotel's housekeeper, whose account comes after the laundry's.
 fn Ledger.draw_actor(self, hotel: Int, edit rng: random.Rng) -> Actor {
   if rng.below(3) > 0 { return Actor { account_id: hotel + 3, at: @hotels[hotel] } }
-  Actor { account_id: admin_id, at: Hotel { id: hotel + 1, housekeeper: admin() } }
+  Actor { account_id: admin_id, at: @hotels[hotel].for_controller() }
 }
 
 fn Ledger.add_cart(edit self, id: Int, by: Actor, weighed: DirtyCart?, pieces: List<Int>) {
@@ -288,76 +348,50 @@ fn Ledger.send(edit self, by: Actor, edit rng: random.Rng) {
 fn Ledger.correct_cart(edit self, by: Actor, newer_carts: Int, new: DirtyCart) {
   cart = copy (@listed(by.at.id - 1).get(newer_carts) else return)
   reply = by.at.correct_cart(cart.id, new.damp_grams, new.occupied_rooms)
-  if not cart.is_dirty() {
-    expect reply.status() == 404
-  } else if @taken_back.any(each => each.cart.id == cart.id) {
-    expect reply.status() == 409 and reply.text_at("code") == "taken_back"
-  } else if cart.count_id is not none {
-    expect reply.status() == 409 and reply.text_at("code") == "counted"
-  } else if cart.is_sorted {
-    expect reply.status() == 409 and reply.text_at("code") == "sorted"
-  } else {
-    expect reply.status() == 200
-    (pieces, in_pool) = (@estimate_of(cart.hotel, new), both.map(item => @in_pool(item)))
-    gained = both.map(item => pieces[item] - cart.pieces[item])
-    @cart_corrections.push(CartChange { cart_id: cart.id, step: @step, gained })
-    for edit each in @carts {
-      if each.id != cart.id { continue }
-      each = Cart {
-        ..each,
-        grams: new.damp_grams,
-        rooms: new.occupied_rooms,
-        first_pieces: pieces,
-        pieces,
-        corrected_by: by.account_id,
-      }
-    }
+  if not @expect_reply(cart, :correct, reply) { return }
 
-    expect both.map(item => @in_pool(item)) == in_pool
+  (pieces, in_pool) = (@estimate_of(cart.hotel, new), both.map(item => @in_pool(item)))
+  gained = both.map(item => pieces[item] - cart.pieces[item])
+  @cart_corrections.push(CartChange { cart_id: cart.id, step: @step, gained })
+  for edit each in @carts {
+    if each.id != cart.id { continue }
+    each = Cart {
+      ..each,
+      grams: new.damp_grams,
+      rooms: new.occupied_rooms,
+      first_pieces: pieces,
+      pieces,
+      corrected_by: by.account_id,
+    }
+  }
+
+  expect both.map(item => @in_pool(item)) == in_pool
+}
+
+// Sorts one of a hotel's carts as up to twice its estimate.
+fn Ledger.sort(edit self, hotel: Int, newer_carts: Int, edit rng: random.Rng) {
+  cart = copy (@listed(hotel).get(newer_carts) else return)
+  var pieces = cart.first_pieces
+  for item in both { pieces[item] = rng.below(2 * pieces[item] + 1) }
+  pieces[rng.below(2)] += 1
+  reply = sort_as(admin(), cart.id, pieces)
+  if @expect_reply(cart, :sort(pieces), reply) { @note_sort(cart, pieces, is_sorted: true) }
+}
+
+fn Ledger.take_back_sort(edit self, hotel: Int, newer_carts: Int) {
+  cart = copy (@listed(hotel).get(newer_carts) else return)
+  reply = admin().delete("/laundry/carts/{cart.id}/sort")
+  if @expect_reply(cart, :take_back_sort, reply) {
+    @note_sort(cart, cart.first_pieces, is_sorted: false)
   }
 }
 
-// Sorts one of a hotel's carts as up to twice its estimate, or else takes its sort back.
-fn Ledger.change_sort(
-  edit self,
-  hotel: Int,
-  newer_carts: Int,
-  is_taken_back: Bool,
-  edit rng: random.Rng,
-) {
-  cart = copy (@listed(hotel).get(newer_carts) else return)
-  var pieces = cart.first_pieces
-  if not is_taken_back {
-    for item in both { pieces[item] = rng.below(2 * pieces[item] + 1) }
-    pieces[rng.below(2)] += 1
+fn Ledger.note_sort(edit self, cart: Cart, pieces: List<Int>, is_sorted: Bool) {
+  for edit each in @carts {
+    if each.id == cart.id { each = Cart { ..each, pieces, is_sorted } }
   }
 
-  reply = if is_taken_back {
-    admin().delete("/laundry/carts/{cart.id}/sort")
-  } else {
-    sort_as(admin(), cart.id, pieces)
-  }
-
-  centigrams = @usual_centigrams(hotel, pieces)
-  if not cart.is_dirty() {
-    expect reply.status() == 404
-  } else if @taken_back.any(each => each.cart.id == cart.id) {
-    expect reply.status() == 409 and reply.text_at("code") == "taken_back"
-  } else if cart.count_id is not none {
-    expect reply.status() == 409 and reply.text_at("code") == "counted"
-  } else if is_taken_back and not cart.is_sorted {
-    expect reply.status() == 409 and reply.text_at("code") == "not_sorted"
-  } else if not is_taken_back
-      and (2 * centigrams < 100 * cart.grams or centigrams > 200 * cart.grams) {
-    expect reply.status() == 409 and reply.text_at("code") == "wrong_weight"
-  } else {
-    expect reply.status() == if is_taken_back { 204 } else { 200 }
-    gained = both.map(item => pieces[item] - cart.pieces[item])
-    @revisions.push(CartChange { cart_id: cart.id, step: @step, gained })
-    for edit each in @carts {
-      if each.id == cart.id { each = Cart { ..each, pieces, is_sorted: not is_taken_back } }
-    }
-  }
+  @note_revisions([cart])
 }
 
 fn Ledger.receive(edit self, by: Actor, pieces: List<Int>) {
@@ -366,27 +400,19 @@ fn Ledger.receive(edit self, by: Actor, pieces: List<Int>) {
   if reply.status() == 201 { @add_cart(reply.int_at("id"), by, none, pieces) }
 }
 
-// The unsorted dirty carts since the hotel's last count, or if it has sent none of either kind,
-// those that it could revise.
-fn Ledger.revisable(self, hotel: Int) -> List<Cart> {
-  new = @carts.filter(cart => cart.hotel == hotel and cart.is_dirty() and cart.count_id is none)
-  if not new.is_empty() { return new.filter(cart => not cart.is_sorted) }
-  last = @counts.last_where(count => count.hotel == hotel) else return []
-  @carts.filter(cart => last.could_revise.any(earlier => earlier.id == cart.id))
-}
-
 fn Ledger.delivered(self, hotel: Int, item: Int) -> Int {
   @carts.filter(cart => cart.hotel == hotel and not cart.is_dirty()).sum(cart => cart.pieces[item])
 }
 
-// If the hotel has sent no dirty cart since its last count, this one repeats that.
+// If the hotel has sent no dirty cart since its last count, sorted or not, this one is a recount,
+// and has the same occasion.
 fn Ledger.occasion_of(self, hotel: Int, count_id: Int) -> Occasion {
-  if not @carts.any(cart => cart.hotel == hotel and cart.is_dirty() and cart.count_id is none)
-      and @counts.last_where(count => count.hotel == hotel) is some(last) {
+  open = @open_carts(hotel)
+  if open.is_empty() and @counts.last_where(count => count.hotel == hotel) is some(last) {
     return last.occasion
   }
 
-  (revisable, settings) = (@revisable(hotel), @settings_of(hotel))
+  (revisable, settings) = (open.filter(cart => not cart.is_sorted), @settings_of(hotel))
   tallies = both.map(item => Tally {
     on_books: @held(hotel, item),
     counted: 0,
@@ -398,6 +424,7 @@ fn Ledger.occasion_of(self, hotel: Int, count_id: Int) -> Occasion {
 
   Occasion {
     count_id,
+    cart_ids: revisable.map(cart => cart.id),
     tallies,
     grams: @scaled(hotel, revisable.sum(cart => cart.grams)),
     tolerance: settings.tolerance,
@@ -417,7 +444,8 @@ fn Ledger.note_revisions(edit self, before: [Cart]) {
 fn Ledger.count(edit self, hotel: Int, counted: List<Int>) {
   reply = @hotels[hotel].count_items(counted)
   id = reply.int_at("id")
-  (revisable, occasion) = (@revisable(hotel), @occasion_of(hotel, id))
+  occasion = @occasion_of(hotel, id)
+  revisable = @carts.filter(cart => occasion.cart_ids.has(cart.id))
   tallies = both.map(item => {
     delivered_since = @delivered(hotel, item) - occasion.delivered_before[item]
     then = occasion.tallies[item]
@@ -454,19 +482,13 @@ fn Ledger.count(edit self, hotel: Int, counted: List<Int>) {
   expect both.map(item => @held(hotel, item)) == counted
 }
 
+fn Ledger.count_near_books(edit self, hotel: Int, edit rng: random.Rng) {
+  @count(hotel, both.map(item => max(@held(hotel, item) - 30 + rng.below(45), 0)))
+}
+
 fn Ledger.take_back_cart(edit self, by: Actor, newer_carts: Int) {
   cart = @listed(by.at.id - 1).get(newer_carts) else return
-  reply = by.at.housekeeper.delete("/hotels/{by.at.id}/carts/{cart.id}")
-  if not cart.is_dirty() and by.account_id != admin_id and by.account_id != cart.entered_by {
-    expect reply.status() == 403
-  } else if @taken_back.any(each => each.cart.id == cart.id) {
-    expect reply.status() == 409 and reply.text_at("code") == "taken_back"
-  } else if cart.count_id is not none {
-    expect reply.status() == 409 and reply.text_at("code") == "counted"
-  } else if cart.is_sorted {
-    expect reply.status() == 409 and reply.text_at("code") == "sorted"
-  } else {
-    expect reply.status() == 204
+  if @expect_reply(cart, :take_back(by.account_id), by.at.take_back_cart(cart.id)) {
     @carts.retain(each => each.id != cart.id)
     @taken_back.push(TakenBack { cart, by: by.account_id, day: @day })
   }
@@ -480,12 +502,12 @@ fn Ledger.take_back_count(edit self, hotel: Int) {
     @paid_for(hotel, item) > max(count.paid_before[item], lost_without_it)
   })
 
-  status = admin().delete("/hotels/{hotel + 1}/counts/{count.id}").status()
+  status = @hotels[hotel].take_back_count(count.id).status()
   expect status == if backs_a_charge { 409 } else { 204 }
   if backs_a_charge { return }
 
   @counts.remove(at)
-  revised = @carts.filter(cart => count.could_revise.any(each => each.id == cart.id))
+  revised = @carts.filter(cart => count.occasion.cart_ids.has(cart.id))
   for edit cart in @carts {
     if cart.count_id == count.id { cart.count_id = none }
     if count.could_revise.first_where(each => each.id == cart.id) is some(before) { cart = before }
@@ -556,62 +578,105 @@ fn Ledger.settle(edit self) {
   @bills.append(bills)
 }
 
+// A mistake comes to light after the laundry has counted the cart.
+fn Ledger.correct_cart_late(edit self, by: Actor, item: Int, edit rng: random.Rng) {
+  @send(by, edit rng)
+  @step += 1
+  @count_laundry(item, rng.below(2_000))
+  @step += 1
+  @correct_cart(by, 0, draw_figures(edit rng))
+}
+
+// A cart that shouldn't be there comes to light after the hotel and the laundry have counted.
+fn Ledger.take_back_cart_late(edit self, by: Actor, item: Int, edit rng: random.Rng) {
+  hotel = by.at.id - 1
+  for _ in 0..2 { @send(by, edit rng) }
+  @count_near_books(hotel, edit rng)
+  @step += 1
+  @count_laundry(item, rng.below(2_000))
+  @step += 1
+  @take_back_count(hotel)
+  @take_back_cart(by, rng.below(2))
+}
+
+// ## Choosing a step
+
+// A step is drawn in proportion to its weight.
+table Step              | weight: Size {
+  send                  | 4
+  receive               | 3
+  correct_cart          | 4
+  take_back_cart        | 3
+  sort                  | 3
+  take_back_sort        | 3
+  send_and_sort_several | 2
+  count                 | 4
+  take_back_count       | 2
+  count_laundry         | 2
+  discard               | 1
+  correct_discard       | 1
+  take_back_discard     | 1
+  buy                   | 2
+  correct_purchase      | 1
+  take_back_purchase    | 1
+  settle                | 2
+  change_settings       | 1
+  let_half_a_year_pass  | 1
+  correct_cart_late     | 1
+  take_back_cart_late   | 1
+}
+
+fn draw_step(edit rng: random.Rng) -> Step {
+  tickets = Step.all.flat_map(step => List.filled(step.weight, step))
+  tickets[rng.below(tickets.size)]
+}
+
 fn Ledger.take_step(edit self, edit rng: random.Rng) {
   (hotel, item) = (rng.below(2), rng.below(2))
   actor = @draw_actor(hotel, edit rng)
   @step += 1
-  match rng.below(43) {
-    0..=3 => @send(actor, edit rng)
-    4..=6 => @receive(actor, [1 + rng.below(90), 1 + rng.below(180)])
-    7..=10 => @count(hotel, both.map(each => max(@held(hotel, each) - 30 + rng.below(45), 0)))
-    11 | 26 | 27 => @take_back_cart(actor, rng.below(2))
-    12 | 13 => @take_back_count(hotel)
-    14 => @discard(item, 1 + rng.below(1_200))
-    15 => if not @discards.is_empty() { @take_back_discard(rng.below(@discards.size)) }
-    16 => if not @purchases.is_empty() { @take_back_purchase(rng.below(@purchases.size)) }
-    17 | 18 => @count_laundry(item, rng.below(2_000))
-    19 | 20 => @buy(item, 1 + rng.below(60), 1 + rng.below(50_000))
-    21 | 22 => @settle()
-    23 => @change_settings(hotel, edit rng)
-    24 => if not @discards.is_empty() {
+  match draw_step(edit rng) {
+    :send => @send(actor, edit rng)
+    :receive => @receive(actor, [1 + rng.below(90), 1 + rng.below(180)])
+    :correct_cart => @correct_cart(actor, rng.below(3), draw_figures(edit rng))
+    :take_back_cart => @take_back_cart(actor, rng.below(2))
+    :sort => @sort(hotel, rng.below(3), edit rng)
+    :take_back_sort => @take_back_sort(hotel, rng.below(2))
+    :send_and_sort_several => for _ in 0..1 + rng.below(8) {
+      @send(actor, edit rng)
+      @sort(hotel, 0, edit rng)
+    }
+    :count => @count_near_books(hotel, edit rng)
+    :take_back_count => @take_back_count(hotel)
+    :count_laundry => @count_laundry(item, rng.below(2_000))
+    :discard => @discard(item, 1 + rng.below(1_200))
+    :correct_discard => if not @discards.is_empty() {
       @correct_discard(rng.below(@discards.size), 1 + rng.below(2_400))
     }
-    25 => if not @purchases.is_empty() {
+    :take_back_discard => if not @discards.is_empty() {
+      @take_back_discard(rng.below(@discards.size))
+    }
+    :buy => @buy(item, 1 + rng.below(60), 1 + rng.below(50_000))
+    :correct_purchase => if not @purchases.is_empty() {
       @correct_purchase(rng.below(@purchases.size), 1 + rng.below(60), 1 + rng.below(50_000))
     }
-    28..=30 => @change_sort(hotel, rng.below(3), false, edit rng)
-    31..=33 => @change_sort(hotel, rng.below(2), true, edit rng)
-    34 | 35 => for _ in 0..1 + rng.below(8) {
-      @send(actor, edit rng)
-      @change_sort(hotel, 0, false, edit rng)
+    :take_back_purchase => if not @purchases.is_empty() {
+      @take_back_purchase(rng.below(@purchases.size))
     }
-    36..=39 => @correct_cart(actor, rng.below(3), draw_figures(edit rng))
-    40 => {  // A mistake comes to light after the laundry has counted the cart.
-      @send(actor, edit rng)
-      @step += 1
-      @count_laundry(item, rng.below(2_000))
-      @step += 1
-      @correct_cart(actor, 0, draw_figures(edit rng))
-    }
-    41 => {  // A cart that shouldn't be there comes to light after both have counted.
-      for _ in 0..2 { @send(actor, edit rng) }
-      @count(hotel, both.map(each => max(@held(hotel, each) - 30 + rng.below(45), 0)))
-      @step += 1
-      @count_laundry(item, rng.below(2_000))
-      @step += 1
-      @take_back_count(hotel)
-      @take_back_cart(actor, rng.below(2))
-    }
-    else => {
+    :settle => @settle()
+    :change_settings => @change_settings(hotel, edit rng)
+    :let_half_a_year_pass => {
       scene.let_days_pass(183)
       @day += 183
     }
+    :correct_cart_late => @correct_cart_late(actor, item, edit rng)
+    :take_back_cart_late => @take_back_cart_late(actor, item, edit rng)
   }
 }
 
 // ## The comparison
 
-fn expect_charges(reply: scenarios.Reply, bills: [Bill]) {
+fn expect_charges(reply: Reply, bills: [Bill]) {
   expect reply.int_at("charges.size") == bills.size
   for i, bill in bills {
     expect ["hotel_id", "item_id", "used", "lost_pieces"].map(
@@ -666,9 +731,8 @@ fn Ledger.expect_same_carts(self) {
     }
 
     to_sort = admin().get("/laundry/carts?hotel_id={hotel + 1}")
-    open = @carts.filter(cart => cart.hotel == hotel and cart.is_dirty() and cart.count_id is none)
     expect List.filled_by(to_sort.int_at("items.size"), i => to_sort.int_at("items.{i}.id"))
-      == open.reversed().first_items(100).map(cart => cart.id)
+      == @open_carts(hotel).reversed().first_items(100).map(cart => cart.id)
   }
 }
 
