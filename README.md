@@ -262,6 +262,6 @@ One test plays a season in which every piece is known, and another takes the lar
 two copies of the built server, with 40 of its hotels sending carts and counting, and one with a full
 sample. The gate doesn't run the scripts in slow/:
 - busiest_pool.sh has all 100 hotels send and count.
-- long_uncounted_hotel.py counts and recounts a hotel after 20,000 carts.
-- long_count.py times a count of 7,300 carts while others record one item.
+- count_20000_carts.py counts and recounts a hotel after 20,000 carts.
+- count_amid_other_writes.py times a count of 7,300 carts while others record one item.
 - new_hotel.py times the counts of a hotel that has joined a pool with a year of carts.

@@ -1,59 +1,37 @@
 #!/usr/bin/env python3
 """Takes the largest pool, of 100 hotels and 100 items, through two copies of the built server that
 share one database, with several callers at once."""
-import http.client
-import json
 import os
-import subprocess
+import sys
 import time
 from concurrent.futures import ThreadPoolExecutor
 from decimal import Decimal
 
-TOKEN = "the-admin-token-for-this-script"
-PORTS = [int(os.environ["PORT"]), int(os.environ["PORT"]) + 1]
-HOTELS = ITEMS = range(1, 101)
+sys.dont_write_bytecode = True
+import pool
+from pool import ITEMS, add_hotel, add_items, server, stock
+
+HOTELS = range(1, 101)
 
 # These hotels send carts and count. slow/busiest_pool.sh has all of them do so.
 BUSY = HOTELS[: int(os.environ.get("BUSY_HOTELS", 40))]
 
 
 def call(method, path, body=None, copy=0):
-    connection = http.client.HTTPConnection("127.0.0.1", PORTS[copy % 2], timeout=120)
-    headers = {"Authorization": f"Bearer {TOKEN}", "Content-Type": "application/json"}
-    connection.request(method, path, None if body is None else json.dumps(body), headers)
-    reply = connection.getresponse()
-    text = reply.read()
-    connection.close()
-    assert reply.status < 300, (method, path, reply.status, text)
-    return json.loads(text, parse_float=Decimal) if text else None
-
-
-def wait_until_up(copy):
-    for _ in range(600):
-        try:
-            return call("GET", "/items", copy=copy)
-        except OSError:
-            time.sleep(0.1)
-    raise SystemExit("the server didn't start")
+    """Any number picks one of the two copies. No count here is long enough to need minutes."""
+    return pool.call(method, path, body, copy % 2, timeout=120)
 
 
 def step(name, action, inputs=(0,), callers=8):
     began = time.monotonic()
-    with ThreadPoolExecutor(callers) as pool:
-        results = list(pool.map(action, inputs))
+    with ThreadPoolExecutor(callers) as threads:
+        results = list(threads.map(action, inputs))
     print(f"{name}: {len(results)} in {time.monotonic() - began:.1f} s", flush=True)
     return results
 
 
-def add_item(item):
-    call("POST", "/items", {"name": f"{item}", "dry_grams": 400, "rated_washes": 100, "laundry_par": 0})
+def count_laundry(item):
     call("POST", "/laundry/counts", {"item_id": item, "pieces": 1_000_000})
-
-
-def stock_hotel(hotel):
-    for item in ITEMS:
-        standard = {"per_room": 1, "damp_percent": 25, "par": 80}
-        call("PUT", f"/hotels/{hotel}/items/{item}", standard, hotel)
 
 
 def send_carts(hotel):
@@ -126,9 +104,10 @@ def use_sample(_):
 
 
 def run():
-    step("items", add_item, ITEMS, callers=1)
-    step("hotels", lambda n: call("POST", "/hotels", {"name": f"{n}", "tolerance_percent": 5}), HOTELS, 1)
-    step("standards", stock_hotel, HOTELS)
+    step("items", lambda _: add_items())
+    step("laundry counts", count_laundry, ITEMS, callers=1)
+    step("hotels", lambda n: add_hotel(f"{n}", items=[]), HOTELS, callers=1)
+    step("standards", lambda hotel: stock(hotel, ITEMS, par=80, copy=hotel % 2), HOTELS)
     step("carts", send_carts, BUSY)
     step("counts", count, BUSY)
     step("purchases", buy, ITEMS)
@@ -150,15 +129,5 @@ def run():
     step("sample", use_sample)
 
 
-servers = []
-try:
-    for copy, port in enumerate(PORTS):
-        settings = {**os.environ, "ADMIN_TOKEN": TOKEN, "PORT": str(port)}
-        with open(f"server{copy}.log", "w") as log:
-            servers.append(subprocess.Popen([os.environ["PROGRAM"]], env=settings, stdout=log, stderr=log))
-        wait_until_up(copy)
+with open("server0.log", "w") as log0, open("server1.log", "w") as log1, server(0, log0), server(1, log1):
     run()
-finally:
-    for server in servers:
-        server.terminate()
-        server.wait()

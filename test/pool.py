@@ -1,4 +1,4 @@
-"""Helpers for the scripts that count large hotels on the built server. They need psql."""
+"""Helpers for the scripts in test/ and slow/, which run the built server. Those that send SQL need psql."""
 import contextlib
 import http.client
 import json
@@ -7,25 +7,26 @@ import subprocess
 import threading
 import time
 from concurrent.futures import ThreadPoolExecutor
+from decimal import Decimal
 
 TOKEN = "the-admin-token-for-this-script"
-PORT = os.environ.get("PORT", "8080")
+PORT = int(os.environ.get("PORT", 8080))
 ITEMS = range(1, 101)
 
 
-def request(method, path, body=None):
-    """Returns the reply's status and its JSON."""
-    connection = http.client.HTTPConnection("127.0.0.1", PORT, timeout=660)
+def request(method, path, body=None, copy=0, timeout=660):
+    """Returns the reply's status and its JSON. `copy` says which copy of the server to ask."""
+    connection = http.client.HTTPConnection("127.0.0.1", PORT + copy, timeout=timeout)
     headers = {"Authorization": f"Bearer {TOKEN}", "Content-Type": "application/json"}
     connection.request(method, path, None if body is None else json.dumps(body), headers)
     reply = connection.getresponse()
     text = reply.read()
     connection.close()
-    return reply.status, json.loads(text) if text else None
+    return reply.status, json.loads(text, parse_float=Decimal) if text else None
 
 
-def call(method, path, body=None):
-    status, reply = request(method, path, body)
+def call(method, path, body=None, copy=0, timeout=660):
+    status, reply = request(method, path, body, copy, timeout)
     assert status < 300, (method, path, status, reply)
     return reply
 
@@ -60,22 +61,22 @@ def statistic(query):
     return int(sql(query))
 
 
-def wait_until_up():
+def wait_until_up(copy):
     for _ in range(3000):
         try:
-            return call("GET", "/items")
+            return call("GET", "/items", copy=copy)
         except OSError:
             time.sleep(0.02)
     raise SystemExit("the server didn't start")
 
 
 @contextlib.contextmanager
-def server():
-    settings = {**os.environ, "ADMIN_TOKEN": TOKEN, "PORT": PORT}
+def server(copy=0, log=subprocess.DEVNULL):
+    settings = {**os.environ, "ADMIN_TOKEN": TOKEN, "PORT": str(PORT + copy)}
     program = os.environ.get("PROGRAM", "tmp/main")
-    process = subprocess.Popen([program], env=settings, stdout=subprocess.DEVNULL, stderr=subprocess.DEVNULL)
+    process = subprocess.Popen([program], env=settings, stdout=log, stderr=log)
     try:
-        wait_until_up()
+        wait_until_up(copy)
         yield
     finally:
         process.terminate()
@@ -106,9 +107,9 @@ def add_items():
         call("POST", "/items", {"name": f"{item}", "dry_grams": 400, "rated_washes": 100, "laundry_par": 0})
 
 
-def stock(hotel, items):
+def stock(hotel, items, par=0, copy=0):
     for item in items:
-        call("PUT", f"/hotels/{hotel}/items/{item}", {"per_room": 1, "damp_percent": 25, "par": 0})
+        call("PUT", f"/hotels/{hotel}/items/{item}", {"per_room": 1, "damp_percent": 25, "par": par}, copy)
 
 
 def add_hotel(name, items=ITEMS):

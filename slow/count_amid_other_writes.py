@@ -3,7 +3,7 @@
 record just the last item. It needs an empty database. After `stet build`, run it from the project's
 top:
 
-    DATA=$(mktemp -d) kit/bin/with-database slow/long_count.py
+    DATA=$(mktemp -d) kit/bin/with-database slow/count_amid_other_writes.py
 """
 import sys
 
