@@ -213,7 +213,7 @@ pub fn move_difference(edit tx: Tx, at: AtHotel, id: Int, before: [Line]) {
   }
 }
 
-data Stored is Row { cart: Header, last_laundry_count: Int }
+data MarkedCart is Row { cart: Header, last_laundry_count: Int }
 data Move is Row { item_id: Int, last_laundry_count: Int, pieces: Int }
 data UndoneRevision is Row { item_id: Int, made_since: Int, undone_since: Int, pieces: Int }
 
@@ -236,7 +236,8 @@ fn later_moves(edit tx: Tx, at: AtHotel, id: Int) -> List<Move> {
 
 // Takes back a cart that was entered by mistake. It stays in the hotel's list, with its lines.
 fn take_back_cart(at: AtHotel, edit tx: Tx, id: Int) {
-  Stored { cart, last_laundry_count } = error.found(tx.find<Stored>(access.carts_on_record(at), id))
+  MarkedCart { cart, last_laundry_count } =
+    error.found(tx.find<MarkedCart>(access.carts_on_record(at), id))
   if cart.kind == :clean and not at.may_take_back_delivery(cart.recorded_by) {
     fail error.forbidden()
   }

@@ -24,7 +24,7 @@ pub fn add_routes(edit router: http.Router<Holder>) {
   // more to do at its next try, so the hotel could never be counted.
   router.with(http.Options { time_limit: 10m }, group => {
     group.change("POST /hotels/:hotel/counts", record_count)
-    group.change("DELETE /hotels/:hotel/counts/:id", remove_count)
+    group.change("DELETE /hotels/:hotel/counts/:id", take_back_count)
   })
 }
 
@@ -52,6 +52,8 @@ data Line is Json, Row {
   brought_in: Int,
   already_charged_for: Int,  // lost pieces that the hotel had paid for before this count
 }
+
+fn Line.added_to_pool(self) -> Int { @brought_in - @missing }
 
 data Count is Json { header: Flat<Header>, lines: List<Line> }
 data StoredLine is Row { hotel_id: Int, count_id: Int, line: Line, damp_centigrams: Int }
@@ -98,7 +100,7 @@ fn record_count(at: AtHotel, edit tx: Tx, new: NewCount) -> Created<Count> {
   _ = tx.insert_all(access.count_lines(at), stored)
   for i, line in lines {
     carts.revise(edit tx, at, count.id, line.item_id, findings[i].correction)
-    stock.add_at_hotel(edit tx, at, line.item_id, line.brought_in, line.missing)
+    stock.add_at_hotel(edit tx, at, line.item_id, line.added_to_pool(), line.missing)
   }
 
   revisions.close_carts(edit tx, at, count.id)
@@ -203,14 +205,15 @@ fn lines_of(edit tx: Tx, at: AtHotel, count_id: Int) -> List<Line> {
   )
 }
 
-data Stored is Row { count: Header, last_laundry_count: Int }
+data MarkedCount is Row { count: Header, last_laundry_count: Int }
 
 // Takes back a count that was a mistake, with all that it did. A hotel can't do that itself, since
 // a count is the evidence of its losses.
-fn remove_count(controller: Controller, edit tx: Tx, hotel: Int, id: Int) {
+fn take_back_count(controller: Controller, edit tx: Tx, hotel: Int, id: Int) {
   at = access.controller_at(controller, edit tx, hotel)
   hold_other_writes(edit tx)
-  Stored { count, last_laundry_count } = error.found(tx.find<Stored>(access.counts(at), id))
+  MarkedCount { count, last_laundry_count } =
+    error.found(tx.find<MarkedCount>(access.counts(at), id))
   if tx.one<Int>("select id from {access.counts(at)} where id > {id} limit 1") is not none {
     fail error.conflict("Only a hotel's latest count can be taken back.", code: "not_latest")
   }
@@ -225,7 +228,7 @@ fn remove_count(controller: Controller, edit tx: Tx, hotel: Int, id: Int) {
   for line in lines_of(edit tx, at, id) {
     revisions.restore(edit tx, at, id, last_laundry_count, line.item_id, line.correction)
     stock.move_to_laundry(edit tx, at, line.item_id, -line.correction)
-    stock.add_at_hotel(edit tx, at, line.item_id, -line.brought_in, -line.missing)
+    stock.add_at_hotel(edit tx, at, line.item_id, -line.added_to_pool(), -line.missing)
   }
 
   revisions.open_carts(edit tx, at, id)

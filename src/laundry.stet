@@ -17,7 +17,7 @@ pub fn add_routes(edit router: http.Router<Holder>) {
   router.change("POST /laundry/counts", record_count)
   router.read("GET /laundry/records", list_records)
   router.change("PUT /laundry/records/:id", correct_record)
-  router.change("DELETE /laundry/records/:id", remove_record)
+  router.change("DELETE /laundry/records/:id", take_back_record)
 }
 
 pub type Kind = wash | discard | count
@@ -89,7 +89,7 @@ fn correct_record(by: Launderer, edit tx: Tx, id: Int, new: Correction) -> Recor
 }
 
 // Takes back a wash or a discard that was entered by mistake.
-fn remove_record(by: Launderer, edit tx: Tx, id: Int) {
+fn take_back_record(by: Launderer, edit tx: Tx, id: Int) {
   record = correct_books(by, edit tx, id, 0)
   tx.delete(access.laundry_records(by), record)
 }
@@ -101,12 +101,15 @@ fn correct_books(by: Launderer, edit tx: Tx, id: Int, pieces: Int) -> Record {
   match record.kind {
     :wash => {}
     :discard => {
+      // Discards and counts share their ids, so a discard's own id serves as its mark.
+      last_laundry_count = id
       raised_by = pieces - record.pieces
-      if raised_by > 0 and stock.next_laundry_count(edit tx, record.item_id, id) is none {
+      if raised_by > 0
+          and stock.next_laundry_count(edit tx, record.item_id, last_laundry_count) is none {
         stock.check_pool_has(edit tx, record.item_id, raised_by)
       }
 
-      stock.correct_at_laundry(edit tx, record.item_id, id, -raised_by)
+      stock.correct_at_laundry(edit tx, record.item_id, last_laundry_count, -raised_by)
     }
     :count => fail error.conflict("To correct the laundry's count, count again.", code: "recount")
   }

@@ -15,7 +15,7 @@ pub fn add_routes(edit router: http.Router<Holder>) {
   router.change("POST /purchases", record_purchase)
   router.read("GET /purchases", list_purchases)
   router.change("PUT /purchases/:id", correct_purchase)
-  router.change("DELETE /purchases/:id", remove_purchase)
+  router.change("DELETE /purchases/:id", take_back_purchase)
 }
 
 // `cost` is for all of the pieces.
@@ -54,17 +54,17 @@ fn correct_purchase(controller: Controller, edit tx: Tx, id: Int, new: Correctio
 }
 
 // Takes back a purchase that was entered by mistake.
-fn remove_purchase(controller: Controller, edit tx: Tx, id: Int) {
+fn take_back_purchase(controller: Controller, edit tx: Tx, id: Int) {
   purchase = correct_books(controller, edit tx, id, 0)
   tx.delete(access.purchases(controller), purchase)
 }
 
-data Stored is Row { purchase: Purchase, last_laundry_count: Int }
+data MarkedPurchase is Row { purchase: Purchase, last_laundry_count: Int }
 
 // Corrects the books for a purchase that was really of `pieces`, and returns it as it's saved.
 fn correct_books(controller: Controller, edit tx: Tx, id: Int, pieces: Int) -> Purchase {
-  Stored { purchase, last_laundry_count } =
-    error.found(tx.find<Stored>(access.purchases(controller), id))
+  MarkedPurchase { purchase, last_laundry_count } =
+    error.found(tx.find<MarkedPurchase>(access.purchases(controller), id))
   if purchase.settlement_id is not none {
     fail error.conflict("The hotels have been charged for this purchase.", code: "settled")
   }

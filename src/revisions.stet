@@ -136,8 +136,14 @@ pub fn open_carts(edit tx: Tx, at: AtHotel, count_id: Int) {
 data Earlier is Row { closed_by: Int, pieces: List<Size?> }
 
 // Leaves an item in the carts as it was before the hotel's latest count, which made `correction`.
-// That came after the laundry's record with the id `since`.
-pub fn restore(edit tx: Tx, at: AtHotel, count_id: Int, since: Int, item_id: Int, correction: Int) {
+pub fn restore(
+  edit tx: Tx,
+  at: AtHotel,
+  count_id: Int,
+  last_laundry_count: Int,
+  item_id: Int,
+  correction: Int,
+) {
   claim access.writable_items never called
 
   earlier = tx.one<Earlier>("""
@@ -152,12 +158,12 @@ pub fn restore(edit tx: Tx, at: AtHotel, count_id: Int, since: Int, item_id: Int
 
   // The count's moves and their undoing cancel out, unless the laundry has counted in between. Then
   // a cart that's taken back has to undo each by itself.
-  if stock.next_laundry_count(edit tx, item_id, since) is not none {
+  if stock.next_laundry_count(edit tx, item_id, last_laundry_count) is not none {
     gained = List.filled_by(loaded.size, i => (loaded[i].on_line else 0) - (before[i] else 0))
     tx.execute("""
       insert into {access.undone_revisions(at)}
         (hotel_id, count_id, item_id, made_since, cart_ids, gained)
-      values ({at.hotel_id}, {count_id}, {item_id}, {since}, {loaded.map(cart => cart.id)}::bigint[],
+      values ({at.hotel_id}, {count_id}, {item_id}, {last_laundry_count}, {loaded.map(cart => cart.id)}::bigint[],
         {gained}::bigint[])
       """)
   }
