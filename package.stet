@@ -13,8 +13,12 @@ limits src/main.stet
   only src/items, src/stock may use src/access.writable_items
   only src/counts may use src/stock.add_at_hotel
   only src/laundry, src/purchases may use src/stock.add_at_laundry, src/stock.correct_at_laundry
-  only src/carts may use src/stock.take_back_move
+  only src/cart_moves may use src/stock.take_back_move
   only src/stock may use src/access.laundry_counts
+
+  // One module makes the carts' moves, and knows how they're saved.
+  only src/cart_moves may use src/stock.move_to_laundry
+  only src/cart_moves may use src/access.sort_moves, src/access.undone_revisions
 
   // Only a count makes everyone else wait.
   only src/counts may use src/access.write_slots

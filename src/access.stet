@@ -265,27 +265,16 @@ pub fn cart_lines(at: AtHotel) -> Writable<CartLines, Everyone> {
 
 pub fn all_cart_lines(_: Controller) -> sql.Rows<CartLines> { CartLines.rows().read_only() }
 
-// What changes to a cart have moved since it was entered. Sorts came first, and named the table.
-pub type CartMoves {}
+// This and undone_revision hold the carts' moves, so package.stet leaves both to src/cart_moves.
+pub type SortMoves {}
 
-CartMoves is tables.Shared {
+SortMoves is tables.Shared {
   name = "sort_move"
   fixed = ["hotel_id"]
 }
 
-pub fn cart_moves(at: AtHotel) -> Writable<CartMoves, Everyone> {
-  CartMoves.rows().restrict_to("hotel_id = {at.hotel_id}")
-}
-
-pub type EarlierEstimates {}
-
-EarlierEstimates is tables.Shared {
-  name = "earlier_estimate"
-  fixed = ["hotel_id"]
-}
-
-pub fn earlier_estimates(at: AtHotel) -> Writable<EarlierEstimates, Everyone> {
-  EarlierEstimates.rows().restrict_to("hotel_id = {at.hotel_id}")
+pub fn sort_moves(at: AtHotel) -> Writable<SortMoves, Everyone> {
+  SortMoves.rows().restrict_to("hotel_id = {at.hotel_id}")
 }
 
 pub type UndoneRevisions {}
@@ -297,6 +286,17 @@ UndoneRevisions is tables.Shared {
 
 pub fn undone_revisions(at: AtHotel) -> Writable<UndoneRevisions, Everyone> {
   UndoneRevisions.rows().restrict_to("hotel_id = {at.hotel_id}")
+}
+
+pub type EarlierEstimates {}
+
+EarlierEstimates is tables.Shared {
+  name = "earlier_estimate"
+  fixed = ["hotel_id"]
+}
+
+pub fn earlier_estimates(at: AtHotel) -> Writable<EarlierEstimates, Everyone> {
+  EarlierEstimates.rows().restrict_to("hotel_id = {at.hotel_id}")
 }
 
 pub type Counts {}

@@ -8,7 +8,8 @@ import server/http { Created }
 import server/owned
 import server/row
 import server/verbs { Verbs }
-import ./access { AtHotel, Controller, Holder }
+import ./access { AtHotel, Holder }
+import ./cart_moves
 import ./holdings { Stocked }
 import ./rules/estimate { DirtyCart }
 import ./samples
@@ -105,7 +106,7 @@ fn correct_dirty(at: AtHotel, edit tx: Tx, id: Int, new: DirtyCart) -> Cart {
   before = lines_of(edit tx, at, id)
   tx.execute("delete from {access.cart_lines(at)} where cart_id = {id}")
   insert_lines(edit tx, at, id, lines)
-  move_difference(edit tx, at, id, before)
+  cart_moves.move_difference(edit tx, at, id, before)
 
   cart = row.required(tx.execute_one<Header>("""
     update {access.carts(at)}
@@ -164,10 +165,7 @@ fn save(edit tx: Tx, at: AtHotel, weighed: DirtyCart?, take lines: List<Line>) -
     """))
 
   insert_lines(edit tx, at, cart.id, lines)
-  for line in lines {
-    stock.move_to_laundry(edit tx, at, line.item_id, line.sent(kind))
-  }
-
+  cart_moves.move_lines(edit tx, at, kind, lines)
   Cart { header: Flat(cart), lines }
 }
 
@@ -176,14 +174,6 @@ fn insert_lines(edit tx: Tx, at: AtHotel, cart_id: Int, lines: [Line]) {
     access.cart_lines(at),
     lines.map(line => StoredLine { hotel_id: at.hotel_id, cart_id, line }),
   )
-}
-
-// The pieces that a cart's line takes to the laundry, which are negative for a delivery.
-fn Line.sent(self, kind: Kind) -> Int {
-  match kind {
-    :dirty => @pieces
-    :clean => -@pieces
-  }
 }
 
 fn list_carts(at: AtHotel, edit tx: Tx, paging: owned.Wanted<100>) -> Page<Cart> {
@@ -196,99 +186,21 @@ pub fn lines_of(edit tx: Tx, at: AtHotel, cart_id: Int) -> List<Line> {
   tx.all<Line>("select * from {access.cart_lines(at)} where cart_id = {cart_id} order by item_id")
 }
 
-// Moves what the cart has gained over its lines of `before` from the hotel to the laundry. Each
-// move is saved, so that it can be undone if the cart is taken back.
-pub fn move_difference(edit tx: Tx, at: AtHotel, id: Int, before: [Line]) {
-  var gained = Map.of(lines_of(edit tx, at, id), line => (line.item_id, line.pieces))
-  for line in before { gained.get_or_insert(line.item_id, 0) -= line.pieces }
-  for item_id, pieces in gained {
-    if pieces == 0 { continue }
-    stock.move_to_laundry(edit tx, at, item_id, pieces)
-    tx.execute("""
-      insert into {access.cart_moves(at)} (hotel_id, cart_id, item_id, pieces)
-      values ({at.hotel_id}, {id}, {item_id}, {pieces})
-      on conflict (hotel_id, cart_id, item_id, last_laundry_count)
-        do update set pieces = sort_move.pieces + excluded.pieces
-      """)
-  }
-}
-
-data MarkedCart is Row { cart: Header, last_laundry_count: Int }
-data Move is Row { item_id: Int, last_laundry_count: Int, pieces: Int }
-data UndoneRevision is Row { item_id: Int, made_since: Int, undone_since: Int, pieces: Int }
-
-// What an open cart has moved to the laundry since it was entered. Any count that revised it has
-// been taken back.
-fn later_moves(edit tx: Tx, at: AtHotel, id: Int) -> List<Move> {
-  var moves = tx.all<Move>("select * from {access.cart_moves(at)} where cart_id = {id}")
-  undone = tx.all<UndoneRevision>("""
-    select item_id, made_since, undone_since, gained[array_position(cart_ids, {id})] as pieces
-    from {access.undone_revisions(at)} where {id} = any(cart_ids)
-    """)
-
-  for UndoneRevision { item_id, made_since, undone_since, pieces } in undone {
-    moves.push(Move { item_id, last_laundry_count: made_since, pieces })
-    moves.push(Move { item_id, last_laundry_count: undone_since, pieces: -pieces })
-  }
-
-  moves.filter(move => move.pieces != 0)
-}
+pub data MarkedCart { cart: Header, last_laundry_count: Int }
+pub MarkedCart is Row
 
 // Takes back a cart that was entered by mistake. It stays in the hotel's list, with its lines.
 fn take_back_cart(at: AtHotel, edit tx: Tx, id: Int) {
-  MarkedCart { cart, last_laundry_count } =
-    error.found(tx.find<MarkedCart>(access.carts_on_record(at), id))
+  marked = error.found(tx.find<MarkedCart>(access.carts_on_record(at), id))
+  cart = marked.cart
   if cart.kind == :clean and not at.may_take_back_delivery(cart.recorded_by) {
     fail error.forbidden()
   }
 
   cart.check_hotel_may_change()
-
-  // The laundry may have counted between any two of the cart's moves, so each is undone by itself.
-  moves = later_moves(edit tx, at, id)
-  for line in lines_of(edit tx, at, id) {
-    moved_later = moves.filter(move => move.item_id == line.item_id).sum(move => move.pieces)
-    moved_first = line.sent(cart.kind) - moved_later
-    stock.take_back_move(edit tx, at, line.item_id, last_laundry_count, moved_first)
-  }
-
-  for move in moves {
-    stock.take_back_move(edit tx, at, move.item_id, move.last_laundry_count, move.pieces)
-  }
-
+  cart_moves.take_back_all(edit tx, at, marked)
   tx.must_change("""
     update {access.carts(at)} set taken_back_by = {at.account_id}, taken_back_at = now()
     where id = {id}
     """)
-}
-
-pub data Use { hotel_id: Int, item_id: Int, used: Int, sorted: Int }
-pub Use is Row
-
-// How many pieces of each item each hotel has sent away dirty, in the period that ends now, and
-// how many of those were in sorted carts.
-pub fn use_over(controller: Controller, period: Duration) -> sql.Rows<Use> {
-  """
-    select cart.hotel_id, item_id, sum(pieces)::bigint as used,
-      coalesce(sum(sorted_pieces), 0)::bigint as sorted
-    from {access.all_carts(controller)} join {access.all_cart_lines(controller)}
-      on cart_line.hotel_id = cart.hotel_id and cart_id = cart.id
-    where kind = {Kind.dirty} and recorded_at > now() - {period}
-    group by cart.hotel_id, item_id
-    """
-}
-
-pub data TakenBack { hotel_id: Int, item_id: Int, pieces: Int }
-pub TakenBack is Row
-
-// The pieces of each item in each hotel's deliveries that were taken back, in the period that ends
-// now.
-pub fn deliveries_taken_back(controller: Controller, period: Duration) -> sql.Rows<TakenBack> {
-  """
-    select cart.hotel_id, item_id, sum(pieces)::bigint as pieces
-    from {access.all_carts_on_record(controller)} join {access.all_cart_lines(controller)}
-      on cart_line.hotel_id = cart.hotel_id and cart_id = cart.id
-    where kind = {Kind.clean} and taken_back_at > now() - {period}
-    group by cart.hotel_id, item_id
-    """
 }

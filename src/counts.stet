@@ -9,6 +9,7 @@ import server/owned
 import server/row
 import server/verbs { Verbs }
 import ./access { AtHotel, Controller, Holder }
+import ./cart_moves
 import ./holdings
 import ./revisions { Revisable }
 import ./rules/estimate { Usage }
@@ -99,7 +100,8 @@ fn record_count(at: AtHotel, edit tx: Tx, new: NewCount) -> Created<Count> {
 
   _ = tx.insert_all(access.count_lines(at), stored)
   for i, line in lines {
-    carts.revise(edit tx, at, count.id, line.item_id, findings[i].correction)
+    revised = carts.revise(edit tx, at, count.id, line.item_id, findings[i].correction)
+    if revised is some(revision) { cart_moves.move_revision(edit tx, at, revision) }
     stock.add_at_hotel(edit tx, at, line.item_id, line.added_to_pool(), line.missing)
   }
 
@@ -226,8 +228,10 @@ fn take_back_count(controller: Controller, edit tx: Tx, hotel: Int, id: Int) {
   }
 
   for line in lines_of(edit tx, at, id) {
-    revisions.restore(edit tx, at, id, last_laundry_count, line.item_id, line.correction)
-    stock.move_to_laundry(edit tx, at, line.item_id, -line.correction)
+    if revisions.restore(edit tx, at, id, line.item_id, line.correction) is some(revision) {
+      cart_moves.move_revision_back(edit tx, at, revision, last_laundry_count)
+    }
+
     stock.add_at_hotel(edit tx, at, line.item_id, -line.added_to_pool(), -line.missing)
   }
 

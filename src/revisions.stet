@@ -1,4 +1,6 @@
-// Revises the estimates of a hotel's dirty carts when it's counted.
+// Revises the estimates of a hotel's dirty carts when it's counted, and restores them when the
+// count is taken back. Both change only the carts' lines, and return the revision for
+// src/cart_moves.
 //
 // Postgres's statistics may know nothing of a hotel, or of its latest carts. It then expects one
 // row, and may join carts to lines by reading all of one for each of the other. So no statement
@@ -8,9 +10,9 @@ import sql { Row }
 import server/db { Tx }
 import server/row
 import ./access { AtHotel, Carts }
+import ./cart_moves { Revision }
 import ./carts { Kind }
 import ./rules/reconcile { Load }
-import ./stock
 
 // The carts that a count can revise are the dirty ones since the hotel's last count, apart from any
 // that are sorted. If no dirty cart has come since, sorted or not, it's a recount, and they're
@@ -77,8 +79,7 @@ fn load(edit tx: Tx, at: AtHotel, carts: sql.Rows<Carts>, item_id: Int) -> List<
 }
 
 // Has the carts hold `correction` more pieces of an item than their first estimates, whatever they
-// hold now. The difference moves between the hotel and the laundry, and no piece joins the pool or
-// leaves it.
+// hold now. Returns none if that changes nothing.
 pub fn Revisable.revise(
   self,
   edit tx: Tx,
@@ -86,17 +87,16 @@ pub fn Revisable.revise(
   count_id: Int,
   item_id: Int,
   correction: Int,
-) {
-  claim stock.add_at_hotel never called and stock.add_at_laundry never called
-  claim never uses access.writable_items except [stock.move_to_laundry]
+) -> Revision? {
+  claim access.writable_items never called
 
-  if correction == 0 and @repeats is none { return }
+  if correction == 0 and @repeats is none { return none }
 
   loaded = load(edit tx, at, @rows(at), item_id)
   cart_ids = loaded.map(cart => cart.id)
   pieces = reconcile.revised(loaded.map(cart => cart.load), correction)
   before = loaded.map(cart => cart.on_line else 0)
-  if pieces == before { return }
+  if pieces == before { return none }
 
   // Taking a recount back doesn't restore the first estimates, so it saves the ones it replaces.
   if @repeats is some(closed_by) {
@@ -109,7 +109,8 @@ pub fn Revisable.revise(
   }
 
   set_lines(edit tx, at, item_id, cart_ids, pieces)
-  stock.move_to_laundry(edit tx, at, item_id, pieces.sum() - before.sum())
+  gained = List.filled_by(loaded.size, i => pieces[i] - before[i])
+  Revision { count_id, item_id, cart_ids, gained }
 }
 
 fn set_lines(edit tx: Tx, at: AtHotel, item_id: Int, cart_ids: [Int], pieces: [Int]) {
@@ -136,14 +137,14 @@ pub fn open_carts(edit tx: Tx, at: AtHotel, count_id: Int) {
 data Earlier is Row { closed_by: Int, pieces: List<Size?> }
 
 // Leaves an item in the carts as it was before the hotel's latest count, which made `correction`.
+// Returns the revision that this undoes, or none if the count made none.
 pub fn restore(
   edit tx: Tx,
   at: AtHotel,
   count_id: Int,
-  last_laundry_count: Int,
   item_id: Int,
   correction: Int,
-) {
+) -> Revision? {
   claim access.writable_items never called
 
   earlier = tx.one<Earlier>("""
@@ -151,22 +152,10 @@ pub fn restore(
     where count_id = {count_id} and item_id = {item_id}
     """)
 
-  if earlier is none and correction == 0 { return }
+  if earlier is none and correction == 0 { return none }
 
   loaded = load(edit tx, at, unsorted_carts(at, earlier?.closed_by else count_id), item_id)
   before = earlier?.pieces else loaded.map(cart => some(cart.load.pieces))
-
-  // The count's moves and their undoing cancel out, unless the laundry has counted in between. Then
-  // a cart that's taken back has to undo each by itself.
-  if stock.next_laundry_count(edit tx, item_id, last_laundry_count) is not none {
-    gained = List.filled_by(loaded.size, i => (loaded[i].on_line else 0) - (before[i] else 0))
-    tx.execute("""
-      insert into {access.undone_revisions(at)}
-        (hotel_id, count_id, item_id, made_since, cart_ids, gained)
-      values ({at.hotel_id}, {count_id}, {item_id}, {last_laundry_count}, {loaded.map(cart => cart.id)}::bigint[],
-        {gained}::bigint[])
-      """)
-  }
 
   var cart_ids = List<Int>(), pieces = List<Int>(), without_line = List<Int>()
   for i, cart in loaded {
@@ -186,4 +175,7 @@ pub fn restore(
       "delete from {access.cart_lines(at)} where item_id = {item_id} and cart_id = any({without_line})"
     )
   }
+
+  gained = List.filled_by(loaded.size, i => (loaded[i].on_line else 0) - (before[i] else 0))
+  Revision { count_id, item_id, cart_ids: loaded.map(cart => cart.id), gained }
 }

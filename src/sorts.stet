@@ -8,6 +8,7 @@ import server/owned
 import server/row
 import server/verbs { Verbs }
 import ./access { AtHotel, CartToSort, Holder, Launderer }
+import ./cart_moves
 import ./carts { Contents, CountedLine, Header }
 import ./holdings { Stocked }
 import ./rules/estimate { Batch }
@@ -59,7 +60,7 @@ fn sort_cart(by: Launderer, edit tx: Tx, id: Int, sort: Contents) -> Cart {
 
   before = carts.lines_of(edit tx, at, id)
   save_lines(edit tx, at, id, sort)
-  carts.move_difference(edit tx, at, id, before)
+  cart_moves.move_difference(edit tx, at, id, before)
   tx.must_change("""
     update {access.carts(at)} set sorted_by = {by.account_id}, sorted_at = now() where id = {id}
     """)
@@ -78,7 +79,7 @@ fn take_back_sort(by: Launderer, edit tx: Tx, id: Int) {
 
   before = carts.lines_of(edit tx, at, id)
   restore_estimate(edit tx, at, id)
-  carts.move_difference(edit tx, at, id, before)
+  cart_moves.move_difference(edit tx, at, id, before)
   tx.must_change("update {access.carts(at)} set sorted_by = null, sorted_at = null where id = {id}")
 }
 

@@ -6,7 +6,7 @@ import server/db { Tx }
 import server/http
 import server/verbs { Verbs }
 import ./access { Controller, Holder }
-import ./carts
+import ./cart_totals
 import ./rules/concerns { Concern, Position }
 import ./samples
 import ./units { Days }
@@ -80,8 +80,9 @@ fn read_facts(controller: Controller, edit tx: Tx, period: Duration) -> List<Fac
         where count_line.hotel_id = holding.hotel_id and count_line.item_id = holding.item_id
         order by count_id desc limit 1) as last_counted
     from {access.all_holdings(controller)}
-    left join {carts.use_over(controller, period)} sent using (hotel_id, item_id)
-    left join {carts.deliveries_taken_back(controller, period)} taken_back using (hotel_id, item_id)
+    left join {cart_totals.use_over(controller, period)} sent using (hotel_id, item_id)
+    left join {cart_totals.deliveries_taken_back(controller, period)} taken_back
+      using (hotel_id, item_id)
     left join (
       select count_line.hotel_id, item_id, sum(count_line.missing)::bigint as lost,
         sum(correction)::bigint as corrected

@@ -3,7 +3,7 @@ import json { Json }
 import sql { Row }
 import server/db { Tx }
 import ./access { Controller }
-import ./carts
+import ./cart_totals
 import ./rules/charges { Party, is_share }
 import ./units { Money }
 
@@ -95,7 +95,7 @@ pub fn draft(controller: Controller, edit tx: Tx) -> Statement {
     select item_id, hotel_id, coalesce(used, 0) as used,
       greatest(missing - charged_for, 0) as unpaid_loss
     from {access.all_holdings(controller)}
-      left join {carts.use_over(controller, period_of_use)} recent using (hotel_id, item_id)
+      left join {cart_totals.use_over(controller, period_of_use)} recent using (hotel_id, item_id)
     where item_id = any({unsettled.map(item => item.item_id)}) order by hotel_id
     """)
 
