@@ -10,13 +10,11 @@ import server/row
 import server/verbs { Verbs }
 import ./access { AtHotel, Controller, Holder }
 import ./cart_moves
-import ./holdings
-import ./revisions { Revisable }
-import ./rules/estimate { Usage }
+import ./count_basis { Basis, Books }
+import ./revisions
 import ./rules/reconcile { Finding, Tally }
-import ./samples
 import ./stock
-import ./units { Pieces, Tolerance }
+import ./units { Pieces }
 
 pub fn add_routes(edit router: http.Router<Holder>) {
   router.query("GET /hotels/:hotel/counts", list_counts)
@@ -59,12 +57,9 @@ fn Line.added_to_pool(self) -> Int { @brought_in - @missing }
 data Count is Json { header: Flat<Header>, lines: List<Line> }
 data StoredLine is Row { hotel_id: Int, count_id: Int, line: Line, damp_centigrams: Int }
 
-// A recount replaces the count that it repeats, and any earlier recounts of that. So it's explained
-// as if none of them had been made, and its lines say how that differs from what they found.
 fn record_count(at: AtHotel, edit tx: Tx, new: NewCount) -> Created<Count> {
   hold_other_writes(edit tx)
-  carts = revisions.revisable(edit tx, at)
-  books = read_books(edit tx, at, carts.repeats)
+  books = count_basis.todays_books(edit tx, at)
   counted = new.lines.sorted_by(line => line.item_id)
 
   // The items share the carts' weight, so one can't be explained without the others.
@@ -75,32 +70,15 @@ fn record_count(at: AtHotel, edit tx: Tx, new: NewCount) -> Created<Count> {
     )
   }
 
-  in_carts = carts.first_pieces(edit tx, at)
-  tallies = List.filled_by(
-    books.size,
-    i => books[i].tally(counted[i], in_carts.get(books[i].item_id) else 0),
-  )
+  basis = count_basis.of_next_count(edit tx, at, books)
+  findings = explain(edit tx, at, basis, counted)
 
-  Terms { cart_grams, tolerance_percent } = terms(edit tx, at, carts)
-  findings = reconcile.findings(tallies, cart_grams, tolerance_percent)
-  lines = List.filled_by(books.size, i => books[i].line(counted[i], findings[i]))
-
-  count = row.required(tx.execute_one<Header>("""
-    insert into {access.counts(at)} (hotel_id, recorded_by, repeats, cart_grams, tolerance_percent)
-    values ({at.hotel_id}, {at.account_id}, {carts.repeats}, {cart_grams}, {tolerance_percent})
-    returning *
-    """))
-
-  stored = List.filled_by(books.size, i => StoredLine {
-    hotel_id: at.hotel_id,
-    count_id: count.id,
-    line: lines[i],
-    damp_centigrams: tallies[i].damp_centigrams,
-  })
-
-  _ = tx.insert_all(access.count_lines(at), stored)
+  // A line says what the count changes in today's books, so it leaves out what's in them already.
+  lines =
+    List.filled_by(books.size, i => counted[i].line(books[i], findings[i].less(basis.replaced[i])))
+  count = save(edit tx, at, basis, lines)
   for i, line in lines {
-    revised = carts.revise(edit tx, at, count.id, line.item_id, findings[i].correction)
+    revised = basis.carts.revise(edit tx, at, count.id, line.item_id, findings[i].correction)
     if revised is some(revision) { cart_moves.move_revision(edit tx, at, revision) }
     stock.add_at_hotel(edit tx, at, line.item_id, line.added_to_pool(), line.missing)
   }
@@ -109,89 +87,59 @@ fn record_count(at: AtHotel, edit tx: Tx, new: NewCount) -> Created<Count> {
   Created(Count { header: Flat(count), lines })
 }
 
-// `cart_grams` is scaled by the hotel's sample, if it has one.
-data Terms is Row { cart_grams: Size, tolerance_percent: Tolerance }
+// Sets what was counted against the books that the count goes by.
+fn explain(edit tx: Tx, at: AtHotel, basis: Basis, counted: [Counted]) -> List<Finding> {
+  in_carts = basis.carts.first_pieces(edit tx, at)
+  tallies = List.filled_by(
+    counted.size,
+    i => counted[i].tally(basis.books[i], in_carts.get(counted[i].item_id) else 0),
+  )
 
-// A recount goes by the same terms as the count before it, unless that's too old to have saved any.
-fn terms(edit tx: Tx, at: AtHotel, carts: Revisable) -> Terms {
-  if carts.repeats is some(repeated) {
-    saved = tx.one<Terms>("""
-      select cart_grams, tolerance_percent from {access.counts(at)}
-      where id >= {repeated} and cart_grams is not null and tolerance_percent is not null
-      order by id limit 1
-      """)
-
-    if saved is some(found) { return found }
-  }
-
-  weighed = carts.grams(edit tx, at)
-  Terms {
-    cart_grams: samples.of_hotel(edit tx, at).map(sample => sample.usual_grams(weighed))
-      else weighed,
-    tolerance_percent: holdings.tolerance(edit tx, at),
-  }
+  reconcile.findings(tallies, basis.terms.cart_grams, basis.terms.tolerance_percent)
 }
 
-data Books is Row {
-  item_id: Int,
-  usage: Usage,
-  held: Int,
-  lost: Int,
-  charged_for: Int,
-
-  // For a recount, these go back to the count that it repeats.
-  is_first_count: Bool,
-  replaced: Finding,  // what that and its recounts have found together
-  charged_for_then: Int,
-  damp_centigrams_then: Size?,  // Each of them that saved a weight went by the same one.
-}
-
-// The hotel's books, in order of item.
-fn read_books(edit tx: Tx, at: AtHotel, repeats: Int?) -> List<Books> {
-  tx.all<Books>("""
-    select item_id, per_room, dry_grams, damp_percent, held, holding.missing as lost, charged_for,
-      not exists (
-        select 1 from {access.count_lines(at)}
-        where count_line.item_id = holding.item_id and coalesce(count_id < {repeats}, true))
-        as is_first_count,
-      coalesce(replaced.correction, 0) as correction, coalesce(replaced.missing, 0) as missing,
-      coalesce(replaced.brought_in, 0) as brought_in,
-      coalesce(replaced.charged_for_then, charged_for) as charged_for_then, damp_centigrams_then
-    from {access.holdings(at)} join {access.items()} on item.id = item_id
-    left join (
-      select item_id, sum(correction)::bigint as correction, sum(missing)::bigint as missing,
-        sum(brought_in)::bigint as brought_in, min(already_charged_for) as charged_for_then,
-        min(damp_centigrams) as damp_centigrams_then
-      from {access.count_lines(at)} where count_id >= {repeats}
-      group by item_id) replaced using (item_id)
-    order by item_id
-    """)
-}
-
-// Sets what was counted against the books, as they'd be without the counts that it replaces.
-fn Books.tally(self, counted: Counted, in_carts: Size) -> Tally {
+fn Counted.tally(self, books: Books, in_carts: Size) -> Tally {
   Tally {
-    on_books: @held + @replaced.correction + @replaced.missing - @replaced.brought_in,
-    counted: counted.in_closets + counted.in_use,
+    on_books: books.held,
+    counted: @in_closets + @in_use,
     in_carts,
-    damp_centigrams: @damp_centigrams_then else @usage.damp_centigrams(),
-    unpaid_loss: max(@lost - @replaced.missing - @charged_for_then, 0),
-    is_first_count: @is_first_count,
+    damp_centigrams: books.damp_centigrams,
+    unpaid_loss: max(books.lost - books.charged_for, 0),
+    is_first_count: books.is_first_count,
   }
 }
 
-fn Books.line(self, counted: Counted, found: Finding) -> Line {
-  Finding { correction, missing, brought_in } = found.less(@replaced)
+fn Counted.line(self, books: Books, change: Finding) -> Line {
   Line {
     item_id: @item_id,
-    on_books: @held,
-    in_closets: counted.in_closets,
-    in_use: counted.in_use,
-    correction,
-    missing,
-    brought_in,
-    already_charged_for: @charged_for,
+    on_books: books.held,
+    in_closets: @in_closets,
+    in_use: @in_use,
+    correction: change.correction,
+    missing: change.missing,
+    brought_in: change.brought_in,
+    already_charged_for: books.charged_for,
   }
+}
+
+// A count is saved with what it went by, so that its recounts can go by the same.
+fn save(edit tx: Tx, at: AtHotel, basis: Basis, lines: [Line]) -> Header {
+  count = row.required(tx.execute_one<Header>("""
+    insert into {access.counts(at)} (hotel_id, recorded_by, repeats, cart_grams, tolerance_percent)
+    values ({at.hotel_id}, {at.account_id}, {basis.repeats}, {basis.terms.cart_grams},
+      {basis.terms.tolerance_percent})
+    returning *
+    """))
+
+  stored = List.filled_by(lines.size, i => StoredLine {
+    hotel_id: at.hotel_id,
+    count_id: count.id,
+    line: lines[i],
+    damp_centigrams: basis.books[i].damp_centigrams,
+  })
+
+  _ = tx.insert_all(access.count_lines(at), stored)
+  count
 }
 
 fn list_counts(at: AtHotel, edit tx: Tx, paging: owned.Wanted<100>) -> Page<Count> {

@@ -14,34 +14,15 @@ import ./cart_moves { Revision }
 import ./carts { Kind }
 import ./rules/reconcile { Load }
 
-// The carts that a count can revise are the dirty ones since the hotel's last count, apart from any
-// that are sorted. If no dirty cart has come since, sorted or not, it's a recount, and they're
-// those that the last one could revise.
-pub type Revisable {
-  // For a recount, this is the count that closed them, or the hotel's first if it has sent none.
-  pub readonly repeats: Int?,
-}
+// The carts that a count can revise: a hotel's unsorted dirty ones that are open, or else those
+// that an earlier count closed.
+pub type Revisable = open | closed_by(count_id: Int)
 
-pub fn revisable(edit tx: Tx, at: AtHotel) -> Revisable {
-  newest = tx.one<Closing>("""
-    select count_id from {access.carts(at)} where kind = {Kind.dirty}
-    order by count_id desc nulls first limit 1
-    """)
-
-  if newest is some(cart) { return Revisable { repeats: cart.count_id } }
-  Revisable { repeats: tx.one<Int>("select id from {access.counts(at)} order by id limit 1") }
-}
-
-data Closing is Row { count_id: Int? }
-
-fn Revisable.rows(self, at: AtHotel) -> sql.Rows<Carts> { unsorted_carts(at, @repeats) }
-
-// The unsorted dirty carts that a count has closed, or those that are open.
-fn unsorted_carts(at: AtHotel, closed_by: Int?) -> sql.Rows<Carts> {
-  dirty = access.carts(at).read_only().where("kind = {Kind.dirty} and sorted_at is null")
-  match closed_by {
-    some(count_id) => dirty.where("count_id = {count_id}")
-    none => dirty.where("count_id is null")
+fn Revisable.rows(self, at: AtHotel) -> sql.Rows<Carts> {
+  unsorted = access.carts(at).read_only().where("kind = {Kind.dirty} and sorted_at is null")
+  match self {
+    :open => unsorted.where("count_id is null")
+    :closed_by(count_id) => unsorted.where("count_id = {count_id}")
   }
 }
 
@@ -68,10 +49,10 @@ pub fn Revisable.first_pieces(self, edit tx: Tx, at: AtHotel) -> Map<Int, Size> 
 // line for an item that the hotel only began to stock afterward.
 data LoadedCart is Row { id: Int, load: Load, on_line: Int? }
 
-fn load(edit tx: Tx, at: AtHotel, carts: sql.Rows<Carts>, item_id: Int) -> List<LoadedCart> {
+fn Revisable.load(self, edit tx: Tx, at: AtHotel, item_id: Int) -> List<LoadedCart> {
   tx.all<LoadedCart>("""
     select id, damp_grams as cart_grams, coalesce(first_pieces, 0) as pieces, pieces as on_line
-    from {carts} left join lateral (
+    from {@rows(at)} left join lateral (
       select first_pieces, pieces from {access.cart_lines(at)}
       where cart_id = cart.id and item_id = {item_id} offset 0) line on true
     where damp_grams is not null order by id
@@ -90,26 +71,43 @@ pub fn Revisable.revise(
 ) -> Revision? {
   claim access.writable_items never called
 
-  if correction == 0 and @repeats is none { return none }
+  match self {
+    // These hold their first estimates, which is what taking the count back restores.
+    :open => {
+      if correction == 0 { return none }
+      correct_lines(edit tx, at, count_id, item_id, @load(edit tx, at, item_id), correction)
+    }
 
-  loaded = load(edit tx, at, @rows(at), item_id)
-  cart_ids = loaded.map(cart => cart.id)
-  pieces = reconcile.revised(loaded.map(cart => cart.load), correction)
-  before = loaded.map(cart => cart.on_line else 0)
-  if pieces == before { return none }
+    // These hold what an earlier count left, so that's saved for `restore`.
+    :closed_by(closed_by) => {
+      loaded = @load(edit tx, at, item_id)
+      revision = try correct_lines(edit tx, at, count_id, item_id, loaded, correction)
+      tx.execute("""
+        insert into {access.earlier_estimates(at)}
+          (hotel_id, count_id, item_id, closed_by, cart_ids, pieces)
+        values ({at.hotel_id}, {count_id}, {item_id}, {closed_by}, {revision.cart_ids}::bigint[],
+          {loaded.map(cart => cart.on_line)}::bigint[])
+        """)
 
-  // Taking a recount back doesn't restore the first estimates, so it saves the ones it replaces.
-  if @repeats is some(closed_by) {
-    tx.execute("""
-      insert into {access.earlier_estimates(at)}
-        (hotel_id, count_id, item_id, closed_by, cart_ids, pieces)
-      values ({at.hotel_id}, {count_id}, {item_id}, {closed_by}, {cart_ids}::bigint[],
-        {loaded.map(cart => cart.on_line)}::bigint[])
-      """)
+      revision
+    }
   }
+}
 
+fn correct_lines(
+  edit tx: Tx,
+  at: AtHotel,
+  count_id: Int,
+  item_id: Int,
+  loaded: [LoadedCart],
+  correction: Int,
+) -> Revision? {
+  pieces = reconcile.revised(loaded.map(cart => cart.load), correction)
+  gained = List.filled_by(loaded.size, i => pieces[i] - (loaded[i].on_line else 0))
+  if gained.all(change => change == 0) { return none }
+
+  cart_ids = loaded.map(cart => cart.id)
   set_lines(edit tx, at, item_id, cart_ids, pieces)
-  gained = List.filled_by(loaded.size, i => pieces[i] - before[i])
   Revision { count_id, item_id, cart_ids, gained }
 }
 
@@ -119,18 +117,6 @@ fn set_lines(edit tx: Tx, at: AtHotel, item_id: Int, cart_ids: [Int], pieces: [I
     select {at.hotel_id}, unnest({cart_ids}::bigint[]), {item_id}, 0, unnest({pieces}::bigint[])
     on conflict (hotel_id, cart_id, item_id) do update set pieces = excluded.pieces
     """)
-}
-
-// These carts can't be taken back now, and only a recount revises them again.
-pub fn close_carts(edit tx: Tx, at: AtHotel, count_id: Int) {
-  tx.execute("update {access.carts(at)} set count_id = {count_id} where count_id is null")
-}
-
-// Undoes `close_carts`, for a count that's taken back.
-pub fn open_carts(edit tx: Tx, at: AtHotel, count_id: Int) {
-  claim access.writable_items never called
-
-  tx.execute("update {access.carts(at)} set count_id = null where count_id = {count_id}")
 }
 
 // What the carts held of an item before a recount, in order of cart, or none where one had no line.
@@ -154,9 +140,16 @@ pub fn restore(
 
   if earlier is none and correction == 0 { return none }
 
-  loaded = load(edit tx, at, unsorted_carts(at, earlier?.closed_by else count_id), item_id)
+  // If it saved nothing, it revised the carts that it closed, which held their first estimates.
+  loaded = Revisable.closed_by(earlier?.closed_by else count_id).load(edit tx, at, item_id)
   before = earlier?.pieces else loaded.map(cart => some(cart.load.pieces))
+  restore_lines(edit tx, at, item_id, loaded, before)
 
+  gained = List.filled_by(loaded.size, i => (loaded[i].on_line else 0) - (before[i] else 0))
+  Revision { count_id, item_id, cart_ids: loaded.map(cart => cart.id), gained }
+}
+
+fn restore_lines(edit tx: Tx, at: AtHotel, item_id: Int, loaded: [LoadedCart], before: [Size?]) {
   var cart_ids = List<Int>(), pieces = List<Int>(), without_line = List<Int>()
   for i, cart in loaded {
     if before[i] == cart.on_line { continue }
@@ -175,7 +168,16 @@ pub fn restore(
       "delete from {access.cart_lines(at)} where item_id = {item_id} and cart_id = any({without_line})"
     )
   }
+}
 
-  gained = List.filled_by(loaded.size, i => (loaded[i].on_line else 0) - (before[i] else 0))
-  Revision { count_id, item_id, cart_ids: loaded.map(cart => cart.id), gained }
+// These carts can't be taken back now, and only a recount revises them again.
+pub fn close_carts(edit tx: Tx, at: AtHotel, count_id: Int) {
+  tx.execute("update {access.carts(at)} set count_id = {count_id} where count_id is null")
+}
+
+// Undoes `close_carts`, for a count that's taken back.
+pub fn open_carts(edit tx: Tx, at: AtHotel, count_id: Int) {
+  claim access.writable_items never called
+
+  tx.execute("update {access.carts(at)} set count_id = null where count_id = {count_id}")
 }
