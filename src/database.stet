@@ -1,12 +1,14 @@
-// The tables, and the rules that the database checks before each commit.
+// The migrations, in the order that they were written. Later steps alter what earlier ones made, so
+// for today's tables and rules, read src/database.md instead.
 import server/db
 import server/db_rules
 import server/idempotency_sql
+import ./dropped_rules
 
 pub type Migrations {}
 
 // At startup the server runs any of these that it hasn't run before. To change a table, add a step
-// at the end, and never edit one that has run.
+// at the end, and never edit one that has run. Then bring src/database.md up to date.
 pub Migrations is db.Schema {
   steps = [
     db.app_id("996e5d5041f17352"),
@@ -284,11 +286,14 @@ pub Migrations is db.Schema {
       "laundry_record",
       "new.kind <> 'count' or new.pieces = (select at_laundry from item where id = new.item_id)",
     ),
-    db_rules.on_update("laundry_record_is_final", "laundry_record", "false"),
+    dropped_rules.laundry_record_is_final,
 
     // A rule that added up a hotel's carts would slow each new one as they pile up. So the database
     // keeps two totals of their lines, which only its rules read: `from_carts` is the pieces
     // delivered less those sent away, and `carts_gained` is what revisions have added.
+    //
+    // Two parts of this step are out of date. add_cart_sorts replaces the function
+    // total_cart_lines, and delete_cart_lines serves a deletion that cart_is_kept now refuses.
     db.step(
       "total_cart_lines",
       """
@@ -358,17 +363,7 @@ pub Migrations is db.Schema {
           where count_line.hotel_id = holding.hotel_id and count_line.item_id = holding.item_id)
         """,
     ),
-    db_rules.on_insert(
-      "count_revises_its_own_carts",
-      "count_line",
-      """
-        new.correction = 0 or new.correction = (
-          select sum(line.pieces - line.first_pieces)
-          from cart join cart_line line on line.hotel_id = cart.hotel_id and line.cart_id = cart.id
-          where cart.hotel_id = new.hotel_id and cart.count_id = new.count_id
-            and cart.kind = 'dirty' and line.item_id = new.item_id)
-        """,
-    ),
+    dropped_rules.count_revises_its_own_carts,
     db_rules.on_insert(
       "count_sets_the_books",
       "count_line",
@@ -485,30 +480,8 @@ pub Migrations is db.Schema {
           foreign key (hotel_id, count_id) references hotel_count (hotel_id, id) on delete cascade)
         """,
     ),
-    // A count's correction is what its own carts gained, and a recount's is what carts gained over
-    // the estimates that it saved. Each mention of cart_line slows every write to it, so there's
-    // one.
     db_rules.drop("count_revises_its_own_carts"),
-    db_rules.on_insert(
-      "count_can_be_undone",
-      "count_line",
-      """
-        new.correction = 0 or new.correction = (
-          select sum(line.pieces) - coalesce(
-            (select sum(coalesce(saved.pieces, 0))
-              from earlier_estimate earlier, unnest(earlier.pieces) saved (pieces)
-              where earlier.hotel_id = new.hotel_id and earlier.count_id = new.count_id
-                and earlier.item_id = new.item_id),
-            sum(line.first_pieces))
-          from cart join cart_line line on line.hotel_id = cart.hotel_id and line.cart_id = cart.id
-          where cart.hotel_id = new.hotel_id and cart.kind = 'dirty' and line.item_id = new.item_id
-            and cart.count_id = coalesce(
-              (select closed_by from earlier_estimate earlier
-                where earlier.hotel_id = new.hotel_id and earlier.count_id = new.count_id
-                  and earlier.item_id = new.item_id),
-              new.count_id))
-        """,
-    ),
+    dropped_rules.count_can_be_undone,
 
     db_rules.on_delete("cart_is_kept", "cart", "false"),
 
@@ -605,29 +578,8 @@ pub Migrations is db.Schema {
         end $$
         """,
     ).block_rollback(),
-    // This is the same rule, except that all of the correction has to be in unsorted carts.
     db_rules.drop("count_can_be_undone"),
-    db_rules.on_insert(
-      "count_can_be_undone_and_spares_sorts",
-      "count_line",
-      """
-        new.correction = 0 or new.correction = (
-          select sum(line.pieces) - coalesce(
-            (select sum(coalesce(saved.pieces, 0))
-              from earlier_estimate earlier, unnest(earlier.pieces) saved (pieces)
-              where earlier.hotel_id = new.hotel_id and earlier.count_id = new.count_id
-                and earlier.item_id = new.item_id),
-            sum(line.first_pieces))
-          from cart join cart_line line on line.hotel_id = cart.hotel_id and line.cart_id = cart.id
-          where cart.hotel_id = new.hotel_id and cart.kind = 'dirty' and cart.sorted_at is null
-            and line.item_id = new.item_id
-            and cart.count_id = coalesce(
-              (select closed_by from earlier_estimate earlier
-                where earlier.hotel_id = new.hotel_id and earlier.count_id = new.count_id
-                  and earlier.item_id = new.item_id),
-              new.count_id))
-        """,
-    ),
+    dropped_rules.count_can_be_undone_and_spares_sorts,
     // What a cart's sorts have moved to the laundry between one of its counts and the next.
     db.step(
       "create_sort_move",
@@ -691,7 +643,9 @@ pub Migrations is db.Schema {
         """,
     ).block_rollback(),
 
-    // This is the same rule, but it looks up each cart's line by key, as src/revisions does.
+    // A count's correction is what its own unsorted carts gained, and a recount's is what such
+    // carts gained over the estimates that it saved. Each mention of cart_line slows every write to
+    // it, so there's one. It looks up each cart's line by key, as src/revisions does.
     db_rules.drop("count_can_be_undone_and_spares_sorts"),
     db_rules.on_insert(
       "count_can_be_undone_and_spares_sorts_2",

@@ -1,4 +1,4 @@
-// Runs the later migrations on rows that the first release left.
+// Runs the later migrations on rows that the first release left, and checks what they end with.
 import keys
 import sql
 import server/scenarios
@@ -151,7 +151,7 @@ test "a saved cart only moves the laundry's books if it hasn't counted the item 
 
 test "a write to any of our tables waits for a count" {
   scene.with_server(() => {
-    without_trigger = test_db.rows("""
+    without_trigger = texts("""
       select relname from pg_class
       where relkind = 'r' and relnamespace = 'public'::regnamespace and relname not like 'st\\_%'
         and not exists (
@@ -160,6 +160,43 @@ test "a write to any of our tables waits for a count" {
       """)
 
     // The first is the library's, for idempotency keys.
-    expect without_trigger.map(row => row[0] else "") == ["acted_once", "write_slot"]
+    expect without_trigger == ["acted_once", "write_slot"]
+  })
+}
+
+// ## src/database.md
+
+const page: Str = embed "database.md"
+
+// The rows of the table under a heading that begin with a name, each as a list of its cells.
+fn rows_under(heading: Str) -> List<List<Text>> {
+  section = page.cut_text("## {heading}\n").1 else panic("the page has that heading")
+  rows = section.cut_text("\n## ").0.lines().filter(line => line.starts_with("| `"))
+  rows.map(line => line.trim_chars("|").split('|').map(cell => "{cell.trim().trim_chars("`")}"))
+}
+
+fn texts(query: Sql) -> List<Text> { test_db.rows(query).map(row => row[0] else "") }
+
+test "the page on the database has just today's tables, columns, rules and checks" {
+  scene.with_server(() => {
+    tables = texts("""
+      select table_name || ': ' || string_agg(column_name, ', ' order by ordinal_position)
+      from information_schema.columns
+      where table_schema = 'public' and table_name not like 'st\\_%' and table_name <> 'acted_once'
+      group by table_name
+      """)
+
+    expect rows_under("Tables").map(cells => "{cells[0]}: {cells[1]}").sorted() == tables.sorted()
+
+    // The library numbers each rule's triggers, and Postgres names a check that we didn't.
+    rules = texts("""
+      select substring(tgname from '^st_rule_(.*)_[0-9]+$') from pg_trigger
+      where tgname like 'st\\_rule\\_%'
+      union
+      select conname from pg_constraint
+      where contype = 'c' and connamespace = 'public'::regnamespace and conname not like '%\\_check'
+      """)
+
+    expect rows_under("Rules and checks").map(cells => cells[0]).sorted() == rules.sorted()
   })
 }
