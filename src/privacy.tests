@@ -1,4 +1,4 @@
-// What a housekeeper and the laundry can learn of money, and of other hotels. README.md lists it.
+// What a housekeeper and the laundry can learn of money, and of other hotels. NOTES.md lists it.
 import keys
 import server/scenarios { Reply, TestClient }
 import server/two_worlds
